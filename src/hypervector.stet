@@ -1,0 +1,65 @@
+// Vectors of ten thousand bits, and what can be done with them a word at a time.
+import random
+
+pub const dimensions = 10_000
+
+// A vector is padded to whole rows of eight words, which is the widest that a processor works on at
+// once, so no loop has a remainder.
+const row_words = 8
+const word_count = 160
+const full_words = dimensions / 64
+const last_word_mask = (u64(1) << (dimensions % 64)) - 1
+
+pub type Distance = Int where 0 <= it <= dimensions
+
+// Bit i is bit `i % 64` of word `i / 64`. The padding is always zero, so it adds to no distance.
+pub type Vector { words: [u64; word_count] }
+
+// Returns the vector whose bit i is `is_set(i)`. It's slow, and is for stating a vector exactly.
+pub fn Vector.of_bits(is_set: fn(Int) -> Bool) -> Vector {
+  var words = [u64(0); word_count]
+  for i in 0..dimensions {
+    if is_set(i) { words[i / 64] |= u64(1) << (i % 64) }
+  }
+
+  Vector { words }
+}
+
+// Returns one of a seed's many unrelated vectors. It's the same on every machine.
+pub fn Vector.random(seed: Int, index: Int) -> Vector {
+  var rng = random.stream(seed, index), words = [u64(0); word_count]
+  for w in 0..full_words { words[w] = rng.next() }
+  words[full_words] = rng.next() & last_word_mask
+  Vector { words }
+}
+
+pub fn Vector.bit(self, i: Int) -> Bool {
+  require 0 <= i < dimensions
+
+  (@words[i / 64] >> (i % 64)) & 1 == 1
+}
+
+// Binds two vectors by XOR. Binding the result to either of them gives back the other, so this also
+// unbinds.
+pub inline fn bind(a: Vector, b: Vector) -> Vector {
+  var words = [u64(0); word_count]
+  for w in 0..word_count { words[w] = a.words[w] ^ b.words[w] }
+  Vector { words }
+}
+
+// Returns the Hamming distance: the number of bits in which the two differ. It's inline so that it
+// gets the vector instructions of the `simd` function that calls it.
+pub inline fn distance(a: Vector, b: Vector) -> Distance {
+  // A lane counts at most 64 bits in each row, so it never wraps.
+  var lanes = [u64(0); row_words]
+  for row in 0..word_count / row_words {
+    for lane in 0..row_words {
+      w = row * row_words + lane
+      lanes[lane] +%= u64((a.words[w] ^ b.words[w]).count_ones())
+    }
+  }
+
+  var total = u64(0)
+  for count in lanes { total +%= count }
+  Int(total)
+}

@@ -1,0 +1,16 @@
+// The slow and obvious versions, which work on one Bool at a time. They're written from SPEC.md,
+// and must share nothing with the code that they check.
+import ./hypervector { Vector }
+
+pub fn bits(vector: Vector) -> List<Bool> { List.filled_by(10_000, i => vector.bit(i)) }
+
+pub fn bind(a: [Bool], b: [Bool]) -> List<Bool> { List.filled_by(a.size, i => a[i] != b[i]) }
+
+pub fn distance(a: [Bool], b: [Bool]) -> Int {
+  var differing = 0
+  for i in 0..a.size {
+    if a[i] != b[i] { differing += 1 }
+  }
+
+  differing
+}
