@@ -1,7 +1,9 @@
 // Vectors of ten thousand bits, and what can be done with them a word at a time.
+import arrays
 import random
 
 pub const dimensions = 10_000
+pub const max_voters = 7  // The adders in `majority_of_seven` set this.
 
 // A vector is padded to whole rows of eight words, which is the widest that a processor works on at
 // once, so no loop has a remainder.
@@ -63,3 +65,46 @@ pub inline fn distance(a: Vector, b: Vector) -> Distance {
   for count in lanes { total +%= count }
   Int(total)
 }
+
+// Bundles vectors by a majority vote on each bit. Where the vote is tied, `tiebreak` decides.
+//
+// There are always seven seats at the vote. The spare ones take the tiebreak and its opposite in
+// turn, so they cancel in pairs, and leave one casting vote just when the voters are even in
+// number.
+pub simd fn bundle(voters: [Vector], tiebreak: Vector) -> Vector {
+  require voters.size <= max_voters
+
+  var words = [u64(0); word_count]
+  for row in 0..word_count / row_words {
+    start = row * row_words
+    var seats = [[u64(0); row_words]; max_voters]
+    for seat in 0..max_voters {
+      if seat < voters.size {
+        for lane in 0..row_words { seats[seat][lane] = voters[seat].words[start + lane] }
+      } else {
+        flip = if seat % 2 == 0 { u64(0) } else { ~u64(0) }
+        for lane in 0..row_words { seats[seat][lane] = tiebreak.words[start + lane] ^ flip }
+      }
+    }
+
+    for lane in 0..row_words {
+      words[start + lane] = majority_of_seven(arrays.map(seats, seated => seated[lane]))
+    }
+  }
+
+  Vector { words }
+}
+
+// Holds 64 votes at once. Three full adders reduce each vote's seven ballots to three carries,
+// worth two each, and a sum bit. Four ballots win, so two carries are needed, and the sum bit can't
+// matter.
+inline fn majority_of_seven(ballots: [u64; max_voters]) -> u64 {
+  [a, b, c, d, e, f, g] = ballots
+  majority_of_three(
+    majority_of_three(a, b, c),
+    majority_of_three(d, e, f),
+    majority_of_three(a ^ b ^ c, d ^ e ^ f, g),
+  )
+}
+
+inline fn majority_of_three(a: u64, b: u64, c: u64) -> u64 { (a & b) | (c & (a ^ b)) }

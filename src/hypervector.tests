@@ -27,3 +27,33 @@ test "unrelated vectors are 5,000 apart, give or take 50" {
   expect 4995 <= distances.sum() / 1000 <= 5005
   expect 45 * 45 <= distances.sum(d => (d - 5000) * (d - 5000)) / 1000 <= 55 * 55
 }
+
+fn expect_plain_vote(voters: [Vector], tiebreak: Vector) {
+  expected = plain.bundle(voters.map(voter => plain.bits(voter)), plain.bits(tiebreak))
+
+  // Comparing whole vectors checks the padding too.
+  expect bundle(voters, tiebreak) == Vector.of_bits(i => expected[i])
+}
+
+test "the vote matches the plain one on every pattern of ballots and tiebreak" {
+  // Bit i of these vectors spells i in binary, so all 256 patterns occur, all along the vector.
+  digits = List.filled_by(8, digit => Vector.of_bits(i => (i >> digit) & 1 == 1))
+  expect_plain_vote(digits[..each(0..=max_voters)], digits[7])
+}
+
+test "the vote matches the plain one on random voters, who may repeat" (
+  seed: Int,
+  picks: List<u8>,
+) {
+  voters = picks.first_items(max_voters).map(pick => Vector.random(seed, pick % 8))
+  expect_plain_vote(voters, Vector.random(seed, -1))
+}
+
+test "the tiebreak decides a vote that's tied everywhere, and never overrules a majority" {
+  zeros = Vector.of_bits(_ => false)
+  ones = Vector.of_bits(_ => true)
+  tiebreak = Vector.random(1, 1)
+  expect bundle([zeros, ones, ones, zeros], tiebreak) == tiebreak
+  expect bundle([ones, zeros, ones], tiebreak) == ones
+  expect bundle([zeros, zeros, ones, zeros], tiebreak) == zeros
+}

@@ -14,3 +14,11 @@ pub fn distance(a: [Bool], b: [Bool]) -> Int {
 
   differing
 }
+
+pub fn bundle(voters: [List<Bool>], tiebreak: [Bool]) -> List<Bool> {
+  List.filled_by(tiebreak.size, i => {
+    ayes = voters.count(voter => voter[i])
+    noes = voters.size - ayes
+    if ayes == noes { tiebreak[i] } else { ayes > noes }
+  })
+}
