@@ -22,3 +22,8 @@ pub fn bundle(voters: [List<Bool>], tiebreak: [Bool]) -> List<Bool> {
     if ayes == noes { tiebreak[i] } else { ayes > noes }
   })
 }
+
+// Returns every candidate's distance and position, in order of distance and then of position.
+pub fn rank(query: [Bool], candidates: [List<Bool>]) -> List<(Int, Int)> {
+  List.filled_by(candidates.size, i => (distance(query, candidates[i]), i)).sorted()
+}
