@@ -1,0 +1,25 @@
+// A cookbook as it's written: names, and which ingredient plays which role in each dish.
+
+pub type Role = base | star | sauce | seasoning | tang | crunch | garnish
+
+pub const role_count = Role.all.size
+
+// Names are printed as they are, so they can't hold anything that a terminal would act on.
+pub type Name = Text where not it.is_empty() and it.bytes.all(byte => ' ' <= byte <= '~')
+
+// For each role in order, the ingredient that plays it, as a position in `Cookbook.ingredients`.
+pub type Cast = [Size?; role_count]
+
+pub data Recipe { name: Name, cast: Cast }
+
+// `seed` chooses the vectors that stand for the roles and the ingredients.
+pub data Cookbook { seed: Int, ingredients: List<Name>, recipes: List<Recipe> }
+  where recipes.all(
+    recipe => recipe.cast.all(part => part is not some(id) or id < ingredients.size)
+  )
+
+// Returns a line such as "pesto: basil (base), parmesan (star)".
+pub fn Cookbook.describe(self, recipe: Recipe) -> Text {
+  parts = Role.all.filter_map(role => "{@ingredients[try recipe.cast[Int(role)]]} ({role.name})")
+  "{recipe.name}: {parts.join(", ")}"
+}
