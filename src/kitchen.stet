@@ -1,7 +1,9 @@
 // Invents cookbooks. Each opens with the classics, so that there are dishes a cook knows to ask
 // about.
 import arrays
-import ./cookbook { Cookbook, Name, Recipe, role_count }
+import random
+import ./cookbook { Cookbook, Name, Recipe, Role, role_count }
+import ./pantry { Kind }
 
 // After a heading, each line has a dish's name and a column for each role.
 const classics: Str = embed "classics.txt"
@@ -10,7 +12,11 @@ const classics: Str = embed "classics.txt"
 type Columns = [Str; role_count]
 
 // A cookbook that's being written. Ingredients are numbered as they're first used.
-type Draft { ingredient_ids: Map<Name, Size> = Map(), recipes: List<Recipe> = [] }
+type Draft {
+  ingredient_ids: Map<Name, Size> = Map(),
+  name_uses: Map<Text, Int> = Map(),
+  recipes: List<Recipe> = [],
+}
 
 fn Draft.add(edit self, name: Str, columns: Columns) {
   var cast: cookbook.Cast = [none; role_count]
@@ -24,11 +30,50 @@ fn Draft.add(edit self, name: Str, columns: Columns) {
   @recipes.push(Recipe { name, cast })
 }
 
+// Returns the shortest name for a dish that no other has, and reserves it.
+fn Draft.choose_name(edit self, kind: Kind, columns: Columns) -> Text {
+  star = columns[Int(Role.star)]
+  seasoning = columns[Int(Role.seasoning)]
+  garnish = columns[Int(Role.garnish)]
+
+  var name = "{star} {kind.name}"
+  if @name_uses.has(name) and seasoning != "" { name = "{star} and {seasoning} {kind.name}" }
+  if @name_uses.has(name) and garnish != "" { name.add(" with {garnish}") }
+  edit uses = @name_uses.get_or_insert(name, 0)
+  uses += 1
+  if uses == 1 { name } else { "{name} no. {uses}" }
+}
+
+// Every dish has a base and a star, and at least two of the other roles. No ingredient is used
+// twice in it. `choices` has the ingredients that could play each role.
+fn draw_columns(choices: [List<Str>], edit rng: random.Rng) -> Columns {
+  extras = Role.all.filter(role => role is not (:base | :star))
+  roles = [Role.base, Role.star] + rng.sample(extras, rng.between(2, extras.size))
+
+  var columns: Columns = [""; role_count]
+  for role in roles {
+    unused = choices[Int(role)].filter(ingredient => not columns.has(ingredient))
+    columns[Int(role)] = rng.choice(unused) else panic("a shelf has more than a dish can use")
+  }
+
+  columns
+}
+
+// The same seed always gives the same dishes, in the same order.
 pub fn invent(seed: Int, recipe_count: Size) -> Cookbook {
   var draft = Draft {}
   for line in classics.lines()[1..].first_items(recipe_count) {
     cells = line.split('|').map(cell => cell.trim())
+    draft.name_uses[cells[0]] = 1
     draft.add(cells[0], arrays.filled_by(role => cells[1 + role]))
+  }
+
+  choices = Kind.all.map(kind => Role.all.map(role => kind.choices(role)))
+  var rng = random.new(seed)
+  while draft.recipes.size < recipe_count {
+    kind = Kind.all[rng.below(Kind.all.size)]
+    columns = draw_columns(choices[Int(kind)], edit rng)
+    draft.add(draft.choose_name(kind, columns), columns)
   }
 
   Cookbook { seed, ingredients: draft.ingredient_ids.keys(), recipes: take draft.recipes }

@@ -12,3 +12,22 @@ test "the columns of the classics are the roles, in order" {
   heading = classics.lines()[0].split('|').map(cell => cell.trim())
   expect heading[1..] == cookbook.Role.all.map(role => role.name)
 }
+
+test "a cookbook has as many recipes as were asked for" (seed: Int, count: u8) {
+  expect invent(seed, count).recipes.size == count
+}
+
+test "every dish has its own name, and a handful of different ingredients" {
+  book = invent(1, 3000)
+  expect Set.of(book.recipes.map(recipe => recipe.name)).size == 3000
+  expect book.recipes.any(recipe => recipe.name.ends_with(" no. 2"))
+  for recipe in book.recipes {
+    ingredients = recipe.cast.filter_map(part => part)
+    expect ingredients.size >= 4 and Set.of(ingredients).size == ingredients.size
+  }
+}
+
+test "the seed chooses the dishes" {
+  expect invent(1, 40).recipes == invent(1, 60).recipes[..40]
+  expect invent(1, 40).recipes != invent(2, 40).recipes
+}
