@@ -17,6 +17,8 @@ pub type Distance = Int where 0 <= it <= dimensions
 // Bit i is bit `i % 64` of word `i / 64`. The padding is always zero, so it adds to no distance.
 pub type Vector { words: [u64; word_count] }
 
+pub fn Vector.zero() -> Vector { Vector { words: [0; word_count] } }
+
 // Returns the vector whose bit i is `is_set(i)`. It's slow, and is for stating a vector exactly.
 pub fn Vector.of_bits(is_set: fn(Int) -> Bool) -> Vector {
   var words = [u64(0); word_count]
