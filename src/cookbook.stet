@@ -23,3 +23,15 @@ pub fn Cookbook.describe(self, recipe: Recipe) -> Text {
   parts = Role.all.filter_map(role => "{@ingredients[try recipe.cast[Int(role)]]} ({role.name})")
   "{recipe.name}: {parts.join(", ")}"
 }
+
+pub fn Recipe.has(self, ingredient: Size) -> Bool { @cast.any(part => part == ingredient) }
+
+// Returns the first dish that uses an ingredient. That's only `avoiding` if no other does, since
+// comparing a dish with itself tells a cook nothing.
+pub fn Cookbook.dish_using(self, ingredient: Size, avoiding: Size) -> Size? {
+  for dish, recipe in @recipes {
+    if dish != avoiding and recipe.has(ingredient) { return dish }
+  }
+
+  if @recipes[avoiding].has(ingredient) { avoiding } else { none }
+}
