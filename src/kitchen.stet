@@ -30,15 +30,23 @@ fn Draft.add(edit self, name: Str, columns: Columns) {
   @recipes.push(Recipe { name, cast })
 }
 
-// Returns the shortest name for a dish that no other has, and reserves it.
+// Reserves a name that no other dish has. It mentions as few ingredients as it can, and is only
+// numbered once they've run out.
 fn Draft.choose_name(edit self, kind: Kind, columns: Columns) -> Text {
   star = columns[Int(Role.star)]
   seasoning = columns[Int(Role.seasoning)]
-  garnish = columns[Int(Role.garnish)]
 
   var name = "{star} {kind.name}"
   if @name_uses.has(name) and seasoning != "" { name = "{star} and {seasoning} {kind.name}" }
-  if @name_uses.has(name) and garnish != "" { name.add(" with {garnish}") }
+
+  var joiner = "with"
+  for role in [Role.garnish, :crunch, :sauce, :tang] {
+    if not @name_uses.has(name) { break }
+    if columns[Int(role)] == "" { continue }
+    name.add(" {joiner} {columns[Int(role)]}")
+    joiner = "and"
+  }
+
   edit uses = @name_uses.get_or_insert(name, 0)
   uses += 1
   if uses == 1 { name } else { "{name} no. {uses}" }

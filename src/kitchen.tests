@@ -20,7 +20,6 @@ test "a cookbook has as many recipes as were asked for" (seed: Int, count: u8) {
 test "every dish has its own name, and a handful of different ingredients" {
   book = invent(1, 3000)
   expect Set.of(book.recipes.map(recipe => recipe.name)).size == 3000
-  expect book.recipes.any(recipe => recipe.name.ends_with(" no. 2"))
   for recipe in book.recipes {
     ingredients = recipe.cast.filter_map(part => part)
     expect ingredients.size >= 4 and Set.of(ingredients).size == ingredients.size
@@ -30,4 +29,17 @@ test "every dish has its own name, and a handful of different ingredients" {
 test "the seed chooses the dishes" {
   expect invent(1, 40).recipes == invent(1, 60).recipes[..40]
   expect invent(1, 40).recipes != invent(2, 40).recipes
+}
+
+test "a name grows until it's new, and then is numbered" {
+  var draft = Draft {}
+  columns: Columns = ["oats", "plum", "custard", "ginger", "", "", "mint"]
+  expect List.filled_by(6, _ => draft.choose_name(:crumble, columns)) == [
+    "plum crumble",
+    "plum and ginger crumble",
+    "plum and ginger crumble with mint",
+    "plum and ginger crumble with mint and custard",
+    "plum and ginger crumble with mint and custard no. 2",
+    "plum and ginger crumble with mint and custard no. 3",
+  ]
 }
