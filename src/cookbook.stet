@@ -1,5 +1,7 @@
 // A cookbook as it's written: names, and which ingredient plays which role in each dish.
+import bytes { Bytes }
 
+// A saved cookbook depends on the order of these.
 pub type Role = base | star | sauce | seasoning | tang | crunch | garnish
 
 pub const role_count = Role.all.size
@@ -17,6 +19,8 @@ pub data Cookbook { seed: Int, ingredients: List<Name>, recipes: List<Recipe> }
   where recipes.all(
     recipe => recipe.cast.all(part => part is not some(id) or id < ingredients.size)
   )
+
+pub Cookbook is Bytes { is_saved = true }
 
 // Returns a line such as "pesto: basil (base), parmesan (star)".
 pub fn Cookbook.describe(self, recipe: Recipe) -> Text {
