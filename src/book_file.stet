@@ -14,7 +14,7 @@ const signature = "COOKBOOK"
 const checksum_at = signature.size
 const header_size = checksum_at + 4
 
-pub table Unreadable | message: Str {
+pub table Unreadable | message: LogLine {
   foreign            | "this isn't a cookbook"
   damaged            | "this cookbook is damaged"
   invalid            | "this cookbook has something in it that this version can't read"

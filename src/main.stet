@@ -2,19 +2,37 @@
 import cli
 import io
 import ./answer
+import ./book_file
 import ./cookbook { Cookbook }
 import ./kitchen
 import ./oracle { Oracle }
 
+// The house cookbook is the one that's used if none is named.
 const house_seed = 1
 const house_recipes = 50_000
 
 // Answers a cook's questions, such as "What plays basil's part in a trifle?"
 type Command =
-  | ask(question: List<Text>)  // answer a question, or else each line of standard input
-  | list                       // print every recipe
+  | ask(question: List<Text>, Source)  // answer a question, or else each line of standard input
+  | list(Source)                       // print every recipe
+  | invent(file: cli.File, Invention)  // invent a cookbook and save it
+
+data Source {
+  book: cli.File?,  // a saved cookbook to use in place of the house one
+}
+
+data Invention {
+  recipes: RecipeCount = house_recipes,  // how many recipes it has
+  seed: Int = house_seed,                // chooses the dishes and the vectors
+}
+
+type RecipeCount = Size where it >= 1
 
 Command is cli.Cli
+Source is cli.Cli { book as "-b --book FILE" }
+Invention is cli.Cli { recipes as "-n --recipes N", seed as "-s --seed N" }
+
+type BadBook { file: Text, reason: book_file.Unreadable }
 
 table Outcome | exit_code: u8 {
   done        | 0
@@ -24,18 +42,41 @@ table Outcome | exit_code: u8 {
 
 fn main() -> u8 {
   command = cli.read<Command>("oracle") catch e { return cli.report(e) }
-  outcome = run(command) catch e { return io.report(Outcome.failed.exit_code, "oracle: {e}") }
+  outcome = run(command) catch e {
+    match e {
+      BadBook(bad) => Log.line("oracle: {bad.file}: {bad.reason.message}")
+      io.Error(error) => Log.line("oracle: {error}")
+    }
+
+    Outcome.failed
+  }
+
   outcome.exit_code
 }
 
 fn run(command: Command) -> Outcome {
   match command {
-    :ask(words) => {
-      sage = Oracle(kitchen.invent(house_seed, house_recipes))
+    :ask(words, source) => {
+      sage = Oracle(open_book(source))
       if words.is_empty() { converse(sage) } else { ask(sage, words.join(" "), "oracle: ") }
     }
-    :list => list(kitchen.invent(house_seed, house_recipes))
+    :list(source) => list(open_book(source))
+    :invent(file, invention) => invent(file.path(), invention)
   }
+}
+
+fn open_book(source: Source) -> Cookbook {
+  file = source.book else return kitchen.invent(house_seed, house_recipes)
+  saved = io.read(file.path())
+  book_file.decode(saved) catch reason { fail BadBook { file: file.text(), reason } }
+}
+
+fn invent(path: Path, invention: Invention) -> Outcome {
+  book = kitchen.invent(invention.seed, invention.recipes)
+  io.save(path, book_file.encode(book))
+  recipes = book.recipes.size.with_noun("recipe", "recipes")
+  Console.print("Saved {recipes} made from {book.ingredients.size} ingredients.")
+  :done
 }
 
 fn list(book: Cookbook) -> Outcome {

@@ -1,0 +1,80 @@
+// These tests run the real main on a simulated machine.
+import server/scenarios {
+  CommandResult, becomes_true, check_all_or_nothing, check_concurrent, read_file_bytes, run_command,
+  start_command, write_file,
+}
+
+// Starts with a cookbook of 30 recipes in the file "book".
+fn with_book(scene: fn()) {
+  scenarios.run(main, autostart: false, () => {
+    expect run_command("invent book --recipes 30 --seed 7").exit_code == 0
+    scene()
+  })
+}
+
+test "a saved cookbook gives the answers of one that was never saved" with scenarios {
+  unsaved = Oracle(kitchen.invent(7, 30))
+  questions = unsaved.book.recipes.flat_map(recipe => [
+    "What plays basil's part in {recipe.name}?",
+    "What is like {recipe.name}?",
+  ])
+
+  expected = questions.map(line => answer.reply(unsaved, line)).join("")
+  with_book(() => {
+    expect run_command("ask -b book", input: questions.join("\n"))
+      == CommandResult { stdout: expected }
+  })
+}
+
+test "each command, and each exit code" with scenarios {
+  trifle = "trifle: sponge (base), raspberry (star), custard (sauce), vanilla (seasoning), "
+    + "sherry (tang), almonds (garnish)"
+
+  with_book(() => {
+    expect run_command("invent small -n 2")
+      == CommandResult { stdout: "Saved 2 recipes made from 11 ingredients.\n" }
+    expect run_command("list -b small").stdout.lines()[1..] == [trifle]
+    expect run_command("ask -b small what is in a trifle") == CommandResult { stdout: "{trifle}\n" }
+    expect run_command("ask -b small what is in dal") == CommandResult {
+      exit_code: 1,
+      stderr: "oracle: The cookbook has no dish called \"dal\".\n",
+    }
+
+    expect run_command("invent empty -n 0").exit_code == 2
+    expect run_command("ask -b missing")
+      == CommandResult { exit_code: 2, stderr: "oracle: \"missing\": no such file or folder\n" }
+  })
+}
+
+test "a file that isn't a whole cookbook is refused" with scenarios {
+  with_book(() => {
+    saved = read_file_bytes("book") else panic("it was just saved")
+    write_file("torn", saved[..saved.size - 1])
+    write_file("notes", "buy milk")
+    expect run_command("list -b torn")
+      == CommandResult { exit_code: 2, stderr: "oracle: torn: this cookbook is damaged\n" }
+    expect run_command("list -b notes")
+      == CommandResult { exit_code: 2, stderr: "oracle: notes: this isn't a cookbook\n" }
+  })
+}
+
+test "at a terminal, each question is answered as it's typed" with scenarios {
+  with_book(() => {
+    session = start_command("ask -b book", has_terminal: true)
+    expect becomes_true(1s, () => session.stdout().ends_with("> "))
+    expect session.stdout().starts_with("I know 30 dishes.")
+    session.type_text("What plays basil's part in a trifle?\r")
+    expect becomes_true(1s, () => session.stdout().contains("played by almonds"))
+    session.close_input()
+    expect session.wait_for_exit(1s) == 0
+  })
+}
+
+test "whatever fails during a save, the file has the old cookbook or the new one" with scenarios {
+  with_book(() => check_all_or_nothing("invent book -n 3", reads: ["list -b book"]))
+}
+
+test "two commands at once act as if one ran after the other" with scenarios {
+  other = each("invent book -n 4", "list -b book")
+  with_book(() => check_concurrent("invent book -n 3", other))
+}
