@@ -8,6 +8,7 @@ import ./ranking { Match }
 
 const stand_ins_shown = 3
 const similar_shown = 5
+const max_slip_bytes = 3  // How much longer or shorter a suggestion may be than what was typed.
 
 pub type Unanswerable =
   | not_understood
@@ -62,7 +63,9 @@ fn find_dish(book: Cookbook, name: Str) -> Size {
 }
 
 fn unknown(kind: NameKind, name: Str, known: [Str]) -> Unanswerable {
-  :unknown(kind, name, spelling.likely_meant(name, known).map(at => "{known[at]}"))
+  // Spelling a very long name against every dish would take minutes, so sizes are compared first.
+  close = known.filter(other => (other.size - name.size).abs() <= max_slip_bytes)
+  :unknown(kind, name, spelling.likely_meant(name, close).map(at => "{close[at]}"))
 }
 
 fn analogy_reply(sage: Oracle, ingredient: Size, source: Size, target: Size) -> Text {

@@ -14,3 +14,11 @@ printf 'what is like trifel\n\nwhat is in a trifle\n' | "$PROGRAM" ask > out 2> 
 test "$code" -eq 1
 grep -qx 'oracle: line 1: The cookbook has no dish called "trifel". Did you mean trifle?' err
 grep '^trifle:' recipes | diff - out
+
+# A name of a million letters is turned down at once.
+{ printf 'what is like '; head -c 1000000 /dev/zero | tr '\0' a; } > long
+started=$(date +%s)
+code=0
+"$PROGRAM" ask < long 2> err || code=$?
+test "$code" -eq 1
+test $(($(date +%s) - started)) -le 10
