@@ -68,9 +68,10 @@ fn draw_columns(choices: [List<Str>], edit rng: random.Rng) -> Columns {
 }
 
 // The same seed always gives the same dishes, in the same order.
-pub fn invent(seed: Int, recipe_count: Size) -> Cookbook {
+pub fn invent(seed: Int, recipe_count: Int) -> Cookbook {
   var draft = Draft {}
-  for line in classics.lines()[1..].first_items(recipe_count) {
+  for line in classics.lines()[1..] {
+    if draft.recipes.size >= recipe_count { break }
     cells = line.split('|').map(cell => cell.trim())
     draft.name_uses[cells[0]] = 1
     draft.add(cells[0], arrays.filled_by(role => cells[1 + role]))

@@ -26,7 +26,7 @@ data Invention {
   seed: Int = house_seed,                // chooses the dishes and the vectors
 }
 
-type RecipeCount = Size where it >= 1
+type RecipeCount = Int where it >= 1
 
 Command is cli.Cli
 Source is cli.Cli { book as "-b --book FILE" }
