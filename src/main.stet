@@ -38,6 +38,7 @@ table Outcome | exit_code: u8 {
   done        | 0
   unanswered  | 1
   failed      | 2
+  cut_off     | 141  // The reader has gone, as after `| head`.
 }
 
 fn main() -> u8 {
@@ -45,6 +46,7 @@ fn main() -> u8 {
   outcome = run(command) catch e {
     match e {
       BadBook(bad) => Log.line("oracle: {bad.file}: {bad.reason.message}")
+      io.Error { reason: :closed, .. } => return Outcome.cut_off.exit_code
       io.Error(error) => Log.line("oracle: {error}")
     }
 

@@ -79,3 +79,11 @@ test "two commands at once act as if one ran after the other" with scenarios {
   other = each("invent book -n 4", "list -b book")
   with_book(() => check_concurrent("invent book -n 3", other))
 }
+
+test "a reader that goes away ends the program quietly" with scenarios {
+  with_book(() => {
+    session = start_command(each("ask -b book what is like trifle", "list -b book"))
+    session.close_output()
+    expect session.wait_for_exit(1m) == 141 and session.stderr() == ""
+  })
+}
