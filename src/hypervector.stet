@@ -1,4 +1,6 @@
 // Vectors of ten thousand bits, and what can be done with them a word at a time.
+part hypervector_proofs
+
 import arrays
 import random
 
@@ -16,6 +18,8 @@ pub type Distance = Int where 0 <= it <= dimensions
 
 // Bit i is bit `i % 64` of word `i / 64`. The padding is always zero, so it adds to no distance.
 pub type Vector { words: [u64; word_count] }
+  claim @words[full_words] <= last_word_mask
+  claim every w in full_words + 1..word_count { @words[w] == 0 }
 
 pub fn Vector.zero() -> Vector { Vector { words: [0; word_count] } }
 
@@ -46,6 +50,8 @@ pub fn Vector.bit(self, i: Int) -> Bool {
 // Binds two vectors by XOR. Binding the result to either of them gives back the other, so this also
 // unbinds.
 pub inline fn bind(a: Vector, b: Vector) -> Vector {
+  claim every i in 0..10_000 { result.bit(i) == (a.bit(i) != b.bit(i)) }
+
   var words = [u64(0); word_count]
   for w in 0..word_count { words[w] = a.words[w] ^ b.words[w] }
   Vector { words }
@@ -54,17 +60,29 @@ pub inline fn bind(a: Vector, b: Vector) -> Vector {
 // Returns the Hamming distance: the number of bits in which the two differ. It's inline so that it
 // gets the vector instructions of the `simd` function that calls it.
 pub inline fn distance(a: Vector, b: Vector) -> Distance {
+  claim result == differing_bits(a, b, 10_000)
+
   // A lane counts at most 64 bits in each row, so it never wraps.
   var lanes = [u64(0); row_words]
   for row in 0..word_count / row_words {
+    invariant lanes.sum() == differing_in_words(a, b, row * row_words)
+
     for lane in 0..row_words {
+      invariant lanes.sum() == differing_in_words(a, b, row * row_words + lane)
+
       w = row * row_words + lane
       lanes[lane] +%= u64((a.words[w] ^ b.words[w]).count_ones())
     }
   }
 
   var total = u64(0)
-  for count in lanes { total +%= count }
+  for lane, count in lanes {
+    invariant total == lanes[..lane].sum()
+
+    total +%= count
+  }
+
+  proof words_count_their_bits(a, b, word_count)
   Int(total)
 }
 
@@ -75,12 +93,21 @@ pub inline fn distance(a: Vector, b: Vector) -> Distance {
 // number.
 pub simd fn bundle(voters: [Vector], tiebreak: Vector) -> Vector {
   require voters.size <= max_voters
+  claim every i in 0..10_000 { result.bit(i) == plain_vote(voters, tiebreak, i) }
 
   var words = [u64(0); word_count]
   for row in 0..word_count / row_words {
+    invariant every w in 0..row * row_words { words[w] == voted_word(voters, tiebreak, w) }
+
     start = row * row_words
     var seats = [[u64(0); row_words]; max_voters]
     for seat in 0..max_voters {
+      invariant every filled in 0..seat {
+        every lane in 0..row_words {
+          seats[filled][lane] == ballots(voters, tiebreak, filled, start + lane)
+        }
+      }
+
       if seat < voters.size {
         for lane in 0..row_words { seats[seat][lane] = voters[seat].words[start + lane] }
       } else {
@@ -90,8 +117,17 @@ pub simd fn bundle(voters: [Vector], tiebreak: Vector) -> Vector {
     }
 
     for lane in 0..row_words {
+      invariant every w in 0..start + lane { words[w] == voted_word(voters, tiebreak, w) }
+
       words[start + lane] = majority_of_seven(arrays.map(seats, seated => seated[lane]))
     }
+  }
+
+  proof padding_stays_zero(voters, tiebreak)
+  prove every i in 0..10_000 {
+    has_bit(words[i / 64], i % 64) == plain_vote(voters, tiebreak, i)
+  } by {
+    words_vote_as_bits_do(voters, tiebreak, i)
   }
 
   Vector { words }
