@@ -21,6 +21,8 @@ pub table Unreadable | message: LogLine {
 }
 
 pub fn encode(book: Cookbook) -> List<u8> {
+  claim decode(result) == book
+
   body = bytes.encode(book)
   var file = copy signature.bytes
   file.put_le32(crc.crc32(0, body))

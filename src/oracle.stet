@@ -53,6 +53,8 @@ pub data Analogy { role: Match, stand_ins: List<Match> }
 
 // An ingredient is no surer than the role that led to it, so it's judged by the weaker of the two.
 pub fn Analogy.weakest_step(self, stand_in: Match) -> Match {
+  claim result.is_doubtful() == (@role.is_doubtful() or stand_in.is_doubtful())
+
   if @role.distance > stand_in.distance { @role } else { stand_in }
 }
 
@@ -66,6 +68,8 @@ pub fn Oracle.analogy(self, ingredient: Size, source: Size, target: Size, count:
 
 // Returns the `count` other dishes that are nearest to this one.
 pub fn Oracle.similar(self, dish: Size, count: Size) -> List<Match> {
+  claim every other in result { other.index != dish }
+
   var found = nearest(@dishes[dish], @dishes, count + 1)
   found.retain(other => other.index != dish)
   found.truncate(count)
