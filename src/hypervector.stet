@@ -97,8 +97,6 @@ pub simd fn bundle(voters: [Vector], tiebreak: Vector) -> Vector {
 
   var words = [u64(0); word_count]
   for row in 0..word_count / row_words {
-    invariant every w in 0..row * row_words { words[w] == voted_word(voters, tiebreak, w) }
-
     start = row * row_words
     var seats = [[u64(0); row_words]; max_voters]
     for seat in 0..max_voters {

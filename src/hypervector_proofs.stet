@@ -12,6 +12,7 @@ pub spec fn differing_bits(a: Vector, b: Vector, n: Int) -> Int {
   }
 }
 
+// Counts the votes for bit i, and only looks at the tiebreak if they're level.
 pub spec fn plain_vote(voters: [Vector], tiebreak: Vector, i: Int) -> Bool {
   require 0 <= i < 10_000
 
@@ -40,6 +41,7 @@ spec fn differing_in_words(a: Vector, b: Vector, n: Int) -> Int {
   differing_in_words(a, b, n - 1) + (a.words[n - 1] ^ b.words[n - 1]).count_ones()
 }
 
+// Counting the ones in part of a word is the same as comparing those bits one at a time.
 proof fn word_counts_its_bits(a: Vector, b: Vector, w: Int, n: Int) {
   require 0 <= w < word_count, 0 <= n <= 64, 64 * w + n <= 10_000
   claim differing_bits(a, b, 64 * w + n)
@@ -51,6 +53,7 @@ proof fn word_counts_its_bits(a: Vector, b: Vector, w: Int, n: Int) {
   }
 }
 
+// The words past bit 10,000 add nothing, because their padding is zero.
 proof fn words_count_their_bits(a: Vector, b: Vector, n: Int) {
   require 0 <= n <= word_count
   claim differing_in_words(a, b, n) == differing_bits(a, b, min(64 * n, 10_000))
@@ -70,6 +73,7 @@ spec fn ballots(voters: [Vector], tiebreak: Vector, seat: Int, w: Int) -> u64 {
   tiebreak.words[w] ^ if seat % 2 == 0 { u64(0) } else { ~u64(0) }
 }
 
+// What `bundle` works out for word `w`.
 spec fn voted_word(voters: [Vector], tiebreak: Vector, w: Int) -> u64 {
   require 0 <= w < word_count
 
@@ -84,12 +88,11 @@ spec fn voted_word(voters: [Vector], tiebreak: Vector, w: Int) -> u64 {
   ])
 }
 
+// At most three spare seats hold the tiebreak's opposite, so they can't set a padding bit.
 proof fn padding_stays_zero(voters: [Vector], tiebreak: Vector) {
   require voters.size <= max_voters
-  claim voted_word(voters, tiebreak, full_words) <= last_word_mask by { cases voters.size }
-  claim every w in full_words + 1..word_count { voted_word(voters, tiebreak, w) == 0 } by {
-    cases voters.size
-  }
+  claim voted_word(voters, tiebreak, full_words) <= last_word_mask
+  claim every w in full_words + 1..word_count { voted_word(voters, tiebreak, w) == 0 }
 }
 
 spec fn bit_of(word: u64, k: Int) -> Int { Int(has_bit(word, k)) }
@@ -107,6 +110,7 @@ proof fn adders_count_to_four(a: u64, b: u64, c: u64, d: u64, e: u64, f: u64, g:
         + bit_of(g, k)) by bits
 }
 
+// Counts the votes for bit i in the first `seats` seats, spare ones included.
 spec fn ayes_among(voters: [Vector], tiebreak: Vector, seats: Int, i: Int) -> Int {
   require 0 <= seats, 0 <= i < 10_000
 
@@ -122,6 +126,7 @@ proof fn voters_are_counted(voters: [Vector], tiebreak: Vector, seats: Int, i: I
   if seats > 0 { voters_are_counted(voters, tiebreak, seats - 1, i) }
 }
 
+// The even spare seats vote aye if the tiebreak's bit is set, and the odd ones if it isn't.
 proof fn spare_seats_alternate(voters: [Vector], tiebreak: Vector, seats: Int, i: Int) {
   require voters.size <= seats, 0 <= i < 10_000
   claim ayes_among(voters, tiebreak, seats, i) - ayes_among(voters, tiebreak, voters.size, i)
@@ -148,10 +153,6 @@ proof fn words_vote_as_bits_do(voters: [Vector], tiebreak: Vector, i: Int) {
     ballots(voters, tiebreak, 6, i / 64),
     i % 64,
   )
-  prove has_bit(voted_word(voters, tiebreak, i / 64), i % 64)
-      == (ayes_among(voters, tiebreak, 7, i) >= 4) by {
-    unfold ayes_among(voters, tiebreak, 7, i) 8
-  }
 
   voters_are_counted(voters, tiebreak, voters.size, i)
   spare_seats_alternate(voters, tiebreak, max_voters, i)

@@ -76,13 +76,7 @@ simd fn measure(query: Vector, candidates: [Vector], edit distances: [Distance])
     distances[i] == differing_bits(query, candidate, 10_000)
   }
 
-  for i, candidate in candidates {
-    invariant every done in 0..i {
-      distances[done] == differing_bits(query, candidates[done], 10_000)
-    }
-
-    distances[i] = hypervector.distance(query, candidate)
-  }
+  for i, candidate in candidates { distances[i] = hypervector.distance(query, candidate) }
 }
 
 // Keeps a short sorted list, which most distances are turned away from by one comparison.
@@ -107,11 +101,7 @@ fn smallest(distances: [Distance], count: Size) -> List<Match> {
     }
 
     var place = best.size
-    while place > 0 and best[place - 1].distance > distance {
-      invariant every k in place..best.size { best[k].distance > distance }
-
-      place -= 1
-    }
+    while place > 0 and best[place - 1].distance > distance { place -= 1 }
 
     if place < count {
       best.insert(place, Match { index, distance })
