@@ -1,7 +1,6 @@
 // Vectors of ten thousand bits, and what can be done with them a word at a time.
 part hypervector_proofs
 
-import arrays
 import random
 
 pub const dimensions = 10_000
@@ -117,7 +116,15 @@ pub simd fn bundle(voters: [Vector], tiebreak: Vector) -> Vector {
     for lane in 0..row_words {
       invariant every w in 0..start + lane { words[w] == voted_word(voters, tiebreak, w) }
 
-      words[start + lane] = majority_of_seven(arrays.map(seats, seated => seated[lane]))
+      words[start + lane] = majority_of_seven([
+        seats[0][lane],
+        seats[1][lane],
+        seats[2][lane],
+        seats[3][lane],
+        seats[4][lane],
+        seats[5][lane],
+        seats[6][lane],
+      ])
     }
   }
 

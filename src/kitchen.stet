@@ -1,6 +1,5 @@
 // Invents cookbooks. Each opens with the classics, so that there are dishes a cook knows to ask
 // about.
-import arrays
 import random
 import ./cookbook { Cookbook, Name, Recipe, Role, role_count }
 import ./pantry { Kind }
@@ -73,8 +72,10 @@ pub fn invent(seed: Int, recipe_count: Int) -> Cookbook {
   for line in classics.lines()[1..] {
     if draft.recipes.size >= recipe_count { break }
     cells = line.split('|').map(cell => cell.trim())
+    var columns: Columns = [""; role_count]
+    for role, cell in cells[1..] { columns[role] = cell }
     draft.name_uses[cells[0]] = 1
-    draft.add(cells[0], arrays.filled_by(role => cells[1 + role]))
+    draft.add(cells[0], columns)
   }
 
   choices = Kind.all.map(kind => Role.all.map(role => kind.choices(role)))
