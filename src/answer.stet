@@ -1,14 +1,13 @@
 // Puts a question to the oracle, and words its reply.
 import printf
-import spelling
 import ./cookbook { Cookbook, Role }
 import ./oracle { Oracle }
 import ./question
 import ./ranking { Match }
+import ./typos
 
 const stand_ins_shown = 3
 const similar_shown = 5
-const max_slip_bytes = 3  // How much longer or shorter a suggestion may be than what was typed.
 
 pub type Unanswerable =
   | not_understood
@@ -63,9 +62,7 @@ fn find_dish(book: Cookbook, name: Str) -> Size {
 }
 
 fn unknown(kind: NameKind, name: Str, known: [Str]) -> Unanswerable {
-  // Spelling a very long name against every dish would take minutes, so sizes are compared first.
-  close = known.filter(other => (other.size - name.size).abs() <= max_slip_bytes)
-  :unknown(kind, name, spelling.likely_meant(name, close).map(at => "{close[at]}"))
+  :unknown(kind, name, typos.likely_meant(name, known))
 }
 
 fn analogy_reply(sage: Oracle, ingredient: Size, source: Size, target: Size) -> Text {
