@@ -47,18 +47,22 @@ pub fn reply(sage: Oracle, line: Str) -> Text fails Unanswerable {
       analogy_reply(sage, ingredient, source, target)
     }
     :similar(name) => similar_reply(sage, find_dish(sage.book, name))
-    :recipe(name) => "{sage.book.describe(sage.book.recipes[find_dish(sage.book, name)])}\n"
+    :recipe(name) => "{sage.book.describe(find_dish(sage.book, name))}\n"
   }
 }
 
 fn find_ingredient(book: Cookbook, name: Str) -> Size {
-  book.ingredients.find_where(known => known == name)
-    else fail unknown(:ingredient, name, book.ingredients.map(known => known[..]))
+  book.heading.ingredients.find_where(known => known == name)
+    else fail unknown(:ingredient, name, book.heading.ingredients.map(known => known[..]))
 }
 
 fn find_dish(book: Cookbook, name: Str) -> Size {
-  book.recipes.find_where(recipe => recipe.name == name)
-    else fail unknown(:dish, name, book.recipes.map(recipe => recipe.name[..]))
+  for dish in 0..book.size {
+    if book.name(dish) == name { return dish }
+  }
+
+  names = List.filled_by(book.size, dish => book.name(dish))
+  fail unknown(:dish, name, names.map(known => known[..]))
 }
 
 fn unknown(kind: NameKind, name: Str, known: [Str]) -> Unanswerable {
@@ -67,13 +71,13 @@ fn unknown(kind: NameKind, name: Str, known: [Str]) -> Unanswerable {
 
 fn analogy_reply(sage: Oracle, ingredient: Size, source: Size, target: Size) -> Text {
   analogy = sage.analogy(ingredient, source, target, stand_ins_shown)
-  asked_name = sage.book.ingredients[ingredient]
-  source_name = sage.book.recipes[source].name
-  target_name = sage.book.recipes[target].name
+  asked_name = sage.book.ingredient(ingredient)
+  source_name = sage.book.name(source)
+  target_name = sage.book.name(target)
   role_name = Role.all[analogy.role.index].name
   best = analogy.stand_ins[0]
   weakest = analogy.weakest_step(best)
-  verdict = "{sage.book.ingredients[best.index]}, {above_chance(weakest)}."
+  verdict = "{sage.book.ingredient(best.index)}, {above_chance(weakest)}."
 
   var text = if not weakest.is_doubtful() {
     "In {target_name}, the part of {asked_name} is played by {verdict}\n"
@@ -88,17 +92,17 @@ fn analogy_reply(sage: Oracle, ingredient: Size, source: Size, target: Size) -> 
   text.add("  The {role_name} in {target_name}:\n")
   for stand_in in analogy.stand_ins {
     is_doubtful = analogy.weakest_step(stand_in).is_doubtful()
-    text.add(row(sage.book.ingredients[stand_in.index], stand_in, is_doubtful))
+    text.add(row(sage.book.ingredient(stand_in.index), stand_in, is_doubtful))
   }
 
   text
 }
 
 fn similar_reply(sage: Oracle, dish: Size) -> Text {
-  name = sage.book.recipes[dish].name
+  name = sage.book.name(dish)
   found = sage.similar(dish, similar_shown)
   best = found.first() else return "The cookbook has no dish but {name}.\n"
-  verdict = "{sage.book.recipes[best.index].name}, {above_chance(best)}."
+  verdict = "{sage.book.name(best.index)}, {above_chance(best)}."
 
   var text = if best.is_doubtful() {
     "Doubtful: I find nothing much like {name}. My guess is {verdict}\n"
@@ -107,7 +111,7 @@ fn similar_reply(sage: Oracle, dish: Size) -> Text {
   }
 
   for other in found {
-    text.add(row(sage.book.recipes[other.index].name, other, other.is_doubtful()))
+    text.add(row(sage.book.name(other.index), other, other.is_doubtful()))
   }
 
   text

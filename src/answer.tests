@@ -77,6 +77,7 @@ test "a question that can't be answered says why" {
   expect ask("basil is to gravel as what is to dal") fails :unknown(:dish, "gravel", none)
 
   book = kitchen.invent(1, 2)
-  stocked = Oracle(Cookbook { ..book, ingredients: book.ingredients + ["tripe"] })
+  heading = cookbook.Heading { ..book.heading, ingredients: book.heading.ingredients + ["tripe"] }
+  stocked = Oracle(Cookbook.of(heading, book.cells) else panic("no recipe has changed"))
   expect reply(stocked, "what plays tripe's part in a trifle") fails :unused("tripe")
 }

@@ -2,13 +2,18 @@
 //
 //   8 bytes   "COOKBOOK"
 //   4 bytes   the CRC-32 of the rest, lowest byte first
-//   the rest  the seed, the ingredients and the recipes, as std/bytes writes them
+//   a layout  the heading and the width of a cell, as std/bytes writes them
+//   the rest  the recipes' cells, just as they're held in memory
+//
+// The first release wrote a Longhand after the checksum, and such a file still opens.
 //
 // The vectors aren't saved. They follow from the seed and the recipes, and are quicker to work out
-// again than their 64 MB would be to read.
-import bytes
+// again than to read.
+import bytes { Bytes }
 import crc
-import ./cookbook { Cookbook }
+import ./cookbook { Cookbook, Heading }
+import ./longhand { Longhand }
+import ./numbers { Numbers, Width }
 
 const signature = "COOKBOOK"
 const checksum_at = signature.size
@@ -20,20 +25,32 @@ pub table Unreadable | message: LogLine {
   invalid            | "this cookbook has something in it that this version can't read"
 }
 
-pub fn encode(book: Cookbook) -> List<u8> {
-  claim decode(result) == book
+data Layout { heading: Heading, cell_width: Width }
 
-  body = bytes.encode(book)
+Layout is Bytes { is_saved = true }
+
+// Returns all that comes before `book.cells.bytes` in the file, so that those needn't be copied.
+pub fn preamble(book: Cookbook) -> List<u8> {
+  tested claim decode(result + book.cells.bytes) == book
+
+  layout = bytes.encode(Layout { heading: book.heading, cell_width: book.cells.width })
   var file = copy signature.bytes
-  file.put_le32(crc.crc32(0, body))
-  file.extend(body)
+  file.put_le32(crc.crc32(crc.crc32(0, layout), book.cells.bytes))
+  file.extend(layout)
   file
 }
 
-pub fn decode(file: [u8]) -> Cookbook fails Unreadable {
+// The file's memory goes on to hold the recipes.
+pub fn decode(take file: List<u8>) -> Cookbook fails Unreadable {
   if not file.starts_with(signature) { fail :foreign }
   checksum = file.le32(checksum_at) else fail :damaged
-  body = file[header_size..]
-  if crc.crc32(0, body) != checksum { fail :damaged }
-  bytes.try_decode<Cookbook>(body) else fail :invalid
+  if crc.crc32(0, file[header_size..]) != checksum { fail :damaged }
+
+  var at = header_size
+  layout = bytes.try_decode_at<Layout>(file, edit at)
+    else return (bytes.try_decode<Longhand>(file[header_size..]) else fail :invalid).compact()
+
+  file.remove_range(0, at)
+  cells = Numbers.of(layout.cell_width, file) else fail :invalid
+  Cookbook.of(layout.heading, cells) else fail :invalid
 }

@@ -1,4 +1,7 @@
+import codec
 import ./kitchen
+
+fn encode(book: Cookbook) -> List<u8> { preamble(book) + book.cells.bytes }
 
 test "a cookbook reads back as it was saved" (seed: Int, count: u8) {
   book = kitchen.invent(seed, count)
@@ -40,4 +43,53 @@ test "a right checksum doesn't let in an impossible cookbook" {
   expect refusal(forge("bread", 0)) is none
   expect refusal(forge("bread", 1)) == :invalid
   expect refusal(forge("bread\u{1b}[2J", 0)) == :invalid
+}
+
+test "nor does it let in cells that don't fit their heading" {
+  file = encode(kitchen.invent(1, 2))
+  body = file[header_size..]
+  for changed in [body + [0], copy body[..body.size - 1], body + List.filled(10, 255)] {
+    expect refusal(concat([signature, crc.crc32(0, changed).le_bytes(), changed])) == :invalid
+  }
+}
+
+// The first release wrote this for `invent --recipes 2`.
+const first_release_file = """
+  434f4f4b424f4f4b187fca0383e19cbcdbe9ec6b4b70697a7a6120646f7567684a6d6f7a7a6172656c6c614c746f6d61
+  746f207361756365476f726567616e6f45626173696c4673706f6e676549726173706265727279476375737461726447
+  76616e696c6c614673686572727947616c6d6f6e6473a202df306bfa506d6172676865726974612070697a7a61670001
+  0203e0e00446747269666c65670506070809e00a01
+  """
+
+test "a file from the first release still opens" {
+  book = decode(codec.from_hex(first_release_file.replace("\n", "")) else panic("it's hex"))
+  expected = kitchen.invent(1, 2)
+  expect book.size == 2 and book.heading.seed == 1
+  expect book.heading.ingredients == expected.heading.ingredients
+  for dish in 0..2 { expect book.describe(dish) == expected.describe(dish) }
+}
+
+test "any longhand cookbook opens with its own names and casts, and can be saved again" (
+  seed: Int,
+  rows: List<[u16?; 7]>,
+) {
+  ingredients: List<cookbook.Name> = List.filled_by(300, id => "ingredient {id}")
+  var recipes = List<longhand.Recipe>()
+  for dish, row in rows {
+    var cast: cookbook.Cast = [none; 7]
+    for role, part in row { cast[role] = part.map(id => Size(id % 300)) }
+    recipes.push(longhand.Recipe { name: "dish {dish % 5}", cast })
+  }
+
+  body = bytes.encode(Longhand { seed, ingredients, recipes })
+  book = decode(concat([signature, crc.crc32(0, body).le_bytes(), body]))
+  expect book.size == recipes.size and decode(encode(book)) == book
+  for dish, recipe in recipes {
+    expect book.name(dish) == recipe.name and book.cast(dish) == recipe.cast
+  }
+}
+
+test "a cookbook with wide cells reads back" {
+  book = kitchen.invent(1, 300)
+  expect book.cells.width == 2 and decode(encode(book)) == book
 }

@@ -1,5 +1,6 @@
-// A cookbook as it's written: names, and which ingredient plays which role in each dish.
-import bytes { Bytes }
+// A cookbook: which ingredient plays which role in each dish, and what the dish is called. A recipe
+// is ten small numbers, so it usually takes ten bytes.
+import ./numbers { Numbers }
 
 // A saved cookbook depends on the order of these.
 pub type Role = base | star | sauce | seasoning | tang | crunch | garnish
@@ -9,33 +10,137 @@ pub const role_count = Role.all.size
 // Names are printed as they are, so they can't hold anything that a terminal would act on.
 pub type Name = Text where not it.is_empty() and it.bytes.all(byte => ' ' <= byte <= '~')
 
-// For each role in order, the ingredient that plays it, as a position in `Cookbook.ingredients`.
+// For each role in order, the ingredient that plays it, as a position in `Heading.ingredients`.
 pub type Cast = [Size?; role_count]
 
-pub data Recipe { name: Name, cast: Cast }
+// For each role in order, the ingredients that ever play it.
+pub type Shelves = [List<Size>; role_count]
 
-// `seed` chooses the vectors that stand for the roles and the ingredients.
-pub data Cookbook { seed: Int, ingredients: List<Name>, recipes: List<Recipe> }
-  where recipes.all(
-    recipe => recipe.cast.all(part => part is not some(id) or id < ingredients.size)
-  )
+// For each role in order, a place on its shelf, counting from 1, or 0 if the dish lacks the role.
+pub type Picks = [Size; role_count]
 
-pub Cookbook is Bytes { is_saved = true }
+// What the recipes refer to. `seed` chooses the vectors that stand for the roles and ingredients.
+pub data Heading { seed: Int, ingredients: List<Name>, shelves: Shelves, stems: List<Name> }
 
-// Returns a line such as "pesto: basil (base), parmesan (star)".
-pub fn Cookbook.describe(self, recipe: Recipe) -> Text {
-  parts = Role.all.filter_map(role => "{@ingredients[try recipe.cast[Int(role)]]} ({role.name})")
-  "{recipe.name}: {parts.join(", ")}"
+// The name "plum and ginger crumble with mint no. 2" has the stem "crumble" and the number 2. It
+// mentions the ingredients in the first three of `mentioned_roles`. A number under 2 isn't shown.
+pub data Recipe { picks: Picks, stem: Size, mentions: Size, number: Size }
+
+pub const mentioned_roles = [Role.star, :seasoning, :garnish, :crunch, :sauce, :tang]
+pub const roles_before_stem = 2
+
+// A saved cookbook depends on the order of a recipe's cells.
+const stem_cell = role_count
+pub const mentions_cell = role_count + 1
+pub const number_cell = role_count + 2
+pub const cells_per_recipe = role_count + 3
+
+pub inline fn Recipe.cells(self) -> [Size; cells_per_recipe] {
+  var cells: [Size; cells_per_recipe] = [0; cells_per_recipe]
+  for role in 0..role_count { cells[role] = @picks[role] }
+  cells[stem_cell] = @stem
+  cells[mentions_cell] = @mentions
+  cells[number_cell] = @number
+  cells
 }
 
-pub fn Recipe.has(self, ingredient: Size) -> Bool { @cast.any(part => part == ingredient) }
+pub inline fn Recipe.at(cells: Numbers, dish: Size) -> Recipe {
+  row = cells.run<cells_per_recipe>(dish * cells_per_recipe)
+  var picks: Picks = [0; role_count]
+  for role in 0..role_count { picks[role] = row[role] }
+  Recipe { picks, stem: row[stem_cell], mentions: row[mentions_cell], number: row[number_cell] }
+}
+
+// `size` is the number of recipes.
+pub type Cookbook {
+  pub readonly heading: Heading,
+  pub readonly cells: Numbers,
+  pub readonly size: Size,
+}
+  claim @size == @cells.count() / cells_per_recipe and is_consistent(@heading, @cells)
+
+pub fn Cookbook.of(take heading: Heading, take cells: Numbers) -> Cookbook? {
+  if not is_consistent(heading, cells) { return none }
+  size = cells.count() / cells_per_recipe
+  Cookbook { heading, cells, size }
+}
+
+// Whether the cells make whole recipes, and nothing refers to what isn't there.
+fn is_consistent(heading: Heading, cells: Numbers) -> Bool {
+  if heading.shelves.any(shelf => shelf.any(id => id >= heading.ingredients.size)) { return false }
+  if cells.count() % cells_per_recipe != 0 { return false }
+
+  for dish in 0..cells.count() / cells_per_recipe {
+    recipe = Recipe.at(cells, dish)
+    if recipe.stem >= heading.stems.size or recipe.mentions > mentioned_roles.size { return false }
+    for role in 0..role_count {
+      if recipe.picks[role] > heading.shelves[role].size { return false }
+    }
+  }
+
+  true
+}
+
+pub inline fn Cookbook.recipe(self, dish: Size) -> Recipe { Recipe.at(@cells, dish) }
+
+pub fn Cookbook.ingredient(self, id: Size) -> Str { @heading.ingredients[id] }
+
+pub inline fn Cookbook.cast(self, dish: Size) -> Cast {
+  var cast: Cast = [none; role_count]
+  for role, pick in @recipe(dish).picks {
+    if pick > 0 { cast[role] = @heading.shelves[role][pick - 1] }
+  }
+
+  cast
+}
+
+pub fn Cookbook.name(self, dish: Size) -> Text {
+  recipe = @recipe(dish)
+  cast = @cast(dish)
+  mentioned = mentioned_roles[..recipe.mentions]
+
+  var name = ""
+  for place, role in mentioned.first_items(roles_before_stem) {
+    id = cast[Int(role)] else continue
+    name.add("{if place == 0 { "" } else { "and " }}{@ingredient(id)} ")
+  }
+
+  name.add(@heading.stems[recipe.stem])
+
+  var joiner: Str = "with"
+  for place in roles_before_stem..mentioned.size {
+    id = cast[Int(mentioned[place])] else continue
+    name.add(" {joiner} {@ingredient(id)}")
+    joiner = "and"
+  }
+
+  if recipe.number > 1 { name.add(" no. {recipe.number}") }
+  name
+}
+
+// Returns a line such as "pesto: basil (base), parmesan (star)".
+pub fn Cookbook.describe(self, dish: Size) -> Text {
+  var line = @name(dish), separator: Str = ""
+  line.add(": ")
+  for role, part in @cast(dish) {
+    id = part else continue
+    line.add("{separator}{@ingredient(id)} ({Role.all[role].name})")
+    separator = ", "
+  }
+
+  line
+}
+
+fn Cookbook.has(self, dish: Size, ingredient: Size) -> Bool {
+  @cast(dish).any(part => part == ingredient)
+}
 
 // Returns the first dish that uses an ingredient. That's only `avoiding` if no other does, since
 // comparing a dish with itself tells a cook nothing.
 pub fn Cookbook.dish_using(self, ingredient: Size, avoiding: Size) -> Size? {
-  for dish, recipe in @recipes {
-    if dish != avoiding and recipe.has(ingredient) { return dish }
+  for dish in 0..@size {
+    if dish != avoiding and @has(dish, ingredient) { return dish }
   }
 
-  if @recipes[avoiding].has(ingredient) { avoiding } else { none }
+  if @has(avoiding, ingredient) { avoiding } else { none }
 }

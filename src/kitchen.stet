@@ -1,7 +1,8 @@
 // Invents cookbooks. Each opens with the classics, so that there are dishes a cook knows to ask
 // about.
 import random
-import ./cookbook { Cookbook, Name, Recipe, Role, role_count }
+import ./cookbook { Cookbook, Name, Role, role_count }
+import ./longhand { Longhand, Recipe }
 import ./pantry { Kind }
 
 // After a heading, each line has a dish's name and a column for each role.
@@ -86,5 +87,5 @@ pub fn invent(seed: Int, recipe_count: Int) -> Cookbook {
     draft.add(draft.choose_name(kind, columns), columns)
   }
 
-  Cookbook { seed, ingredients: draft.ingredient_ids.keys(), recipes: take draft.recipes }
+  Longhand { seed, ingredients: draft.ingredient_ids.keys(), recipes: take draft.recipes }.compact()
 }

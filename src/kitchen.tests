@@ -1,6 +1,8 @@
+fn lines(book: Cookbook) -> List<Text> { List.filled_by(book.size, dish => book.describe(dish)) }
+
 test "a cookbook opens with the classics" {
   book = invent(1, 2)
-  expect book.recipes.map(recipe => book.describe(recipe)) == [
+  expect lines(book) == [
     "margherita pizza: pizza dough (base), mozzarella (star), tomato sauce (sauce), "
       + "oregano (seasoning), basil (garnish)",
     "trifle: sponge (base), raspberry (star), custard (sauce), vanilla (seasoning), "
@@ -14,21 +16,21 @@ test "the columns of the classics are the roles, in order" {
 }
 
 test "a cookbook has as many recipes as were asked for" (seed: Int, count: u8) {
-  expect invent(seed, count).recipes.size == count
+  expect invent(seed, count).size == count
 }
 
 test "every dish has its own name, and a handful of different ingredients" {
   book = invent(1, 3000)
-  expect Set.of(book.recipes.map(recipe => recipe.name)).size == 3000
-  for recipe in book.recipes {
-    ingredients = recipe.cast.filter_map(part => part)
+  expect Set.of(List.filled_by(3000, dish => book.name(dish))).size == 3000
+  for dish in 0..book.size {
+    ingredients = book.cast(dish).filter_map(part => part)
     expect ingredients.size >= 4 and Set.of(ingredients).size == ingredients.size
   }
 }
 
 test "the seed chooses the dishes" {
-  expect invent(1, 40).recipes == invent(1, 60).recipes[..40]
-  expect invent(1, 40).recipes != invent(2, 40).recipes
+  expect lines(invent(1, 40)) == lines(invent(1, 60))[..40]
+  expect lines(invent(1, 40)) != lines(invent(2, 40))
 }
 
 test "a name grows until it's new, and then is numbered" {

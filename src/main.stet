@@ -75,14 +75,18 @@ fn open_book(source: Source) -> Cookbook {
 
 fn invent(path: Path, invention: Invention) -> Outcome {
   book = kitchen.invent(invention.seed, invention.recipes)
-  io.save(path, book_file.encode(book))
-  recipes = book.recipes.size.with_noun("recipe", "recipes")
-  Console.print("Saved {recipes} made from {book.ingredients.size} ingredients.")
+  io.save_with(path, add => {
+    add(book_file.preamble(book))
+    add(book.cells.bytes)
+  })
+
+  recipes = book.size.with_noun("recipe", "recipes")
+  Console.print("Saved {recipes} made from {book.heading.ingredients.size} ingredients.")
   :done
 }
 
 fn list(book: Cookbook) -> Outcome {
-  for recipe in book.recipes { Console.print(book.describe(recipe)) }
+  for dish in 0..book.size { Console.print(book.describe(dish)) }
   :done
 }
 
@@ -117,6 +121,6 @@ fn converse(sage: Oracle) -> Outcome {
 }
 
 fn greeting(book: Cookbook) -> Text {
-  count = book.recipes.size.with_noun("dish", "dishes")
+  count = book.size.with_noun("dish", "dishes")
   "I know {count}. Ask in one of these ways, or press Ctrl-D to leave:\n{answer.example_lines()}\n"
 }

@@ -14,10 +14,9 @@ fn with_book(scene: fn()) {
 
 test "a saved cookbook gives the answers of one that was never saved" with scenarios {
   unsaved = Oracle(kitchen.invent(7, 30))
-  questions = unsaved.book.recipes.flat_map(recipe => [
-    "What plays basil's part in {recipe.name}?",
-    "What is like {recipe.name}?",
-  ])
+  questions = List
+    .filled_by(30, dish => unsaved.book.name(dish))
+    .flat_map(name => ["What plays basil's part in {name}?", "What is like {name}?"])
 
   expected = questions.map(line => answer.reply(unsaved, line)).join("")
   with_book(() => {

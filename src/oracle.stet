@@ -4,7 +4,7 @@ import ./cookbook { Cast, Cookbook, role_count }
 import ./hypervector { Vector, bind }
 import ./ranking { Match, nearest }
 
-// The lists of vectors are in the order of `Role.all`, `book.ingredients` and `book.recipes`.
+// The lists of vectors are in the order of `Role.all`, the book's ingredients and its dishes.
 pub type Oracle {
   pub readonly book: Cookbook,
   roles: List<Vector>,
@@ -15,11 +15,13 @@ pub type Oracle {
 // Roles and then ingredients take the seed's vectors from 0 up, and tiebreaks take those below 0.
 // Changing that would change the answers from every saved cookbook.
 pub fn Oracle.new(take book: Cookbook) -> Oracle {
-  roles = List.filled_by(role_count, role => Vector.random(book.seed, role))
-  ingredients =
-    List.filled_by(book.ingredients.size, id => Vector.random(book.seed, role_count + id))
-  dishes = parallel.map(book.recipes, recipe => {
-    encode(recipe.cast, roles, ingredients, tiebreak_for(book.seed, recipe.cast))
+  roles = List.filled_by(role_count, role => Vector.random(book.heading.seed, role))
+  ingredients = List.filled_by(
+    book.heading.ingredients.size,
+    id => Vector.random(book.heading.seed, role_count + id),
+  )
+  dishes = parallel.filled_by(book.size, dish => {
+    encode(book.cast(dish), roles, ingredients, tiebreak_for(book.heading.seed, book.cast(dish)))
   })
 
   Oracle { book, roles, ingredients, dishes }

@@ -1,5 +1,5 @@
-import ./cookbook { Recipe }
 import ./kitchen
+import ./longhand { Longhand, Recipe }
 import ./plain
 
 // Makes a book of dishes whose roles are filled in order, from 200 ingredients.
@@ -10,19 +10,20 @@ fn oracle_of(seed: Int, dishes: [List<Size>]) -> Oracle {
     Recipe { name: "dish", cast }
   })
 
-  Oracle(Cookbook { seed, ingredients: List.filled_by(200, id => "ingredient {id}"), recipes })
+  ingredients: List<cookbook.Name> = List.filled_by(200, id => "ingredient {id}")
+  Oracle(Longhand { seed, ingredients, recipes }.compact())
 }
 
 test "each dish is the plain vote of its plainly bound pairs" {
   oracle = Oracle(kitchen.invent(1, 24))
-  for dish, recipe in oracle.book.recipes {
+  for dish in 0..oracle.book.size {
     var pairs = List<List<Bool>>()
-    for role, part in recipe.cast {
+    for role, part in oracle.book.cast(dish) {
       id = part else continue
       pairs.push(plain.bind(plain.bits(oracle.roles[role]), plain.bits(oracle.ingredients[id])))
     }
 
-    tiebreak = plain.bits(tiebreak_for(1, recipe.cast))
+    tiebreak = plain.bits(tiebreak_for(1, oracle.book.cast(dish)))
     expect plain.bits(oracle.dishes[dish]) == plain.bundle(pairs, tiebreak)
   }
 }
@@ -34,12 +35,12 @@ test "an analogy gives what the recipes say, and is doubtful just when they say 
   target: u8,
 ) {
   oracle = Oracle(kitchen.invent(seed, 40))
-  for role, part in oracle.book.recipes[source % 40].cast {
+  for role, part in oracle.book.cast(source % 40) {
     ingredient = part else continue
     analogy = oracle.analogy(ingredient, source % 40, target % 40, 1)
     best = analogy.stand_ins[0]
     answer: Size? = if analogy.weakest_step(best).is_doubtful() { none } else { best.index }
-    expect analogy.role.index == role and answer == oracle.book.recipes[target % 40].cast[role]
+    expect analogy.role.index == role and answer == oracle.book.cast(target % 40)[role]
   }
 }
 
