@@ -1,5 +1,6 @@
 import codec
 import ./kitchen
+import ./plain_kitchen
 
 fn encode(book: Cookbook) -> List<u8> { preamble(book) + book.cells.bytes }
 
@@ -90,6 +91,6 @@ test "any longhand cookbook opens with its own names and casts, and can be saved
 }
 
 test "a cookbook with wide cells reads back" {
-  book = kitchen.invent(1, 300)
+  book = plain_kitchen.invent(1, 300).compact()
   expect book.cells.width == 2 and decode(encode(book)) == book
 }

@@ -30,7 +30,7 @@ pub const mentioned_roles = [Role.star, :seasoning, :garnish, :crunch, :sauce, :
 pub const roles_before_stem = 2
 
 // A saved cookbook depends on the order of a recipe's cells.
-const stem_cell = role_count
+pub const stem_cell = role_count
 pub const mentions_cell = role_count + 1
 pub const number_cell = role_count + 2
 pub const cells_per_recipe = role_count + 3

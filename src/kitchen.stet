@@ -1,91 +1,152 @@
 // Invents cookbooks. Each opens with the classics, so that there are dishes a cook knows to ask
 // about.
+import hint
 import random
-import ./cookbook { Cookbook, Name, Role, role_count }
-import ./longhand { Longhand, Recipe }
+import ./cookbook { Cookbook, Heading, Name, Picks, Recipe, Role, Shelves, role_count }
+import ./naming
+import ./numbers { Numbers }
 import ./pantry { Kind }
 
 // After a heading, each line has a dish's name and a column for each role.
 const classics: Str = embed "classics.txt"
 
-// For each role in order, the name of the ingredient that plays it, or "" if none does.
-type Columns = [Str; role_count]
+// Every ingredient that a dish could use, after "", which stands for a role that a dish lacks.
+const stock: List<Text> = list_stock()
 
-// A cookbook that's being written. Ingredients are numbered as they're first used.
-type Draft {
-  ingredient_ids: Map<Name, Size> = Map(),
-  name_uses: Map<Text, Int> = Map(),
-  recipes: List<Recipe> = [],
+// A position in `stock`.
+type Item = u8
+
+// For each role in order, the item that plays it.
+type Items = [Item; role_count]
+
+fn classic_rows() -> List<List<Str>> {
+  classics.lines()[1..].map(line => line.split('|').map(cell => cell.trim()))
 }
 
-fn Draft.add(edit self, name: Str, columns: Columns) {
-  var cast: cookbook.Cast = [none; role_count]
-  for role, ingredient in columns {
-    next_id = @ingredient_ids.size
-    if ingredient != "" {
-      cast[role] = @ingredient_ids.get_or_insert(ingredient, next_id)
+fn list_stock() -> List<Text> {
+  var names = Set<Text>.of([""])
+  for row in classic_rows() {
+    for name in row[1..] { names.add(name) }
+  }
+
+  for kind in Kind.all {
+    for role in Role.all {
+      for name in kind.choices(role) { names.add(name) }
     }
   }
 
-  @recipes.push(Recipe { name, cast })
+  names.keys()
 }
 
-// Reserves a name that no other dish has. It mentions as few ingredients as it can, and is only
-// numbered once they've run out.
-fn Draft.choose_name(edit self, kind: Kind, columns: Columns) -> Text {
-  star = columns[Int(Role.star)]
-  seasoning = columns[Int(Role.seasoning)]
+fn item_called(name: Str) -> Item {
+  Item(stock.find_where(known => known == name) else panic("the stock has every ingredient"))
+}
 
-  var name = "{star} {kind.name}"
-  if @name_uses.has(name) and seasoning != "" { name = "{star} and {seasoning} {kind.name}" }
+data Classic { name: Name, items: Items }
 
-  var joiner = "with"
-  for role in [Role.garnish, :crunch, :sauce, :tang] {
-    if not @name_uses.has(name) { break }
-    if columns[Int(role)] == "" { continue }
-    name.add(" {joiner} {columns[Int(role)]}")
-    joiner = "and"
+const classic_dishes: List<Classic> = classic_rows().map(row => {
+  var items: Items = [0; role_count]
+  for role, name in row[1..] { items[role] = item_called(name) }
+  Classic { name: row[0], items }
+})
+
+// What could play one role in one kind of dish. `places` has, for each item, a bit for its position
+// among the first `size` of `items`, or no bit if it isn't there.
+data Choices { items: [Item; 32], size: Int where 0 <= it <= 32, places: [u32; 256] }
+
+// These are in the order of `Kind.all`, and then of `Role.all`.
+const all_choices: List<Choices> = Kind.all.flat_map(kind => Role.all.map(role => {
+  names = kind.choices(role)
+  var choices = Choices { items: [0; 32], size: names.size, places: [0; 256] }
+  for place, name in names {
+    choices.items[place] = item_called(name)
+    choices.places[item_called(name)] = u32(1) << place
   }
 
-  edit uses = @name_uses.get_or_insert(name, 0)
-  uses += 1
-  if uses == 1 { name } else { "{name} no. {uses}" }
+  choices
+}))
+
+// Draws from among the choices that `items` doesn't have yet.
+inline fn Choices.draw_unused(self, items: Items, edit rng: random.Rng) -> Item {
+  var used = u32(0)
+  for item in items { used |= @places[item] }
+  if used == 0 { return @items[rng.below(@size)] }
+
+  var place = rng.below(@size - used.count_ones())
+  while used != 0 and used.trailing_zeros() <= place {
+    place += 1
+    used &= used - 1
+  }
+
+  @items[place]
 }
+
+const extra_roles = [Role.sauce, :seasoning, :tang, :crunch, :garnish]
 
 // Every dish has a base and a star, and at least two of the other roles. No ingredient is used
-// twice in it. `choices` has the ingredients that could play each role.
-fn draw_columns(choices: [List<Str>], edit rng: random.Rng) -> Columns {
-  extras = Role.all.filter(role => role is not (:base | :star))
-  roles = [Role.base, Role.star] + rng.sample(extras, rng.between(2, extras.size))
+// twice in it.
+inline fn draw_items(choices: [Choices], edit rng: random.Rng) -> Items {
+  // This draws just what `rng.sample` would, without allocating.
+  extra_count = rng.between(2, extra_roles.size)
+  var extras = extra_roles
+  for i in 0..extra_count { extras.swap(i, i + rng.below(extras.size - i)) }
 
-  var columns: Columns = [""; role_count]
-  for role in roles {
-    unused = choices[Int(role)].filter(ingredient => not columns.has(ingredient))
-    columns[Int(role)] = rng.choice(unused) else panic("a shelf has more than a dish can use")
+  var items: Items = [0; role_count]
+  for role in [Role.base, :star] {
+    items[Int(role)] = choices[Int(role)].draw_unused(items, edit rng)
   }
 
-  columns
+  for role in extras[..extra_count] {
+    items[Int(role)] = choices[Int(role)].draw_unused(items, edit rng)
+  }
+
+  items
+}
+
+// A cookbook that's being written. Ingredients are numbered, and put on a role's shelf, as they're
+// first used. `picks` has each item's place on each shelf, or 0 until it has one.
+type Draft {
+  ingredients: List<Name> = [],
+  shelves: Shelves = [[]; role_count],
+  picks: [[u8; 256]; role_count] = [[0; 256]; role_count],
+  cells: Numbers = Numbers.new(),
+}
+
+inline fn Draft.add(edit self, stem: Size, items: Items) {
+  var picks: Picks = [0; role_count]
+  for role, item in items {
+    if @picks[role][item] < min(item, 1) { @shelve(role, item) }
+    picks[role] = @picks[role][item]
+  }
+
+  @cells.extend(Recipe { picks, stem, mentions: 0, number: 1 }.cells())
+}
+
+fn Draft.shelve(edit self, role: Size, item: Item) {
+  hint.no_inline()
+  name: Name = stock[item]
+  @ingredients.push_unique(name)
+  @shelves[role].push(@ingredients.find(name) else panic("it was just added"))
+  @picks[role][item] = u8(@shelves[role].size)
 }
 
 // The same seed always gives the same dishes, in the same order.
 pub fn invent(seed: Int, recipe_count: Int) -> Cookbook {
-  var draft = Draft {}
-  for line in classics.lines()[1..] {
-    if draft.recipes.size >= recipe_count { break }
-    cells = line.split('|').map(cell => cell.trim())
-    var columns: Columns = [""; role_count]
-    for role, cell in cells[1..] { columns[role] = cell }
-    draft.name_uses[cells[0]] = 1
-    draft.add(cells[0], columns)
+  // A kind's stem is its position in `Kind.all`.
+  var stems: List<Name> = Kind.all.map(kind => kind.name), draft = Draft {}
+  for classic in classic_dishes.first_items(recipe_count) {
+    draft.add(stems.size, classic.items)
+    stems.push(classic.name)
   }
 
-  choices = Kind.all.map(kind => Role.all.map(role => kind.choices(role)))
   var rng = random.new(seed)
-  while draft.recipes.size < recipe_count {
-    kind = Kind.all[rng.below(Kind.all.size)]
-    columns = draw_columns(choices[Int(kind)], edit rng)
-    draft.add(draft.choose_name(kind, columns), columns)
+  for _ in classic_dishes.size..recipe_count {
+    kind = rng.below(Kind.all.size)
+    draft.add(kind, draw_items(all_choices.chunk(kind, role_count), edit rng))
   }
 
-  Longhand { seed, ingredients: draft.ingredient_ids.keys(), recipes: take draft.recipes }.compact()
+  Draft { ingredients, shelves, cells, .. } = take draft
+  heading = Heading { seed, ingredients, shelves, stems }
+  named = naming.name_dishes(heading, cells, Kind.all.size)
+  Cookbook.of(heading, named) else panic("every pick was put on its shelf")
 }

@@ -1,3 +1,5 @@
+import ./plain_kitchen
+
 fn lines(book: Cookbook) -> List<Text> { List.filled_by(book.size, dish => book.describe(dish)) }
 
 test "a cookbook opens with the classics" {
@@ -33,15 +35,37 @@ test "the seed chooses the dishes" {
   expect lines(invent(1, 40)) != lines(invent(2, 40))
 }
 
-test "a name grows until it's new, and then is numbered" {
-  var draft = Draft {}
-  columns: Columns = ["oats", "plum", "custard", "ginger", "", "", "mint"]
-  expect List.filled_by(6, _ => draft.choose_name(:crumble, columns)) == [
-    "plum crumble",
-    "plum and ginger crumble",
-    "plum and ginger crumble with mint",
-    "plum and ginger crumble with mint and custard",
-    "plum and ginger crumble with mint and custard no. 2",
-    "plum and ginger crumble with mint and custard no. 3",
-  ]
+fn expect_plain_book(seed: Int, count: Int) {
+  book = invent(seed, count)
+  expected = plain_kitchen.invent(seed, count)
+  expect book.heading.ingredients == expected.ingredients and book.size == expected.recipes.size
+  for dish, recipe in expected.recipes {
+    expect book.name(dish) == recipe.name and book.cast(dish) == recipe.cast
+  }
+}
+
+test "a small cookbook is the plain kitchen's" (seed: Int, count: u8) {
+  expect_plain_book(seed, count)
+}
+
+test "a cookbook with long and numbered names is the plain kitchen's" {
+  set_time_limit(120s)
+  expect_plain_book(2, 12_000)
+}
+
+// Names are compared by what they mention, which is only the same as by their text if this holds.
+test "no two ways of making a name can spell the same one" {
+  for name in stock {
+    expect not name.words().any(word => word is "and" | "with" | "no.")
+  }
+
+  for kind in Kind.all {
+    expect not kind.name.contains(" ")
+    for star in kind.choices(:star) {
+      expect not star.contains(" ")
+      expect not classic_dishes.any(
+        classic => classic.name.starts_with("{star} ") and classic.name.contains(kind.name)
+      )
+    }
+  }
 }

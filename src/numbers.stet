@@ -59,7 +59,17 @@ fn Numbers.widen(edit self) {
 }
 
 pub inline fn Numbers.extend<n>(edit self, run: [Size; n]) {
+  var narrow = [u8(0); n], all_bits = 0
+  for i in 0..n {
+    narrow[i] = u8.wrap(run[i])
+    all_bits |= run[i]
+  }
+
+  if @width == 1 and all_bits <= 255 { @bytes.extend(narrow) } else { @extend_wide(run) }
+}
+
+fn Numbers.extend_wide(edit self, run: [Size]) {
   start = @count()
-  @bytes.grow_by(n * @width, 0)
-  for i in 0..n { @set(start + i, run[i]) }
+  @bytes.grow_by(run.size * @width, 0)
+  for i, number in run { @set_wide(start + i, number) }
 }

@@ -1,0 +1,75 @@
+// Gives each invented dish a name that no other has. It mentions as few ingredients as it can, and
+// is only numbered once they've run out. No name is ever spelled out: a number, its *key*, stands
+// for the ingredients that it mentions.
+import parallel
+import ./cookbook { Heading, Recipe, Role, cells_per_recipe, mentioned_roles, roles_before_stem }
+import ./numbers { Numbers }
+
+// The names that dishes with one stem have taken. Nearly every key that mentions no more than one
+// ingredient after the stem gets used, so each of those has a bit in `short`. `numbered` has the
+// last number given to each name that was needed again.
+type Taken { short: List<u64>, long: Set<Int> = Set(), numbered: Map<Int, Size> = Map() }
+
+// Returns whether the name was free.
+inline fn Taken.reserve(edit self, key: Size) -> Bool {
+  if key / 64 >= @short.size { return @long.add(key) }
+  bit = u64(1) << (key % 64)
+  is_free = @short[key / 64] & bit == 0
+  @short[key / 64] |= bit
+  is_free
+}
+
+// Returns the name's `mentions` and `number`.
+inline fn Taken.choose(edit self, heading: Heading, recipe: Recipe) -> [Size; 2] {
+  var key = 0, scale = 1
+  for place, role in mentioned_roles {
+    shelf = heading.shelves[Int(role)]
+    pick = recipe.picks[Int(role)]
+    if place < roles_before_stem {
+      key += scale * pick
+      scale *= shelf.size + 1
+    } else if pick > 0 {
+      // "With almonds" reads the same whether they're the garnish or the crunch.
+      key += scale * (shelf[pick - 1] + 1)
+      scale *= heading.ingredients.size + 1
+    }
+
+    if pick > 0 and @reserve(key) { return [place + 1, 1] }
+  }
+
+  edit number = @numbered.get_or_insert(key, 1)
+  number += 1
+  [mentioned_roles.size, number]
+}
+
+// Returns the `mentions` and the `number` of each dish with this stem, in the book's order.
+fn choose_names(heading: Heading, cells: Numbers, stem: Size) -> Numbers {
+  short_keys = (heading.shelves[Int(Role.star)].size + 1)
+    * (heading.shelves[Int(Role.seasoning)].size + 1) * (heading.ingredients.size + 1)
+
+  var taken = Taken { short: List.filled(short_keys.ceil_div(64), 0) }, names = Numbers.new()
+  for dish in 0..cells.count() / cells_per_recipe {
+    if cells.run<1>(dish * cells_per_recipe + cookbook.stem_cell)[0] != stem { continue }
+    names.extend(taken.choose(heading, Recipe.at(cells, dish)))
+  }
+
+  names
+}
+
+// Names the dishes whose stems are below `stem_count`, each of which must have a star. Dishes with
+// different stems can't have the same name, so each stem is a job of its own.
+pub fn name_dishes(heading: Heading, take cells: Numbers, stem_count: Size) -> Numbers {
+  names = parallel.filled_by(stem_count, stem => choose_names(heading, cells, stem))
+
+  var named = cells, used = List<Size>.filled(stem_count, 0)
+  for start in 0..named.count() by cells_per_recipe {
+    [stem] = named.run<1>(start + cookbook.stem_cell)
+    if stem >= stem_count { continue }
+    [mentions, number] = names[stem].run<2>(used[stem])
+    used[stem] += 2
+    named.set(start + cookbook.mentions_cell, mentions)
+    named.set(start + cookbook.number_cell, number)
+  }
+
+  named
+}
