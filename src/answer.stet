@@ -1,8 +1,10 @@
-// Puts a question to the oracle, and words its reply.
+// Puts questions to the oracle, and words its replies.
+import parallel
 import printf
 import ./cookbook { Cookbook, Role }
+import ./dish_finder { Lookup }
 import ./oracle { Oracle }
-import ./question
+import ./question { Question }
 import ./ranking { Match }
 import ./typos
 
@@ -31,42 +33,73 @@ pub Unanswerable is Shown {
 
 pub fn example_lines() -> Text { question.examples.map(example => "  {example}").join("\n") }
 
-// Returns the reply to a line, which ends with a newline.
-pub fn reply(sage: Oracle, line: Str) -> Text fails Unanswerable {
-  asked = question.parse(line) else fail :not_understood
-  match asked {
+// An answer ends with a newline.
+pub type Reply = answer(Text) | refusal(Unanswerable)
+
+// What has to be looked for all through the book. That's done once for all the questions in hand.
+type Research { dishes: Map<Text, Lookup>, similar: Map<Size, List<Match>> }
+
+fn Research.new(sage: Oracle, questions: [Question?]) -> Research {
+  var names = List<Str>(), liked = Set<Size>()
+  for asked in questions {
+    match asked {
+      some(:analogy(_, some(source), target)) => names.extend([source[..], target[..]])
+      some(:analogy(_, none, name) | :similar(name) | :recipe(name)) => names.push(name)
+      none => {}
+    }
+  }
+
+  dishes = sage.finder.look_up(sage.book, names)
+  for asked in questions {
+    if asked is some(:similar(name)) and dishes.get(name) is some(:found(dish)) { liked.add(dish) }
+  }
+
+  var similar = Map<Size, List<Match>>()
+  for dish in liked { similar[dish] = sage.similar(dish, similar_shown) }
+  Research { dishes, similar }
+}
+
+fn Research.dish(self, name: Str) -> Size fails Unanswerable {
+  match @dishes.get(name) else panic("every name was looked up") {
+    :found(dish) => dish
+    :missing(likely_meant) => fail :unknown(:dish, name, likely_meant)
+  }
+}
+
+// Returns the reply to each line. No reply depends on what else is asked.
+pub fn replies(sage: Oracle, lines: [Text]) -> List<Reply> {
+  questions = parallel.map(lines, line => question.parse(line))
+  research = Research(sage, questions)
+  parallel.map(questions, asked => {
+    Reply.answer(answer(sage, research, asked)) catch reason { Reply.refusal(reason) }
+  })
+}
+
+fn answer(sage: Oracle, research: Research, asked: Question?) -> Text fails Unanswerable {
+  match asked else fail :not_understood {
     :analogy(ingredient_name, source_name, target_name) => {
       ingredient = find_ingredient(sage.book, ingredient_name)
-      target = find_dish(sage.book, target_name)
+      target = research.dish(target_name)
       source = if source_name is some(name) {
-        find_dish(sage.book, name)
+        research.dish(name)
       } else {
         sage.book.dish_using(ingredient, avoiding: target) else fail :unused(ingredient_name)
       }
 
       analogy_reply(sage, ingredient, source, target)
     }
-    :similar(name) => similar_reply(sage, find_dish(sage.book, name))
-    :recipe(name) => "{sage.book.describe(find_dish(sage.book, name))}\n"
+    :similar(name) => {
+      dish = research.dish(name)
+      similar_reply(sage.book, dish, research.similar.get(dish) else panic("it was searched for"))
+    }
+    :recipe(name) => "{sage.book.describe(research.dish(name))}\n"
   }
 }
 
-fn find_ingredient(book: Cookbook, name: Str) -> Size {
-  book.heading.ingredients.find_where(known => known == name)
-    else fail unknown(:ingredient, name, book.heading.ingredients.map(known => known[..]))
-}
-
-fn find_dish(book: Cookbook, name: Str) -> Size {
-  for dish in 0..book.size {
-    if book.name(dish) == name { return dish }
-  }
-
-  names = List.filled_by(book.size, dish => book.name(dish))
-  fail unknown(:dish, name, names.map(known => known[..]))
-}
-
-fn unknown(kind: NameKind, name: Str, known: [Str]) -> Unanswerable {
-  :unknown(kind, name, typos.likely_meant(name, known))
+fn find_ingredient(book: Cookbook, name: Str) -> Size fails Unanswerable {
+  known = book.heading.ingredients
+  known.find_where(other => other == name)
+    else fail :unknown(:ingredient, name, typos.likely_meant(name, known.map(other => other[..])))
 }
 
 fn analogy_reply(sage: Oracle, ingredient: Size, source: Size, target: Size) -> Text {
@@ -98,11 +131,10 @@ fn analogy_reply(sage: Oracle, ingredient: Size, source: Size, target: Size) -> 
   text
 }
 
-fn similar_reply(sage: Oracle, dish: Size) -> Text {
-  name = sage.book.name(dish)
-  found = sage.similar(dish, similar_shown)
+fn similar_reply(book: Cookbook, dish: Size, found: [Match]) -> Text {
+  name = book.name(dish)
   best = found.first() else return "The cookbook has no dish but {name}.\n"
-  verdict = "{sage.book.name(best.index)}, {above_chance(best)}."
+  verdict = "{book.name(best.index)}, {above_chance(best)}."
 
   var text = if best.is_doubtful() {
     "Doubtful: I find nothing much like {name}. My guess is {verdict}\n"
@@ -111,7 +143,7 @@ fn similar_reply(sage: Oracle, dish: Size) -> Text {
   }
 
   for other in found {
-    text.add(row(sage.book.name(other.index), other, other.is_doubtful()))
+    text.add(row(book.name(other.index), other, other.is_doubtful()))
   }
 
   text

@@ -2,6 +2,13 @@
 // 31.25.
 import ./kitchen
 
+fn reply(sage: Oracle, line: Str) -> Text fails Unanswerable {
+  match replies(sage, [line])[0] {
+    :answer(text) => text
+    :refusal(reason) => fail reason
+  }
+}
+
 fn ask(line: Str, recipe_count: Size = 18) -> Text {
   reply(Oracle(kitchen.invent(1, recipe_count)), line)
 }
@@ -80,4 +87,11 @@ test "a question that can't be answered says why" {
   heading = cookbook.Heading { ..book.heading, ingredients: book.heading.ingredients + ["tripe"] }
   stocked = Oracle(Cookbook.of(heading, book.cells) else panic("no recipe has changed"))
   expect reply(stocked, "what plays tripe's part in a trifle") fails :unused("tripe")
+}
+
+test "questions get the same replies together as they do alone" {
+  sage = Oracle(kitchen.invent(1, 18))
+  lines =
+    question.examples + ["what is like trifel", "what?", "what is like dal"] + question.examples
+  expect replies(sage, lines) == lines.flat_map(line => replies(sage, [line]))
 }

@@ -1,6 +1,7 @@
 // The command line. This is the only module that touches files or the terminal.
 import cli
 import io
+import tasks
 import ./answer
 import ./book_file
 import ./cookbook { Cookbook }
@@ -10,6 +11,13 @@ import ./oracle { Oracle }
 // The house cookbook is the one that's used if none is named.
 const house_seed = 1
 const house_recipes = 50_000
+
+// Questions that arrive together are answered together, up to about this many bytes of them,
+// or as many as come in this time.
+const batch_bytes = 1 << 20
+const batch_time = 20ms
+
+const output_buffer_bytes = 1 << 16
 
 // Answers a cook's questions, such as "What plays basil's part in a trifle?"
 type Command =
@@ -60,7 +68,7 @@ fn run(command: Command) -> Outcome {
   match command {
     :ask(words, source) => {
       sage = Oracle(open_book(source))
-      if words.is_empty() { converse(sage) } else { ask(sage, words.join(" "), "oracle: ") }
+      if words.is_empty() { converse(sage) } else { ask(sage, [words.join(" ")], _ => "oracle: ") }
     }
     :list(source) => list(open_book(source))
     :invent(file, invention) => invent(file.path(), invention)
@@ -90,18 +98,33 @@ fn list(book: Cookbook) -> Outcome {
   :done
 }
 
-// Prints the reply, or says on standard error, after `prefix`, why there's none.
-fn ask(sage: Oracle, line: Str, prefix: Str) -> Outcome {
-  reply = answer.reply(sage, line) catch e {
-    io.print_error("{prefix}{e.text()}")
-    return :unanswered
+// Prints each line's reply, or says on standard error, after its prefix, why there's none.
+fn ask(sage: Oracle, lines: [Text], prefix: fn(Size) -> Text) -> Outcome {
+  var output = "", outcome = Outcome.done
+  for i, reply in answer.replies(sage, lines) {
+    match reply {
+      :answer(text) => {
+        output.add(text)
+        if output.size >= output_buffer_bytes { flush(edit output) }
+      }
+      :refusal(reason) => {
+        flush(edit output)
+        io.print_error("{prefix(i)}{reason.text()}")
+        outcome = :unanswered
+      }
+    }
   }
 
-  io.write_stdout(reply)
-  :done
+  flush(edit output)
+  outcome
 }
 
-// Answers each line of standard input as it comes, and carries on past any that it can't answer.
+fn flush(edit output: Text) {
+  if not output.is_empty() { io.write_stdout(output) }
+  output.clear()
+}
+
+// Answers the lines of standard input as they come, and carries on past any that it can't answer.
 fn converse(sage: Oracle) -> Outcome {
   has_cook = Terminal.is_terminal(:input) and Terminal.is_terminal(:output)
   if has_cook { io.write_stdout(greeting(sage.book)) }
@@ -109,15 +132,59 @@ fn converse(sage: Oracle) -> Outcome {
   var input = io.stdin(), line_number = 0, outcome = Outcome.done
   loop {
     if has_cook { io.write_stdout("\n> ") }
-    line = (input.read_line() else break).utf8_lossy()
-    line_number += 1
-    if line.is_blank() { continue }
-    prefix = if has_cook { "" } else { "oracle: line {line_number}: " }
-    if ask(sage, line, prefix) is :unanswered { outcome = :unanswered }
+    batch = read_batch(edit input, if has_cook { 0 } else { batch_bytes })
+    if batch.is_empty() { break }
+
+    var lines = List<Text>(), line_numbers = List<Int>()
+    for line in take batch {
+      line_number += 1
+      if line.is_blank() { continue }
+      lines.push(line)
+      line_numbers.push(line_number)
+    }
+
+    if ask(sage, lines, i => if has_cook { "" } else { "oracle: line {line_numbers[i]}: " })
+        is :unanswered {
+      outcome = :unanswered
+    }
   }
 
   if has_cook { io.write_stdout("\n") }
   outcome
+}
+
+// Waits for a line, and adds those that have come with it, until it has `max_bytes` more. Returns
+// no lines at the end of the input.
+fn read_batch(edit input: io.Reader, max_bytes: Size) -> List<Text> {
+  var lines: List<Text> = [(input.read_line() else return []).utf8_lossy()]
+
+  // Whoever sent just one line may be waiting for its answer, and shouldn't be kept at all.
+  if input.buffered().is_empty() { return lines }
+
+  start = input.position()
+  deadline = Clock.monotonic() + batch_time
+  while input.position() - start < max_bytes and has_line_ready(edit input, deadline) {
+    lines.push((input.read_line() else break).utf8_lossy())
+  }
+
+  lines
+}
+
+// Gives the sender a moment to finish another line. If reading fails, the lines in hand are
+// answered first, and the next read fails in the same way.
+fn has_line_ready(edit input: io.Reader, deadline: MonotonicTime) -> Bool {
+  var searched = 0
+  while not input.buffered()[searched..].has('\n') {
+    if Clock.monotonic() > deadline { return false }
+    searched = input.buffered().size
+    :whole(size) = tasks.within(1ms, () => input.fill(searched + 1)) catch io.Error(_) {
+      return false
+    } else return false
+
+    if size == searched { break }  // The input has ended.
+  }
+
+  true
 }
 
 fn greeting(book: Cookbook) -> Text {

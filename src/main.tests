@@ -18,7 +18,11 @@ test "a saved cookbook gives the answers of one that was never saved" with scena
     .filled_by(30, dish => unsaved.book.name(dish))
     .flat_map(name => ["What plays basil's part in {name}?", "What is like {name}?"])
 
-  expected = questions.map(line => answer.reply(unsaved, line)).join("")
+  expected = answer.replies(unsaved, questions)
+    .filter_map(reply => {
+      if reply is :answer(text) { text } else { none }
+    })
+    .join("")
   with_book(() => {
     expect run_command("ask -b book", input: questions.join("\n"))
       == CommandResult { stdout: expected }
@@ -84,5 +88,18 @@ test "a reader that goes away ends the program quietly" with scenarios {
     session = start_command(each("ask -b book what is like trifle", "list -b book"))
     session.close_output()
     expect session.wait_for_exit(1m) == 141 and session.stderr() == ""
+  })
+}
+
+test "whole lines from a pipe are answered while it waits for the rest of another" with scenarios {
+  with_book(() => {
+    session = start_command("ask -b book")
+    session.type_text("what is in dal\n\nwhat is in dahl\nwhat is in pesto\nwhat is in tri")
+    expect becomes_true(1s, () => session.stdout().lines().size == 2)
+    expect session.stderr().starts_with("oracle: line 3: ")
+    session.type_text("fle\nwhat is in tripe")
+    expect becomes_true(1s, () => session.stdout().contains("trifle: sponge"))
+    session.close_input()
+    expect session.wait_for_exit(1s) == 1 and session.stderr().contains("oracle: line 6: ")
   })
 }

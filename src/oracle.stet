@@ -1,12 +1,14 @@
 // Encodes a cookbook as vectors, and reasons from those alone.
 import parallel
 import ./cookbook { Cast, Cookbook, role_count }
+import ./dish_finder { DishFinder }
 import ./hypervector { Vector, bind }
 import ./ranking { Match, nearest }
 
 // The lists of vectors are in the order of `Role.all`, the book's ingredients and its dishes.
 pub type Oracle {
   pub readonly book: Cookbook,
+  pub readonly finder: DishFinder,
   roles: List<Vector>,
   ingredients: List<Vector>,
   dishes: List<Vector>,
@@ -24,7 +26,8 @@ pub fn Oracle.new(take book: Cookbook) -> Oracle {
     encode(book.cast(dish), roles, ingredients, tiebreak_for(book.heading.seed, book.cast(dish)))
   })
 
-  Oracle { book, roles, ingredients, dishes }
+  finder = DishFinder(book)
+  Oracle { book, finder, roles, ingredients, dishes }
 }
 
 // Binds each ingredient to its role, and bundles the pairs.

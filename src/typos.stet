@@ -36,6 +36,54 @@ fn slips(a: [u8], b: [u8], allowed: Int) -> Int? {
   if costs[b.size] <= allowed { costs[b.size] } else { none }
 }
 
+// Adds up a power of two for each byte, so a slip adds one such power, takes one away, or both.
+// It's a hash, and is meant to wrap.
+pub fn tally(text: [u8]) -> u64 {
+  var sum = u64(0)
+  for byte in text { sum +%= u64(1) << (2 * Int(byte % 32)) }
+  sum
+}
+
+// Whether two texts with these tallies could be within two slips, which add or take away four
+// powers of two at most. `x ^ 3x` has a bit for each term of the shortest such sum that makes x.
+inline fn may_be_near(a: u64, b: u64) -> Bool {
+  difference = a -% b
+  (difference ^ (difference *% 3)).count_ones() <= 4
+}
+
+// Returns the positions of the tallies whose texts could be within two slips of the typed one.
+pub simd fn within_two_slips(typed: u64, tallies: [u64]) -> List<Size> {
+  var near = List<Size>(), at: Size = 0
+  while at + 32 <= tallies.size {
+    var counts = [u64(0); 8]
+    for row in 0..4 {
+      for lane in 0..8 {
+        counts[lane] += u64(may_be_near(typed, tallies[at + 8 * row + lane]))
+      }
+    }
+
+    if counts.sum() > 0 { near.extend(near_among(typed, tallies, at, at + 32)) }
+    at += 32
+  }
+
+  near + near_among(typed, tallies, at, tallies.size)
+}
+
+fn near_among(typed: u64, tallies: [u64], start: Size, end: Size) -> List<Size> {
+  var near = List<Size>()
+  for at in start..end {
+    if may_be_near(typed, tallies[at]) { near.push(at) }
+  }
+
+  near
+}
+
+test "tallies never rule out a text that's two slips away" (text: List<u8>, ends: [u8?; 4]) {
+  before = ends[..2].filter_map(byte => byte)
+  after = ends[2..].filter_map(byte => byte)
+  expect may_be_near(tally(text + before), tally(text + after))
+}
+
 expect slips("kitten", "sitting", 3) == 3 and slips("kitten", "sitting", 2) is none
 expect slips("", "ab", 2) == 2 and slips("dal", "dal", 0) == 0
 expect likely_meant("trifel", ["truffle", "trifle"]) == "trifle"

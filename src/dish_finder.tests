@@ -1,0 +1,66 @@
+import sim
+import ./kitchen
+import ./longhand { Longhand }
+import ./numbers { Numbers }
+
+fn names_in(book: Cookbook) -> List<Text> { List.filled_by(book.size, dish => book.name(dish)) }
+
+// Compares each typed name with every dish's, as the first release did.
+fn expect_plain_lookups(book: Cookbook, typed: [Text]) {
+  names = names_in(book)
+  lookups = DishFinder(book).look_up(book, typed.map(name => name[..]))
+  for name in typed {
+    expected: Lookup = match names.find(name) {
+      some(dish) => :found(dish)
+      none => :missing(typos.likely_meant(name, names.map(known => known[..])))
+    }
+
+    expect lookups.get(name) == expected
+  }
+}
+
+// Adds, drops or changes up to `slips` letters.
+fn mistype(name: Str, slips: Int) -> Text {
+  var typed = copy name.bytes
+  for _ in 0..slips {
+    at = Sim.below(typed.size + 1)
+    if at < typed.size and Sim.below(3) > 0 { _ = typed.remove(at) }
+    if Sim.below(3) > 0 { typed.insert(min(at, typed.size), u8(32 + Sim.below(95))) }
+  }
+
+  typed.utf8_lossy()
+}
+
+test "names and near misses are found as by comparing every name" (seed: Int, count: u8) {
+  book = kitchen.invent(seed, 1 + Int(count))
+  expect_plain_lookups(
+    book,
+    List.filled_by(8, i => mistype(book.name(Sim.below(book.size)), i % 4)),
+  )
+}
+
+test "the first of equally good names wins, even from another job" {
+  var names: List<cookbook.Name> = List.filled(dishes_per_job + 3, "filler")
+  for (dish, name) in [(1, "fig tart"), (2, "plum pies"), (3, "dal"), (4, "lad")] {
+    names[dish] = name
+  }
+
+  for i, name in ["fig tart", "fig cart", "plum pie"] { names[dishes_per_job + i] = name }
+  recipes = names.map(name => longhand.Recipe { name, cast: [none; 7] })
+  book = Longhand { seed: 1, ingredients: [], recipes }.compact()
+  expect_plain_lookups(book, ["fig tart", "fig part", "plum pi", "lad", "ald", "", "fig tart", "é"])
+}
+
+test "a recipe's tally is its name's, whatever it has and mentions" (
+  roles: [Bool; 7],
+  mentions: u8,
+  number: u16,
+) {
+  heading = kitchen.invent(1, 18).heading
+  var picks: cookbook.Picks = [0; 7], cells = Numbers.new()
+  for role, is_present in roles { picks[role] = 2 * Int(is_present) }
+  recipe = Recipe { picks, stem: 3, mentions: mentions % 7, number }
+  cells.extend(recipe.cells())
+  book = Cookbook.of(heading, cells) else panic("the classics fill every shelf")
+  expect DishFinder(book).tally_of(recipe) == tally(book.name(0))
+}
