@@ -8,15 +8,15 @@ pub const max_voters = 7  // The adders in `majority_of_seven` set this.
 
 // A vector is padded to whole rows of eight words, which is the widest that a processor works on at
 // once, so no loop has a remainder.
-const row_words = 8
-const word_count = 160
-const full_words = dimensions / 64
-const last_word_mask = (u64(1) << (dimensions % 64)) - 1
+pub const row_words = 8
+pub const word_count = 160
+pub const full_words = dimensions / 64
+pub const last_word_mask = (u64(1) << (dimensions % 64)) - 1
 
 pub type Distance = Int where 0 <= it <= dimensions
 
 // Bit i is bit `i % 64` of word `i / 64`. The padding is always zero, so it adds to no distance.
-pub type Vector { words: [u64; word_count] }
+pub type Vector { pub readonly words: [u64; word_count] }
   claim @words[full_words] <= last_word_mask
   claim every w in full_words + 1..word_count { @words[w] == 0 }
 

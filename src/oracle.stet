@@ -1,56 +1,23 @@
 // Encodes a cookbook as vectors, and reasons from those alone.
 import parallel
-import ./cookbook { Cast, Cookbook, role_count }
+import ./codebook { Codebook }
+import ./cookbook { Cookbook }
 import ./dish_finder { DishFinder }
 import ./hypervector { Vector, bind }
 import ./ranking { Match, nearest }
 
-// The lists of vectors are in the order of `Role.all`, the book's ingredients and its dishes.
 pub type Oracle {
   pub readonly book: Cookbook,
   pub readonly finder: DishFinder,
-  roles: List<Vector>,
-  ingredients: List<Vector>,
+  codes: Codebook,
   dishes: List<Vector>,
 }
 
-// Roles and then ingredients take the seed's vectors from 0 up, and tiebreaks take those below 0.
-// Changing that would change the answers from every saved cookbook.
 pub fn Oracle.new(take book: Cookbook) -> Oracle {
-  roles = List.filled_by(role_count, role => Vector.random(book.heading.seed, role))
-  ingredients = List.filled_by(
-    book.heading.ingredients.size,
-    id => Vector.random(book.heading.seed, role_count + id),
-  )
-  dishes = parallel.filled_by(book.size, dish => {
-    encode(book.cast(dish), roles, ingredients, tiebreak_for(book.heading.seed, book.cast(dish)))
-  })
-
   finder = DishFinder(book)
-  Oracle { book, finder, roles, ingredients, dishes }
-}
-
-// Binds each ingredient to its role, and bundles the pairs.
-simd fn encode(cast: Cast, roles: [Vector], ingredients: [Vector], tiebreak: Vector) -> Vector {
-  var pairs = [Vector.zero(); role_count], count = 0
-  for role, part in cast {
-    id = part else continue
-    pairs[count] = bind(roles[role], ingredients[id])
-    count += 1
-  }
-
-  hypervector.bundle(pairs[..count], tiebreak)
-}
-
-// Each cast has its own tiebreak. Over a third of the bits tie among four pairs, so one tiebreak
-// for the whole book would make unrelated dishes of that size look alike, by 14 sigmas.
-fn tiebreak_for(seed: Int, cast: Cast) -> Vector {
-  var hash = u64(0)
-  for part in cast {
-    hash = (hash +% if part is some(id) { u64(id) + 1 } else { 0 }) *% 0x9e37_79b9_7f4a_7c15
-  }
-
-  Vector.random(seed, -1 - Int(hash >> 1))
+  codes = Codebook(book.heading)
+  dishes = parallel.filled_by(book.size, dish => codes.encode(book.cast(dish)))
+  Oracle { book, finder, codes, dishes }
 }
 
 // The two steps of an analogy: the nearest role, and the nearest ingredients, best first.
@@ -66,8 +33,8 @@ pub fn Analogy.weakest_step(self, stand_in: Match) -> Match {
 // Finds the role that `ingredient` plays in `source`, and the `count` likeliest to play it in
 // `target`.
 pub fn Oracle.analogy(self, ingredient: Size, source: Size, target: Size, count: Size) -> Analogy {
-  role = nearest(bind(@dishes[source], @ingredients[ingredient]), @roles, 1)[0]
-  stand_ins = nearest(bind(@dishes[target], @roles[role.index]), @ingredients, count)
+  role = nearest(bind(@dishes[source], @codes.ingredients[ingredient]), @codes.roles, 1)[0]
+  stand_ins = nearest(bind(@dishes[target], @codes.roles[role.index]), @codes.ingredients, count)
   Analogy { role, stand_ins }
 }
 

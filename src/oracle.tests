@@ -1,3 +1,4 @@
+import ./cookbook { Cast, role_count }
 import ./kitchen
 import ./longhand { Longhand, Recipe }
 import ./plain
@@ -20,10 +21,12 @@ test "each dish is the plain vote of its plainly bound pairs" {
     var pairs = List<List<Bool>>()
     for role, part in oracle.book.cast(dish) {
       id = part else continue
-      pairs.push(plain.bind(plain.bits(oracle.roles[role]), plain.bits(oracle.ingredients[id])))
+      pairs.push(
+        plain.bind(plain.bits(oracle.codes.roles[role]), plain.bits(oracle.codes.ingredients[id]))
+      )
     }
 
-    tiebreak = plain.bits(tiebreak_for(1, oracle.book.cast(dish)))
+    tiebreak = plain.bits(Vector.random(1, codebook.tiebreak_index(oracle.book.cast(dish))))
     expect plain.bits(oracle.dishes[dish]) == plain.bundle(pairs, tiebreak)
   }
 }

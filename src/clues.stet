@@ -1,0 +1,222 @@
+// An exact lower bound on the distance from a query to a dish, which starts high and only rises as
+// more of their bits are compared. A search can drop a dish as soon as its bound is out of reach.
+//
+// A dish is the vote of its pairs. Fill the vote up to six seats if they're even in number, or
+// seven if they're odd, with voters who cancel each other: all zeros and all ones. Let `scale` be 2
+// for six seats and 3 for seven. Take one bit, at which `against` of the seats differ from the
+// query, and `miss` is 1 if the dish does. However the vote splits,
+//
+//   scale * miss >= against - cost + 2 * hit
+//
+//   split       cost   hit is 1 if the query
+//   3-3, 4-3    3      differs from the dish
+//   4-2, 5-2    2      (never)
+//   5-1, 6-1    3      agrees with the dish
+//   6-0, 7-0    4      agrees with the dish
+//
+// Add that up over all the bits. The sum of `against` is the sum of the query's distances to the
+// seats, and a book has few enough pairs to measure them all. The sum of `cost` doesn't depend on
+// the query. Only the hits have to be counted bit by bit, and the bound holds if any are left out.
+import ./codebook { Codebook, tiebreak_index }
+import ./cookbook { Cookbook, Picks, role_count }
+import ./hypervector { Vector, bind, dimensions, full_words, last_word_mask, row_words, word_count }
+
+pub const row_count = word_count / row_words
+pub const tile_size = 8
+
+pub type Words = [u64; word_count]
+
+// Half a distance, rounded down. Everything in the bound is halved, so that it fits in 16 bits.
+pub type Half = u16 where it <= dimensions / 2
+
+// The vector of every pair of a role and an ingredient that's on its shelf. A pair's position is
+// its pick plus its role's entry in `starts`. A role that's missing has a position too, for pick 0.
+pub type Pairs { vectors: List<Vector>, pub readonly starts: [Size; role_count] }
+
+// Those positions hold the voters for spare seats, so the first two are zeros and ones.
+pub fn Pairs.new(book: Cookbook, codes: Codebook) -> Pairs {
+  var vectors = List<Vector>(), starts: [Size; role_count] = [0; role_count]
+  vectors.reserve(book.heading.shelves.sum(shelf => shelf.size + 1))
+  for role, shelf in book.heading.shelves {
+    starts[role] = vectors.size
+    vectors.push(if role == 1 { all_ones } else { Vector.zero() })
+    for id in shelf { vectors.push(bind(codes.roles[role], codes.ingredients[id])) }
+  }
+
+  Pairs { vectors, starts }
+}
+
+const all_ones = Vector.of_bits(_ => true)
+
+pub fn Pairs.count(self) -> Size { @vectors.size }
+
+// Returns half of the query's distance to each pair. A missing role counts as a quarter of the
+// bits, since two spare seats are all the bits away between them.
+pub simd fn Pairs.halves(self, query: Vector) -> List<Half> {
+  var halves = List<Half>.filled(@vectors.size, 0)
+  for i, pair in @vectors { halves[i] = u16(hypervector.distance(query, pair) / 2) }
+  for start in @starts { halves[start] = dimensions / 4 }
+  halves
+}
+
+pub inline fn voter_count(picks: Picks) -> Size {
+  var count = 0
+  for pick in picks { count += Int(pick > 0) }
+  count
+}
+
+// What a dish of this many pairs may reach, beyond its `allowance`, while it's within a distance.
+pub fn reach(voters: Size, distance: hypervector.Distance) -> Int {
+  ((2 + voters % 2) * distance).ceil_div(2)
+}
+
+// A query's hits are the bits of `(query ^ harmless) & telling`. The dish is further than a
+// distance if its roles' halves and any of those hits come to more than `allowance + reach(…)`.
+pub data Clues { harmless: Words, telling: Words }
+
+// The clues to some dishes, and for each, the positions of its pairs and its allowance.
+pub data Tile {
+  clues: [Clues; tile_size] =
+    [Clues { harmless: [0; word_count], telling: [0; word_count] }; tile_size],
+  pairs: [[Size; role_count]; tile_size] = [[0; role_count]; tile_size],
+  allowances: [Int; tile_size] = [0; tile_size],
+}
+
+// Fills the first slots with the clues to these dishes, which each have `voters` pairs.
+pub simd fn Tile.fill(edit self, book: Cookbook, pairs: Pairs, dishes: [Size], voters: Size) {
+  require dishes.size <= tile_size
+
+  if voters % 2 == 0 {
+    var indexes = [0; tile_size]
+    for slot, dish in dishes { indexes[slot] = tiebreak_index(book.cast(dish)) }
+    draw_tiebreaks(book.heading.seed, indexes, edit @clues)
+  }
+
+  zeros = pairs.starts[0]
+  ones = pairs.starts[1]
+  for slot, dish in dishes {
+    var seats = [zeros; role_count + 1], taken = 0
+    for role, pick in book.recipe(dish).picks {
+      @pairs[slot][role] = pairs.starts[role] + pick
+      seats[taken] = pairs.starts[role] + pick
+      taken += Int(pick > 0)
+    }
+
+    for seat in voters..role_count {
+      seats[seat] = if seat % 2 == 0 { zeros } else { ones }
+    }
+
+    // Six seats leave out one of the seven roles, whose stand-in the halves still include.
+    cost = if voters % 2 == 0 {
+      count_votes(pairs.vectors, seats, false, edit @clues[slot]) + dimensions / 2
+    } else {
+      count_votes(pairs.vectors, seats, true, edit @clues[slot])
+    }
+
+    @allowances[slot] = cost.ceil_div(2)
+  }
+}
+
+// Works out a dish's clues, and returns the sum of its bits' costs. With six seats,
+// `clues.harmless` must start as the tiebreak.
+inline fn count_votes(
+  vectors: [Vector],
+  seats: [Size; role_count + 1],
+  has_seven: Bool,
+  edit clues: Clues,
+) -> Int {
+  a = vectors[seats[0]].words
+  b = vectors[seats[1]].words
+  c = vectors[seats[2]].words
+  d = vectors[seats[3]].words
+  e = vectors[seats[4]].words
+  f = vectors[seats[5]].words
+  g = vectors[seats[6]].words
+
+  // A lane counts at most 128 in each row, so it never wraps.
+  var lanes = [u64(0); row_words]
+  for row in 0..row_count {
+    var harmless = [u64(0); row_words], telling = [u64(0); row_words]
+    for lane in 0..row_words {
+      w = row * row_words + lane
+      (first_sum, first_carry) = add_bits(a[w], b[w], c[w])
+      (second_sum, second_carry) = add_bits(d[w], e[w], f[w])
+      (ones, third_carry) = add_bits(first_sum, second_sum, if has_seven { g[w] } else { 0 })
+      (twos, fours) = add_bits(first_carry, second_carry, third_carry)
+
+      var unanimous = ~(twos ^ fours)
+      if has_seven {
+        harmless[lane] = ~twos
+        telling[lane] = ~((ones ^ twos) & (fours ^ twos))
+        unanimous &= ~(ones ^ twos)
+      } else {
+        harmless[lane] = ~fours & (~twos | clues.harmless[w])
+        telling[lane] = ones | ~(twos ^ fours)
+        unanimous &= ~ones
+      }
+
+      lanes[lane] +%= u64(telling[lane].count_ones()) +% u64(unanimous.count_ones())
+    }
+
+    for lane in 0..row_words { clues.harmless[row * row_words + lane] = harmless[lane] }
+    for lane in 0..row_words { clues.telling[row * row_words + lane] = telling[lane] }
+  }
+
+  // The padding looked like unanimous votes, so it's taken out again.
+  clues.telling[full_words] &= last_word_mask
+  for w in full_words + 1..word_count { clues.telling[w] = 0 }
+
+  var total = u64(0)
+  for count in lanes { total +%= count }
+  2 * dimensions + Int(total) - 2 * (64 * word_count - dimensions)
+}
+
+// Returns the sum and the carry of 64 additions.
+inline fn add_bits(a: u64, b: u64, c: u64) -> (u64, u64) { (a ^ b ^ c, (a & b) | (c & (a ^ b))) }
+
+// Puts the words of `Vector.random(seed, index)` in each slot's `harmless`, by running the same
+// generator, xoshiro256**, in eight lanes at once.
+inline fn draw_tiebreaks(seed: Int, indexes: [Int; tile_size], edit clues: [Clues; tile_size]) {
+  var a = [u64(0); tile_size], b = [u64(0); tile_size]
+  var c = [u64(0); tile_size], d = [u64(0); tile_size]
+  for slot in 0..tile_size {
+    first = 4 *% u64.wrap(indexes[slot])
+    a[slot] = split_mix(seed, first +% 1)
+    b[slot] = split_mix(seed, first +% 2)
+    c[slot] = split_mix(seed, first +% 3)
+    d[slot] = split_mix(seed, first +% 4)
+  }
+
+  for row in 0..row_count {
+    var drawn = [[u64(0); tile_size]; row_words]
+    for w in 0..row_words {
+      for slot in 0..tile_size {
+        drawn[w][slot] = (b[slot] *% 5).rotate_left(7) *% 9
+        shifted = b[slot] <<% 17
+        c[slot] ^= a[slot]
+        d[slot] ^= b[slot]
+        b[slot] ^= c[slot]
+        a[slot] ^= d[slot]
+        c[slot] ^= shifted
+        d[slot] = d[slot].rotate_left(45)
+      }
+    }
+
+    var turned = [[u64(0); row_words]; tile_size]
+    for slot in 0..tile_size {
+      for w in 0..row_words { turned[slot][w] = drawn[w][slot] }
+    }
+
+    for slot in 0..tile_size {
+      for w in 0..row_words { clues[slot].harmless[row * row_words + w] = turned[slot][w] }
+    }
+  }
+}
+
+// Returns the nth number of SplitMix64, which seeds the generator.
+inline fn split_mix(seed: Int, n: u64) -> u64 {
+  var x = u64.wrap(seed) +% n *% 0x9e37_79b9_7f4a_7c15
+  x = (x ^ (x >> 30)) *% 0xbf58_476d_1ce4_e5b9
+  x = (x ^ (x >> 27)) *% 0x94d0_49bb_1331_11eb
+  x ^ (x >> 31)
+}
