@@ -31,7 +31,7 @@ pub type Half = u16 where it <= dimensions / 2
 
 // The vector of every pair of a role and an ingredient that's on its shelf. A pair's position is
 // its pick plus its role's entry in `starts`. A role that's missing has a position too, for pick 0.
-pub type Pairs { vectors: List<Vector>, pub readonly starts: [Size; role_count] }
+pub type Pairs { vectors: List<Vector>, starts: [Size; role_count] }
 
 // Those positions hold the voters for spare seats, so the first two are zeros and ones.
 pub fn Pairs.new(book: Cookbook, codes: Codebook) -> Pairs {
@@ -49,6 +49,12 @@ pub fn Pairs.new(book: Cookbook, codes: Codebook) -> Pairs {
 const all_ones = Vector.of_bits(_ => true)
 
 pub fn Pairs.count(self) -> Size { @vectors.size }
+
+pub inline fn Pairs.positions(self, picks: Picks) -> [Size; role_count] {
+  var positions = @starts
+  for role in 0..role_count { positions[role] += picks[role] }
+  positions
+}
 
 // Returns half of the query's distance to each pair. A missing role counts as a quarter of the
 // bits, since two spare seats are all the bits away between them.
@@ -96,9 +102,10 @@ pub simd fn Tile.fill(edit self, book: Cookbook, pairs: Pairs, dishes: [Size], v
   ones = pairs.starts[1]
   for slot, dish in dishes {
     var seats = [zeros; role_count + 1], taken = 0
-    for role, pick in book.recipe(dish).picks {
-      @pairs[slot][role] = pairs.starts[role] + pick
-      seats[taken] = pairs.starts[role] + pick
+    picks = book.recipe(dish).picks
+    @pairs[slot] = pairs.positions(picks)
+    for role, pick in picks {
+      seats[taken] = @pairs[slot][role]
       taken += Int(pick > 0)
     }
 
