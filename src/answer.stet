@@ -55,7 +55,8 @@ fn Research.new(sage: Oracle, questions: [Question?]) -> Research {
   }
 
   var similar = Map<Size, List<Match>>()
-  for dish in liked { similar[dish] = sage.similar(dish, similar_shown) }
+  liked_dishes = liked.keys()
+  for i, found in sage.similar(liked_dishes, similar_shown) { similar[liked_dishes[i]] = found }
   Research { dishes, similar }
 }
 

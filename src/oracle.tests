@@ -27,7 +27,7 @@ test "each dish is the plain vote of its plainly bound pairs" {
     }
 
     tiebreak = plain.bits(Vector.random(1, codebook.tiebreak_index(oracle.book.cast(dish))))
-    expect plain.bits(oracle.dishes[dish]) == plain.bundle(pairs, tiebreak)
+    expect plain.bits(oracle.vector(dish)) == plain.bundle(pairs, tiebreak)
   }
 }
 
@@ -63,19 +63,21 @@ test "dishes that share more come first, and one that shares nothing is doubtful
     [0, 1, 52, 53, 54],
   ])
 
-  found = oracle.similar(0, 9)
+  found = oracle.similar([0], 9)[0]
   expect found.map(other => other.index) == [3, 4, 2, 1]
   expect found.map(other => other.is_doubtful()) == [false, false, false, true]
 }
 
 test "tied votes don't make unrelated dishes alike" (seed: Int) {
   oracle = oracle_of(seed, [[0, 1, 2, 3], [4, 5, 6, 7], [8, 9, 10, 11, 12, 13]])
-  expect oracle.similar(each(0..3), 1)[0].is_doubtful()
+  expect oracle.similar([each(0..3)], 1)[0][0].is_doubtful()
 }
 
 test "a dish is never offered as like itself, even among its twins" {
   oracle = oracle_of(1, List.filled(4, [0, 1, 2, 3]))
-  expect oracle.similar(1, 2) == [Match { index: 0, distance: 0 }, Match { index: 2, distance: 0 }]
-  expect oracle.similar(3, 2) == [Match { index: 0, distance: 0 }, Match { index: 1, distance: 0 }]
-  expect oracle_of(1, [[0, 1, 2, 3]]).similar(0, 2).is_empty()
+  expect oracle.similar([1], 2)[0]
+    == [Match { index: 0, distance: 0 }, Match { index: 2, distance: 0 }]
+  expect oracle.similar([3], 2)[0]
+    == [Match { index: 0, distance: 0 }, Match { index: 1, distance: 0 }]
+  expect oracle_of(1, [[0, 1, 2, 3]]).similar([0], 2)[0].is_empty()
 }

@@ -1,0 +1,49 @@
+import random
+import ./kitchen
+import ./longhand { Longhand }
+
+// The plain search encodes every dish and measures them all.
+fn expect_plain_search(book: Cookbook, dishes: [Size], count: Size) {
+  codes = Codebook(book.heading)
+  vectors = List.filled_by(book.size, dish => codes.encode(book.cast(dish)))
+  expect nearest_to_each(book, codes, dishes, count)
+    == dishes.map(dish => ranking.nearest(vectors[dish], vectors, count))
+}
+
+// Dishes have any number of roles, even none, and few ingredients make many ties and twins.
+fn odd_book(seed: Int, size: Size, ingredient_count: Size) -> Cookbook {
+  var rng = random.new(seed)
+  recipes = List.filled_by(size, _ => {
+    var cast: cookbook.Cast = [none; role_count]
+    for role in rng.sample([0, 1, 2, 3, 4, 5, 6], rng.below(8)) {
+      cast[role] = rng.below(ingredient_count)
+    }
+
+    longhand.Recipe { name: "dish", cast }
+  })
+
+  ingredients: List<cookbook.Name> = List.filled_by(ingredient_count, id => "ingredient {id}")
+  Longhand { seed, ingredients, recipes }.compact()
+}
+
+test "an odd cookbook gives the plain search's answers" (
+  seed: Int,
+  size: u8,
+  ingredients: u8,
+  asked: [u8; 5],
+  count: u8,
+) {
+  book = odd_book(seed, 1 + size % 80, 1 + ingredients % 6)
+  expect_plain_search(book, asked.map(dish => dish % book.size), 1 + count % 8)
+}
+
+test "an invented cookbook gives the plain search's answers, across jobs and panels" {
+  set_time_limit(120s)
+  expect_plain_search(kitchen.invent(3, 900), List.filled_by(panel_size + 3, i => 25 * i), 6)
+}
+
+test "queries that need several passes each get their own answers" {
+  set_time_limit(120s)
+  dishes = List<Size>.filled_by(panels_per_pass * panel_size + 1, i => i % 11)
+  expect_plain_search(odd_book(1, 11, 2), dishes, 3)
+}
