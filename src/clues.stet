@@ -82,16 +82,19 @@ pub data Clues { harmless: Words, telling: Words }
 
 // The clues to some dishes, and for each, the positions of its pairs and its allowance.
 pub data Tile {
+  size: Int where 0 <= it <= tile_size = 0,
+  voters: Int where 0 <= it <= role_count = 0,
   clues: [Clues; tile_size] =
     [Clues { harmless: [0; word_count], telling: [0; word_count] }; tile_size],
   pairs: [[Size; role_count]; tile_size] = [[0; role_count]; tile_size],
-  allowances: [Int; tile_size] = [0; tile_size],
+  allowances: [u16; tile_size] = [0; tile_size],
 }
 
 // Fills the first slots with the clues to these dishes, which each have `voters` pairs.
 pub simd fn Tile.fill(edit self, book: Cookbook, pairs: Pairs, dishes: [Size], voters: Size) {
   require dishes.size <= tile_size
 
+  (@size, @voters) = (dishes.size, voters)
   if voters % 2 == 0 {
     var indexes = [0; tile_size]
     for slot, dish in dishes { indexes[slot] = tiebreak_index(book.cast(dish)) }
@@ -120,7 +123,7 @@ pub simd fn Tile.fill(edit self, book: Cookbook, pairs: Pairs, dishes: [Size], v
       count_votes(pairs.vectors, seats, true, edit @clues[slot])
     }
 
-    @allowances[slot] = cost.ceil_div(2)
+    @allowances[slot] = u16(cost.ceil_div(2))
   }
 }
 

@@ -1,13 +1,15 @@
 // Finds how far a search has to look. A dish whose pairs are near a query is probably near it too,
 // so a few such dishes are measured, and the nearest in the book can be no further than those.
 // A poor guess here makes a search slower, but can't change what it finds.
+import masks
 import parallel
 import ./clues { Pairs, voter_count }
 import ./codebook { Codebook }
 import ./cookbook { Cookbook, role_count }
-import ./hypervector { Distance, dimensions }
-import ./panel { Panel, panel_size }
+import ./hypervector { Distance, Vector, dimensions }
+import ./panel { Panels, panel_size }
 
+pub const queries_per_job = 6 * panel_size
 const dishes_per_job = 1 << 17
 
 // The guesses are rough, so this many more are measured than are needed.
@@ -26,21 +28,22 @@ pub fn limits(
   book: Cookbook,
   codes: Codebook,
   pairs: Pairs,
-  panel: Panel,
+  queries: [Vector],
   count: Size,
 ) -> List<Distance> {
   require count > 0
 
+  panels = Panels(pairs, queries.map(query => pairs.halves(query)))
   wanted = count + spare_guesses
   parts = parallel.filled_by(book.size.ceil_div(dishes_per_job), job => {
     first = job * dishes_per_job
-    guess(book, pairs, panel, first, min(first + dishes_per_job, book.size), wanted)
+    guess(book, pairs, panels, first, min(first + dishes_per_job, book.size), wanted)
   })
 
-  List.filled_by(panel.queries.size, lane => {
+  List.filled_by(queries.size, lane => {
     guesses = parts.flat_map(part => part[lane]).sorted_by(guess => -Int(guess.promise))
     distances = guesses.first_items(wanted).map(guess => {
-      hypervector.distance(panel.queries[lane], codes.encode(book.cast(guess.dish)))
+      hypervector.distance(queries[lane], codes.encode(book.cast(guess.dish)))
     })
 
     distances.sorted().get(count - 1) else dimensions
@@ -51,29 +54,31 @@ pub fn limits(
 simd fn guess(
   book: Cookbook,
   pairs: Pairs,
-  panel: Panel,
+  panels: Panels,
   first: Size,
   end: Size,
   wanted: Size,
 ) -> List<List<Guess>> {
-  var best = List.filled(panel.queries.size, List<Guess>()), bars = [u16(0); panel_size]
+  var best = List.filled(panels.count * panel_size, List<Guess>())
+  var bars = List.filled(panels.count, [u16(0); panel_size])
   for dish in first..end {
     picks = book.recipe(dish).picks
-    sums = panel.sum_halves(pairs.positions(picks))
     weight = pair_weights[voter_count(picks)]
+    panels.each_sum(pairs.positions(picks), (k, sums) => {
+      // A promise only wraps if the pairs are far nearer than any that a seed gives.
+      var promises = [u16(0); panel_size]
+      for lane in 0..panel_size {
+        promises[lane] = (max(sums[lane], unrelated_halves) -% sums[lane]) *% weight
+      }
 
-    // A promise only wraps if the pairs are far nearer than any that a seed gives.
-    var promises = [u16(0); panel_size]
-    for lane in 0..panel_size {
-      promises[lane] = (max(sums[lane], unrelated_halves) -% sums[lane]) *% weight
-    }
-
-    var lanes = panel.lanes_where(lane => promises[lane] > bars[lane])
-    while lanes != 0 {
-      lane = lanes.trailing_zeros()
-      lanes &= lanes - 1
-      bars[lane] = keep(edit best[lane], Guess { promise: promises[lane], dish }, wanted)
-    }
+      var lanes = masks.bitmask_x32(lane => promises[lane] > bars[k][lane])
+      while lanes != 0 {
+        lane = lanes.trailing_zeros()
+        lanes &= lanes - 1
+        found = Guess { promise: promises[lane], dish }
+        bars[k][lane] = keep(edit best[k * panel_size + lane], found, wanted)
+      }
+    })
   }
 
   best

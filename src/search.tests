@@ -44,6 +44,6 @@ test "an invented cookbook gives the plain search's answers, across jobs and pan
 
 test "queries that need several passes each get their own answers" {
   set_time_limit(120s)
-  dishes = List<Size>.filled_by(panels_per_pass * panel_size + 1, i => i % 11)
+  dishes = List<Size>.filled_by(sieve.max_queries + 1, i => i % 11)
   expect_plain_search(odd_book(1, 11, 2), dishes, 3)
 }

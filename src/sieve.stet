@@ -1,0 +1,288 @@
+// Rules out dishes for many queries at once, by comparing as few of their words as it can.
+//
+// First, a whole panel is compared with a dish on its last few words, which should rule it out for
+// the queries that it's unlike. The rest, the *runners*, go on one by one from the first row, in
+// rounds, until their bounds (see clues.stet) are past their limits or the rows run out.
+import masks
+import parallel
+import ./clues { Clues, Pairs, Tile, tile_size }
+import ./cookbook { role_count }
+import ./hypervector { Distance, Vector, dimensions, full_words, row_words }
+import ./panel { Panels, panel_size }
+import ./scout
+
+// This many queries, with their panels, fit in a core's second cache.
+const max_panels = 24
+pub const max_queries = max_panels * panel_size
+
+pub type Sieve {
+  pub readonly queries: List<Vector>,
+  pub readonly limits: List<Distance>,
+  panels: Panels,
+  meshes: List<Mesh>,
+} where meshes.size == panels.count and panels.count <= max_panels
+
+// What's needed to rule dishes out for one panel. `plans` is by a dish's number of pairs, and
+// `columns` has the queries' last whole words side by side.
+type Mesh { plans: [Plan; role_count + 1], columns: List<[u64; panel_size]> }
+
+// Only the speed depends on `shared_words`, which is how many of the columns are compared.
+data Plan { reaches: [u16; panel_size], shared_words: Int where 0 <= it <= full_words }
+
+const words_per_step = 4
+
+// Queries should come in order of their limits, since a panel's are compared on the same words.
+pub fn Sieve.new(pairs: Pairs, take queries: List<Vector>, take limits: List<Distance>) -> Sieve {
+  require queries.size == limits.size, queries.size <= max_queries
+
+  panels = Panels(pairs, parallel.map(queries, query => pairs.halves(query)))
+  meshes = parallel.filled_by(panels.count, k => {
+    Mesh(queries.chunk_up_to(k, panel_size), limits.chunk_up_to(k, panel_size))
+  })
+
+  Sieve { queries, limits, panels, meshes }
+}
+
+fn Mesh.new(queries: [Vector], limits: [Distance]) -> Mesh {
+  var plans = [Plan(limits, 0); role_count + 1]
+  for voters in 1..=role_count { plans[voters] = Plan(limits, voters) }
+
+  column_count = plans.map(plan => plan.shared_words).max() else 0
+  var columns = List.filled(column_count, [u64(0); panel_size])
+  for lane, query in queries {
+    for i, word in query.words[full_words - column_count..full_words] { columns[i][lane] = word }
+  }
+
+  Mesh { plans, columns }
+}
+
+// For each number of pairs, the share of a dish's bits that are telling, and of those that are
+// unanimous, in 128ths.
+const telling_shares = [128, 128, 64, 96, 64, 88, 68, 86]
+const unanimous_shares = [0, 0, 0, 0, 0, 0, 4, 2]
+
+// Luck seldom lowers a bound by more than this.
+const luck = 150
+
+fn Plan.new(limits: [Distance], voters: Size) -> Plan {
+  var reaches = [u16(0); panel_size]
+  for lane, limit in limits { reaches[lane] = u16(clues.reach(voters, limit)) }
+
+  allowance = dimensions
+    + dimensions / 4 * (1 - voters % 2)
+    + dimensions * (telling_shares[voters] + unanimous_shares[voters]) / 256
+  hits_needed = allowance + reaches[limits.size * 3 / 4] + luck - scout.unrelated_halves
+
+  // Half of a word's telling bits are hits. A few queries are quicker to run one by one.
+  words = (4 * hits_needed / telling_shares[voters]).clamp(0, full_words)
+  is_worthwhile = limits.size > panel_size / 4
+  Plan { reaches, shared_words: if is_worthwhile { words.round_up(words_per_step) } else { 0 } }
+}
+
+// Runners' hits are added up four at a time, in the quarters of a word.
+const group_size = 4
+
+// The rows in the first round, by whether the dish has an even or an odd number of pairs, are
+// enough for most dishes that share one pair with the query.
+const first_even_rows = 7
+const first_odd_rows = 5
+const later_rows = 4
+
+// Space for `sift` to work in. For each slot of a tile, `survivors` has the queries that are left
+// at the end. Before that, `running` has a bit for each query that's a runner, and `levels` has
+// each query's bound, and then its room: how many more hits it can take.
+pub type Track {
+  pub readonly survivors: [List<u16>; tile_size] = [[]; tile_size],
+  levels: [[u16; max_queries]; tile_size] = [[0; max_queries]; tile_size],
+  running: [[u32; max_panels]; tile_size] = [[0; max_panels]; tile_size],
+  runners: Runners = Runners {},
+}
+
+// One dish's runners. The lists have space to be read a whole panel at a time. `hits` has two bytes
+// for each runner.
+data Runners {
+  count: Int where 0 <= it <= max_queries = 0,
+  queries: [u16; max_queries + panel_size] = [0; max_queries + panel_size],
+  rooms: [u16; max_queries + panel_size] = [0; max_queries + panel_size],
+  hits: [u8; 2 * (max_queries + panel_size)] = [0; 2 * (max_queries + panel_size)],
+}
+
+pub fn Track.new() -> Track { Track {} }
+
+// Finds the survivors for each of the tile's dishes. Every query that has the dish within its limit
+// is among them.
+pub simd fn Sieve.sift(self, tile: Tile, edit track: Track) {
+  for slot in 0..tile.size {
+    @panels.each_sum(tile.pairs[slot], (k, sums) => {
+      for lane in 0..panel_size { track.levels[slot][k * panel_size + lane] = sums[lane] }
+    })
+  }
+
+  var shared_words = 0
+  for k, mesh in @meshes {
+    mesh.find_runners(tile, k, edit track)
+    shared_words = max(shared_words, mesh.plans[tile.voters].shared_words)
+  }
+
+  // No word may be counted twice.
+  end_row = (full_words - shared_words) / row_words
+  for slot in 0..tile.size {
+    edit runners = track.runners
+    runners.line_up(track.running[slot][..@panels.count.round_up(2)], track.levels[slot])
+    runners.race(@queries, tile.clues[slot], tile.voters, end_row)
+    track.survivors[slot].clear()
+    if runners.count > 0 {
+      track.survivors[slot].extend(runners.queries[..runners.count])
+    }
+  }
+}
+
+// Compares panel `k` with each of the tile's dishes.
+inline fn Mesh.find_runners(self, tile: Tile, k: Size, edit track: Track) {
+  require k < max_panels
+
+  plan = @plans[tile.voters]
+  columns = @columns.last_items(plan.shared_words)
+  for slot in 0..tile.size {
+    hits = shared_hits(columns, tile.clues[slot])
+
+    // A bound stays below 45,000 and a cap below 37,500, and only a runner's room is used.
+    var bounds = [u16(0); panel_size], caps = [u16(0); panel_size]
+    allowance = tile.allowances[slot]
+    for lane in 0..panel_size {
+      bounds[lane] = track.levels[slot][k * panel_size + lane] +% hits[lane]
+      caps[lane] = allowance +% plan.reaches[lane]
+    }
+
+    for lane in 0..panel_size {
+      track.levels[slot][k * panel_size + lane] = caps[lane] -% bounds[lane]
+    }
+
+    track.running[slot][k] = masks.bitmask_x32(lane => bounds[lane] <= caps[lane])
+  }
+}
+
+// Counts every query's hits in the columns, which are a whole number of steps.
+inline fn shared_hits(columns: [[u64; panel_size]], dish: Clues) -> [u16; panel_size] {
+  require columns.size <= full_words
+
+  harmless = dish.harmless[full_words - columns.size..full_words]
+  telling = dish.telling[full_words - columns.size..full_words]
+
+  // There are only ten thousand bits, so no count wraps.
+  var counts = [[u64(0); row_words]; panel_size / row_words]
+  for step in 0..columns.size / words_per_step {
+    for offset in 0..words_per_step {
+      i = step * words_per_step + offset
+      for part in 0..panel_size / row_words {
+        for lane in 0..row_words {
+          word = columns[i][part * row_words + lane]
+          counts[part][lane] +%= u64(((word ^ harmless[i]) & telling[i]).count_ones())
+        }
+      }
+    }
+  }
+
+  var hits = [u16(0); panel_size]
+  for part in 0..panel_size / row_words {
+    for lane in 0..row_words { hits[part * row_words + lane] = u16.wrap(counts[part][lane]) }
+  }
+
+  hits
+}
+
+// Takes two panels at a time, since the end of each list of bits is hard to predict.
+inline fn Runners.line_up(edit self, running: [u32], rooms: [u16; max_queries]) {
+  require running.size <= max_panels
+
+  var count = 0
+  for k in 0..running.size / 2 {
+    var left = u64(running[2 * k]) | u64(running[2 * k + 1]) << 32
+    while left != 0 {
+      query = 64 * k + masks.first_set_bit(left)
+      @queries[count] = u16(query)
+      @rooms[count] = rooms[query]
+      count += 1
+      left &= left - 1
+    }
+  }
+
+  @count = count
+}
+
+inline fn Runners.race(edit self, queries: [Vector], dish: Clues, voters: Size, end_row: Size) {
+  require end_row <= clues.row_count
+
+  var row: Size = 0
+  if voters % 2 == 0 and end_row >= first_even_rows {
+    @run<first_even_rows>(queries, dish, 0)
+    row = first_even_rows
+  } else if end_row >= first_odd_rows {
+    @run<first_odd_rows>(queries, dish, 0)
+    row = first_odd_rows
+  }
+
+  while @count > 0 and row + later_rows <= end_row {
+    @run<later_rows>(queries, dish, row)
+    row += later_rows
+  }
+
+  while @count > 0 and row < end_row {
+    @run<1>(queries, dish, row)
+    row += 1
+  }
+}
+
+// Counts each runner's hits in `rows` rows from `start`, and drops those that have too many.
+inline fn Runners.run<rows>(edit self, queries: [Vector], dish: Clues, start: Size) {
+  require start + rows <= clues.row_count
+
+  var harmless = [[u64(0); row_words]; rows], telling = [[u64(0); row_words]; rows]
+  for row in 0..rows {
+    for lane in 0..row_words {
+      harmless[row][lane] = dish.harmless[(start + row) * row_words + lane]
+      telling[row][lane] = dish.telling[(start + row) * row_words + lane]
+    }
+  }
+
+  // The last group is filled out by earlier runners, whose hits are ignored.
+  for group in 0..@count.ceil_div(group_size) {
+    var packed = [u64(0); row_words]
+    for i in 0..group_size {
+      words = queries[@queries[group * group_size + i]].words
+      var counts = [u64(0); row_words]
+      for row in 0..rows {
+        for lane in 0..row_words {
+          word = words[(start + row) * row_words + lane]
+          counts[lane] +%= u64(((word ^ harmless[row][lane]) & telling[row][lane]).count_ones())
+        }
+      }
+
+      for lane in 0..row_words { packed[lane] |= counts[lane] <<% (16 * i) }
+    }
+
+    var hits = u64(0)
+    for quarters in packed { hits +%= quarters }
+    @hits.store_le64(8 * group, hits)
+  }
+
+  @drop_the_beaten()
+}
+
+inline fn Runners.drop_the_beaten(edit self) {
+  var kept = 0
+  for k in 0..@count.ceil_div(panel_size) {
+    first = k * panel_size
+    has_room = masks.bitmask_x32(i => @hits.load_le16(2 * (first + i)) <= @rooms[first + i])
+    var left = u64(has_room) & ((u64(1) << min(@count - first, panel_size)) - 1)
+    while left != 0 {
+      at = first + masks.first_set_bit(left)
+      @queries[kept] = @queries[at]
+      @rooms[kept] = @rooms[at] - @hits.load_le16(2 * at)
+      kept += 1
+      left &= left - 1
+    }
+  }
+
+  @count = kept
+}
