@@ -70,15 +70,10 @@ fn is_consistent(heading: Heading, cells: Numbers) -> Bool {
   if heading.shelves.any(shelf => shelf.any(id => id >= heading.ingredients.size)) { return false }
   if cells.count() % cells_per_recipe != 0 { return false }
 
-  for dish in 0..cells.count() / cells_per_recipe {
-    recipe = Recipe.at(cells, dish)
-    if recipe.stem >= heading.stems.size or recipe.mentions > mentioned_roles.size { return false }
-    for role in 0..role_count {
-      if recipe.picks[role] > heading.shelves[role].size { return false }
-    }
-  }
-
-  true
+  largest = cells.column_maxima(cells_per_recipe)
+  (cells.count() == 0 or largest[stem_cell] < heading.stems.size)
+    and largest[mentions_cell] <= mentioned_roles.size
+    and Role.all.all(role => largest[Int(role)] <= heading.shelves[Int(role)].size)
 }
 
 pub inline fn Cookbook.recipe(self, dish: Size) -> Recipe { Recipe.at(@cells, dish) }

@@ -69,3 +69,29 @@ test "no two ways of making a name can spell the same one" {
     }
   }
 }
+
+test "skipping a dish leaves the generator where drawing it does" (seed: Int) {
+  var drawn = random.new(seed), skipped = random.new(seed)
+  for _ in 0..20 {
+    _ = draw_dish(edit drawn)
+    skip_dish(edit skipped)
+    expect drawn.stand_in() == skipped.stand_in()
+  }
+}
+
+test "jobs draw the dishes that one loop does, even if their starts were mispredicted" (
+  seed: Int,
+  count: u8,
+  job_size: u8,
+) {
+  var larder = Larder {}, rng = random.new(seed)
+  for _ in 0..count { larder.shelve(draw_dish(edit rng).1) }
+
+  var expected = List.filled(Int(count) * cells_per_recipe, u8(0))
+  var predicted = copy expected, mispredicted = copy expected
+  start = random.new(seed)
+  _ = larder.draw_rows(start, edit expected)
+  larder.draw_rows_in_jobs(start, 1 + Int(job_size), skip_dish, edit predicted)
+  larder.draw_rows_in_jobs(start, 1 + Int(job_size), (edit _) => {}, edit mispredicted)
+  expect predicted == expected and mispredicted == expected
+}

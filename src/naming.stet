@@ -43,33 +43,43 @@ inline fn Taken.choose(edit self, heading: Heading, recipe: Recipe) -> [Size; 2]
 }
 
 // Returns the `mentions` and the `number` of each dish with this stem, in the book's order.
-fn choose_names(heading: Heading, cells: Numbers, stem: Size) -> Numbers {
+fn choose_names(heading: Heading, cells: Numbers, dish_stems: [u8], stem: u8) -> Numbers {
   short_keys = (heading.shelves[Int(Role.star)].size + 1)
     * (heading.shelves[Int(Role.seasoning)].size + 1) * (heading.ingredients.size + 1)
 
   var taken = Taken { short: List.filled(short_keys.ceil_div(64), 0) }, names = Numbers.new()
-  for dish in 0..cells.count() / cells_per_recipe {
-    if cells.run<1>(dish * cells_per_recipe + cookbook.stem_cell)[0] != stem { continue }
+  var dish = dish_stems.find_or_end(stem)
+  while dish < dish_stems.size {
+    next = dish + 1 + dish_stems[dish + 1..].find_or_end(stem)
+    cells.bytes.prefetch(next * cells_per_recipe)
     names.extend(taken.choose(heading, Recipe.at(cells, dish)))
+    dish = next
   }
 
   names
 }
 
-// Names the dishes whose stems are below `stem_count`, each of which must have a star. Dishes with
-// different stems can't have the same name, so each stem is a job of its own.
-pub fn name_dishes(heading: Heading, take cells: Numbers, stem_count: Size) -> Numbers {
-  names = parallel.filled_by(stem_count, stem => choose_names(heading, cells, stem))
+// Takes recipes whose cells are a byte each, and names those whose stems are below `stem_count`,
+// each of which must have a star. Dishes with different stems can't have the same name, so each
+// stem is a job of its own.
+pub fn name_dishes(heading: Heading, take rows: List<u8>, stem_count: Size) -> Numbers {
+  // A job finds its dishes much sooner in this than among the cells.
+  dish_stems = List.filled_by(
+    rows.size / cells_per_recipe,
+    dish => rows[dish * cells_per_recipe + cookbook.stem_cell],
+  )
 
-  var named = cells, used = List<Size>.filled(stem_count, 0)
-  for start in 0..named.count() by cells_per_recipe {
-    [stem] = named.run<1>(start + cookbook.stem_cell)
+  var cells = Numbers.of(1, rows) else panic("any bytes are numbers of one byte")
+  names = parallel.filled_by(stem_count, stem => choose_names(heading, cells, dish_stems, u8(stem)))
+
+  var used = List<Size>.filled(stem_count, 0)
+  for dish, stem in dish_stems {
     if stem >= stem_count { continue }
     [mentions, number] = names[stem].run<2>(used[stem])
     used[stem] += 2
-    named.set(start + cookbook.mentions_cell, mentions)
-    named.set(start + cookbook.number_cell, number)
+    cells.set(dish * cells_per_recipe + cookbook.mentions_cell, mentions)
+    cells.set(dish * cells_per_recipe + cookbook.number_cell, number)
   }
 
-  named
+  cells
 }

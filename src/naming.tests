@@ -14,7 +14,8 @@ fn names_for(dishes: [Picks]) -> List<Text> {
     cells.extend(Recipe { picks, stem: 0, mentions: 0, number: 1 }.cells())
   }
 
-  book = Cookbook.of(heading, name_dishes(heading, cells, 1)) else panic("the picks are in range")
+  book =
+    Cookbook.of(heading, name_dishes(heading, cells.bytes, 1)) else panic("the picks are in range")
   List.filled_by(book.size, dish => book.name(dish))
 }
 

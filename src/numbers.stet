@@ -39,6 +39,34 @@ pub fn Numbers.get(self, at: Size) -> Size {
   Int(word & (~u64(0) >> (64 - 8 * @width)))
 }
 
+// Takes the numbers as rows of `n`, which they must fill, and returns the largest in each column.
+pub fn Numbers.column_maxima(self, n: Size) -> List<Size> {
+  require n > 0
+
+  var maxima = List<Size>.filled(n, 0)
+  if @width == 1 {
+    for at, byte in block_maxima(@bytes, 32 * n) { maxima[at % n] = max(maxima[at % n], byte) }
+  } else {
+    for start in 0..@count() by n {
+      for column in 0..n { maxima[column] = max(maxima[column], @get(start + column)) }
+    }
+  }
+
+  maxima
+}
+
+simd fn block_maxima(bytes: [u8], block_size: Size) -> List<u8> {
+  require block_size > 0
+
+  var maxima = List.filled(block_size, u8(0))
+  for block in bytes.chunks(block_size) {
+    edit part = maxima[..block.size]
+    for at in 0..block.size { part[at] = max(part[at], block[at]) }
+  }
+
+  maxima
+}
+
 pub inline fn Numbers.set(edit self, at: Size, number: Size) {
   if @width == 1 and number <= 255 { @bytes[at] = u8(number) } else { @set_wide(at, number) }
 }
