@@ -20,16 +20,16 @@ pub fn Codebook.new(heading: Heading) -> Codebook {
 
 // Binds each ingredient to its role, and bundles the pairs.
 pub simd fn Codebook.encode(self, cast: Cast) -> Vector {
-  var pairs = [Vector.zero(); role_count], count = 0
+  var pairs = List<Vector>()
+  pairs.reserve(role_count)
   for role, part in cast {
     id = part else continue
-    pairs[count] = bind(@roles[role], @ingredients[id])
-    count += 1
+    pairs.push(bind(@roles[role], @ingredients[id]))
   }
 
-  // An odd number of votes can't tie.
-  tiebreak = if count % 2 == 0 { Vector.random(@seed, tiebreak_index(cast)) } else { Vector.zero() }
-  hypervector.bundle(pairs[..count], tiebreak)
+  // An odd number of votes can't tie, so any vector will do.
+  if pairs.size % 2 == 1 { return hypervector.bundle(pairs, @roles[0]) }
+  hypervector.bundle(pairs, Vector.random(@seed, tiebreak_index(cast)))
 }
 
 // Each cast has its own tiebreak. Over a third of the bits tie among four pairs, so one tiebreak

@@ -6,11 +6,12 @@ import parallel
 import ./clues { Pairs, voter_count }
 import ./codebook { Codebook }
 import ./cookbook { Cookbook, role_count }
-import ./hypervector { Distance, Vector, dimensions }
+import ./hypervector { Distance, dimensions }
 import ./panel { Panels, panel_size }
+import ./ranking
 
-pub const queries_per_job = 6 * panel_size
-const dishes_per_job = 1 << 17
+const queries_per_job = 5 * panel_size
+const dishes_per_job = 1 << 16
 
 // The guesses are rough, so this many more are measured than are needed.
 const spare_guesses = 2
@@ -23,30 +24,40 @@ const pair_weights: [u16; role_count + 1] = [16, 16, 8, 8, 6, 6, 5, 5]
 
 data Guess { promise: u16, dish: Size }
 
-// Returns, for each query, a distance that has at least `count` dishes within it, or all of them.
+// Returns, for each of the dishes, a distance that has at least `count` dishes within it, or all of
+// them.
 pub fn limits(
   book: Cookbook,
   codes: Codebook,
   pairs: Pairs,
-  queries: [Vector],
+  dishes: [Size],
   count: Size,
 ) -> List<Distance> {
   require count > 0
 
-  panels = Panels(pairs, queries.map(query => pairs.halves(query)))
+  groups = dishes.chunks(queries_per_job).list()
+  parallel.map(groups, group => group_limits(book, codes, pairs, group, count)).flatten()
+}
+
+fn group_limits(
+  book: Cookbook,
+  codes: Codebook,
+  pairs: Pairs,
+  dishes: [Size],
+  count: Size,
+) -> List<Distance> {
+  queries = parallel.map(dishes, dish => codes.encode(book.cast(dish)))
+  panels = Panels(pairs, parallel.map(queries, query => pairs.halves(query)))
   wanted = count + spare_guesses
   parts = parallel.filled_by(book.size.ceil_div(dishes_per_job), job => {
     first = job * dishes_per_job
     guess(book, pairs, panels, first, min(first + dishes_per_job, book.size), wanted)
   })
 
-  List.filled_by(queries.size, lane => {
-    guesses = parts.flat_map(part => part[lane]).sorted_by(guess => -Int(guess.promise))
-    distances = guesses.first_items(wanted).map(guess => {
-      hypervector.distance(queries[lane], codes.encode(book.cast(guess.dish)))
-    })
-
-    distances.sorted().get(count - 1) else dimensions
+  parallel.filled_by(queries.size, query => {
+    guesses = parts.flat_map(part => part[query]).sorted_by(guess => -Int(guess.promise))
+    vectors = guesses.first_items(wanted).map(guess => codes.encode(book.cast(guess.dish)))
+    ranking.nearest(queries[query], vectors, count).get(count - 1)?.distance else dimensions
   })
 }
 

@@ -5,7 +5,7 @@ fn overshoots(book: Cookbook, queries: Size, count: Size) -> List<Int> {
   codes = Codebook(book.heading)
   pairs = Pairs(book, codes)
   vectors = List.filled_by(book.size, dish => codes.encode(book.cast(dish)))
-  found = limits(book, codes, pairs, vectors.first_items(queries), count)
+  found = limits(book, codes, pairs, List.filled_by(min(queries, book.size), dish => dish), count)
   List.filled_by(found.size, dish => {
     distances = vectors.map(other => hypervector.distance(vectors[dish], other)).sorted()
     found[dish] - (distances.get(count - 1) else dimensions)

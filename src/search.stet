@@ -7,7 +7,7 @@ import parallel
 import ./clues { Pairs, Tile, tile_size, voter_count }
 import ./codebook { Codebook }
 import ./cookbook { Cookbook, role_count }
-import ./hypervector
+import ./hypervector { Vector }
 import ./panel { panel_size }
 import ./ranking { Match }
 import ./scout
@@ -28,18 +28,7 @@ pub fn nearest_to_each(
 
   if dishes.is_empty() { return [] }
   pairs = Pairs(book, codes)
-  limits = parallel
-    .map(dishes.chunks(scout.queries_per_job).list(), some_dishes => {
-      scout.limits(
-        book,
-        codes,
-        pairs,
-        some_dishes.map(dish => codes.encode(book.cast(dish))),
-        count,
-      )
-    })
-    .flatten()
-
+  limits = scout.limits(book, codes, pairs, dishes, count)
   order = List<Size>.filled_by(dishes.size, i => i).sorted_by(i => limits[i])
   pass_size = order.size.ceil_div(order.size.ceil_div(sieve.max_queries)).round_up(panel_size)
 
@@ -92,13 +81,14 @@ fn sift(
       filter.sift(tile, edit track)
       for slot, dish in dishes {
         if track.survivors[slot].is_empty() { continue }
-        vector = codes.encode(book.cast(dish))
-        for query in track.survivors[slot] {
-          distance = hypervector.distance(filter.queries[query], vector)
-          if distance <= filter.limits[query] {
-            keep(edit best[query], Match { index: dish, distance }, count)
-          }
-        }
+        measure(
+          filter,
+          track.survivors[slot],
+          dish,
+          codes.encode(book.cast(dish)),
+          count,
+          edit best,
+        )
       }
     }
   }
@@ -109,4 +99,21 @@ fn sift(
   }
 
   found
+}
+
+// Measures a dish in full against the queries that it survived, and keeps it for those it's near.
+simd fn measure(
+  filter: Sieve,
+  survivors: [u16],
+  dish: Size,
+  vector: Vector,
+  count: Size,
+  edit best: [List<Match>],
+) {
+  for query in survivors {
+    distance = hypervector.distance(filter.queries[query], vector)
+    if distance <= filter.limits[query] {
+      keep(edit best[query], Match { index: dish, distance }, count)
+    }
+  }
 }
