@@ -10,6 +10,7 @@ import ./typos
 
 const stand_ins_shown = 3
 const similar_shown = 5
+const replies_at_once = 512
 
 pub type Unanswerable =
   | not_understood
@@ -67,13 +68,18 @@ fn Research.dish(self, name: Str) -> Size fails Unanswerable {
   }
 }
 
-// Returns the reply to each line. No reply depends on what else is asked.
-pub fn replies(sage: Oracle, lines: [Text]) -> List<Reply> {
+// Passes each line's position and reply to `deliver`, in order. No reply depends on what else is
+// asked.
+pub fn reply_to_each<E>(sage: Oracle, lines: [Text], deliver: fn(Size, Reply) fails E) {
   questions = parallel.map(lines, line => question.parse(line))
   research = Research(sage, questions)
-  parallel.map(questions, asked => {
-    Reply.answer(answer(sage, research, asked)) catch reason { Reply.refusal(reason) }
-  })
+  for first in 0..questions.size by replies_at_once {
+    replies = parallel.map(questions[first..].first_items(replies_at_once), asked => {
+      Reply.answer(answer(sage, research, asked)) catch reason { Reply.refusal(reason) }
+    })
+
+    for i, reply in replies { deliver(first + i, reply) }
+  }
 }
 
 fn answer(sage: Oracle, research: Research, asked: Question?) -> Text fails Unanswerable {

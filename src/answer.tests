@@ -2,6 +2,16 @@
 // 31.25.
 import ./kitchen
 
+fn replies(sage: Oracle, lines: [Text]) -> List<Reply> {
+  var delivered = List<Reply>()
+  reply_to_each(sage, lines, (i, given) => {
+    expect i == delivered.size
+    delivered.push(given)
+  })
+
+  delivered
+}
+
 fn reply(sage: Oracle, line: Str) -> Text fails Unanswerable {
   match replies(sage, [line])[0] {
     :answer(text) => text
@@ -94,4 +104,11 @@ test "questions get the same replies together as they do alone" {
   lines =
     question.examples + ["what is like trifel", "what?", "what is like dal"] + question.examples
   expect replies(sage, lines) == lines.flat_map(line => replies(sage, [line]))
+}
+
+test "more replies than are made at once still come in order" {
+  sage = Oracle(kitchen.invent(1, 18))
+  lines = List.filled_by(replies_at_once + 2, i => "what is in {sage.book.name(i % 18)}")
+  expect replies(sage, lines)
+    == List.filled_by(lines.size, i => Reply.answer("{sage.book.describe(i % 18)}\n"))
 }

@@ -101,7 +101,7 @@ fn list(book: Cookbook) -> Outcome {
 // Prints each line's reply, or says on standard error, after its prefix, why there's none.
 fn ask(sage: Oracle, lines: [Text], prefix: fn(Size) -> Text) -> Outcome {
   var output = "", outcome = Outcome.done
-  for i, reply in answer.replies(sage, lines) {
+  answer.reply_to_each(sage, lines, (i, reply) => {
     match reply {
       :answer(text) => {
         output.add(text)
@@ -113,7 +113,7 @@ fn ask(sage: Oracle, lines: [Text], prefix: fn(Size) -> Text) -> Outcome {
         outcome = :unanswered
       }
     }
-  }
+  })
 
   flush(edit output)
   outcome

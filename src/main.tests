@@ -18,11 +18,12 @@ test "a saved cookbook gives the answers of one that was never saved" with scena
     .filled_by(30, dish => unsaved.book.name(dish))
     .flat_map(name => ["What plays basil's part in {name}?", "What is like {name}?"])
 
-  expected = answer.replies(unsaved, questions)
-    .filter_map(reply => {
-      if reply is :answer(text) { text } else { none }
-    })
-    .join("")
+  var expected = ""
+  answer.reply_to_each(unsaved, questions, (_, reply) => {
+    :answer(text) = reply else panic("every dish is in the book")
+    expected.add(text)
+  })
+
   with_book(() => {
     expect run_command("ask -b book", input: questions.join("\n"))
       == CommandResult { stdout: expected }
