@@ -6,13 +6,25 @@ import ./cookbook { Heading, Recipe, Role, cells_per_recipe, mentioned_roles, ro
 import ./numbers { Numbers }
 
 // The names that dishes with one stem have taken. Nearly every key that mentions no more than one
-// ingredient after the stem gets used, so each of those has a bit in `short`. `numbered` has the
-// last number given to each name that was needed again.
-type Taken { short: List<u64>, long: Set<Int> = Set(), numbered: Map<Int, Size> = Map() }
+// ingredient after the stem gets used, so each of those has a bit in `short`. `long` is a hash
+// table of the rest, with 0 in its free slots, and has more slots than there are dishes. `numbered`
+// has the last number given to each name that was needed again.
+type Taken { short: List<u64>, long: List<Size>, numbered: Map<Int, Size> = Map() }
+
+inline fn Taken.reserve_long(edit self, key: Size) -> Bool {
+  var slot = Int((u64(key) *% 0x9e37_79b9_7f4a_7c15).mul_high(u64(@long.size)))
+  while @long[slot] != 0 {
+    if @long[slot] == key { return false }
+    slot = if slot + 1 < @long.size { slot + 1 } else { 0 }
+  }
+
+  @long[slot] = key
+  true
+}
 
 // Returns whether the name was free.
 inline fn Taken.reserve(edit self, key: Size) -> Bool {
-  if key / 64 >= @short.size { return @long.add(key) }
+  if key / 64 >= @short.size { return @reserve_long(key) }
   bit = u64(1) << (key % 64)
   is_free = @short[key / 64] & bit == 0
   @short[key / 64] |= bit
@@ -47,7 +59,13 @@ fn choose_names(heading: Heading, cells: Numbers, dish_stems: [u8], stem: u8) ->
   short_keys = (heading.shelves[Int(Role.star)].size + 1)
     * (heading.shelves[Int(Role.seasoning)].size + 1) * (heading.ingredients.size + 1)
 
-  var taken = Taken { short: List.filled(short_keys.ceil_div(64), 0) }, names = Numbers.new()
+  dish_count = dish_stems.count(other => other == stem)
+  var taken = Taken {
+    short: List.filled(short_keys.ceil_div(64), 0),
+    long: List.filled(dish_count * 3 / 2 + 1, 0),
+  }
+
+  var names = Numbers.new()
   var dish = dish_stems.find_or_end(stem)
   while dish < dish_stems.size {
     next = dish + 1 + dish_stems[dish + 1..].find_or_end(stem)
