@@ -27,6 +27,28 @@ pub fn nearest_to_each(
   require count > 0
 
   if dishes.is_empty() { return [] }
+
+  // The bounds start from each query's distance to every pair, so they only pay if pairs are few.
+  if book.heading.shelves.sum(shelf => shelf.size) > book.size / 2 {
+    by_measuring_all(book, codes, dishes, count)
+  } else {
+    by_sifting(book, codes, dishes, count)
+  }
+}
+
+fn by_measuring_all(
+  book: Cookbook,
+  codes: Codebook,
+  dishes: [Size],
+  count: Size,
+) -> List<List<Match>> {
+  vectors = parallel.filled_by(book.size, dish => codes.encode(book.cast(dish)))
+  parallel.map(dishes, dish => ranking.nearest(vectors[dish], vectors, count))
+}
+
+fn by_sifting(book: Cookbook, codes: Codebook, dishes: [Size], count: Size) -> List<List<Match>> {
+  require count > 0, dishes.size > 0
+
   pairs = Pairs(book, codes)
   limits = scout.limits(book, codes, pairs, dishes, count)
   order = List<Size>.filled_by(dishes.size, i => i).sorted_by(i => limits[i])

@@ -6,8 +6,9 @@ import ./longhand { Longhand }
 fn expect_plain_search(book: Cookbook, dishes: [Size], count: Size) {
   codes = Codebook(book.heading)
   vectors = List.filled_by(book.size, dish => codes.encode(book.cast(dish)))
-  expect nearest_to_each(book, codes, dishes, count)
-    == dishes.map(dish => ranking.nearest(vectors[dish], vectors, count))
+  expected = dishes.map(dish => ranking.nearest(vectors[dish], vectors, count))
+  expect by_sifting(book, codes, dishes, count) == expected
+  expect by_measuring_all(book, codes, dishes, count) == expected
 }
 
 // Dishes have any number of roles, even none, and few ingredients make many ties and twins.
@@ -30,7 +31,7 @@ test "an odd cookbook gives the plain search's answers" (
   seed: Int,
   size: u8,
   ingredients: u8,
-  asked: [u8; 5],
+  asked: [u8; 10],
   count: u8,
 ) {
   book = odd_book(seed, 1 + size % 80, 1 + ingredients % 6)
@@ -46,4 +47,21 @@ test "queries that need several passes each get their own answers" {
   set_time_limit(120s)
   dishes = List<Size>.filled_by(sieve.max_queries + 1, i => i % 11)
   expect_plain_search(odd_book(1, 11, 2), dishes, 3)
+}
+
+// Limits come from the scout, and are nearly exact. These are just at a dish's distance, and far
+// from the others in their panel.
+test "the sieve keeps every dish that's within a limit" (seed: Int, picks: [u8; 12]) {
+  book = odd_book(seed, 24, 3)
+  codes = Codebook(book.heading)
+  pairs = Pairs(book, codes)
+  vectors = List.filled_by(book.size, dish => codes.encode(book.cast(dish)))
+  queries = List.filled_by(picks.size, i => vectors[i])
+  limits = List.filled_by(picks.size, i => hypervector.distance(queries[i], vectors[picks[i] % 24]))
+  found = sift(book, codes, pairs, Sieve(pairs, queries, limits), 0, book.size, book.size)
+  for query, limit in limits {
+    within =
+      ranking.nearest(queries[query], vectors, book.size).filter(near => near.distance <= limit)
+    expect found.filter_map(((asker, near)) => if asker == query { near } else { none }) == within
+  }
 }
