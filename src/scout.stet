@@ -11,7 +11,10 @@ import ./panel { Panels, panel_size }
 import ./ranking
 
 const queries_per_job = 5 * panel_size
-const dishes_per_job = 1 << 16
+
+// Each job starts its guesses afresh, which costs more the more queries it has.
+const min_dishes_per_job = 4096
+const dishes_per_query = 400
 
 // The guesses are rough, so this many more are measured than are needed.
 const spare_guesses = 2
@@ -49,6 +52,7 @@ fn group_limits(
   queries = parallel.map(dishes, dish => codes.encode(book.cast(dish)))
   panels = Panels(pairs, parallel.map(queries, query => pairs.halves(query)))
   wanted = count + spare_guesses
+  dishes_per_job = max(min_dishes_per_job, dishes_per_query * dishes.size)
   parts = parallel.filled_by(book.size.ceil_div(dishes_per_job), job => {
     first = job * dishes_per_job
     guess(book, pairs, panels, first, min(first + dishes_per_job, book.size), wanted)
