@@ -33,7 +33,8 @@ pub type Half = u16 where it <= dimensions / 2
 // its pick plus its role's entry in `starts`. A role that's missing has a position too, for pick 0.
 pub type Pairs { vectors: List<Vector>, starts: [Size; role_count] }
 
-// Those positions hold the voters for spare seats, so the first two are zeros and ones.
+// The missing roles' positions hold the voters for spare seats: zeros for the first role, and ones
+// for the second.
 pub fn Pairs.new(book: Cookbook, codes: Codebook) -> Pairs {
   var vectors = List<Vector>(), starts: [Size; role_count] = [0; role_count]
   vectors.reserve(book.heading.shelves.sum(shelf => shelf.size + 1))

@@ -18,6 +18,12 @@ pub fn Codebook.new(heading: Heading) -> Codebook {
   Codebook { seed, roles, ingredients }
 }
 
+pub fn Codebook.is_for(self, heading: Heading) -> Bool {
+  @seed == heading.seed
+    and @roles.size == role_count
+    and @ingredients.size == heading.ingredients.size
+}
+
 // Binds each ingredient to its role, and bundles the pairs.
 pub simd fn Codebook.encode(self, cast: Cast) -> Vector {
   var pairs = List<Vector>()

@@ -37,8 +37,8 @@ pub fn Oracle.analogy(self, ingredient: Size, source: Size, target: Size, count:
 
 // Returns, for each of the dishes, the `count` others that are nearest to it.
 pub fn Oracle.similar(self, dishes: [Size], count: Size) -> List<List<Match>> {
-  tested claim result.size == dishes.size
-  tested claim every i, dish in dishes {
+  claim result.size == dishes.size
+  claim every i, dish in dishes {
     every other in result[i] { other.index != dish }
   }
 

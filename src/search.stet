@@ -42,12 +42,15 @@ fn by_measuring_all(
   dishes: [Size],
   count: Size,
 ) -> List<List<Match>> {
+  require count > 0, dishes.size > 0, codes.is_for(book.heading)
+
   vectors = parallel.filled_by(book.size, dish => codes.encode(book.cast(dish)))
   parallel.map(dishes, dish => ranking.nearest(vectors[dish], vectors, count))
 }
 
 fn by_sifting(book: Cookbook, codes: Codebook, dishes: [Size], count: Size) -> List<List<Match>> {
-  require count > 0, dishes.size > 0
+  require count > 0, dishes.size > 0, codes.is_for(book.heading)
+  tested claim same as by_measuring_all
 
   pairs = Pairs(book, codes)
   limits = scout.limits(book, codes, pairs, dishes, count)

@@ -88,9 +88,9 @@ const first_even_rows = 7
 const first_odd_rows = 5
 const later_rows = 4
 
-// Space for `sift` to work in. For each slot of a tile, `survivors` has the queries that are left
-// at the end. Before that, `running` has a bit for each query that's a runner, and `levels` has
-// each query's bound, and then its room: how many more hits it can take.
+// Space for one sieve to work in. For each slot of a tile, `survivors` has the queries that are
+// left at the end. Before that, `running` has a bit for each query that's a runner, and `levels`
+// has each query's bound, and then its room: how many more hits it can take.
 pub type Track {
   pub readonly survivors: [List<u16>; tile_size] = [[]; tile_size],
   levels: [[u16; max_queries]; tile_size] = [[0; max_queries]; tile_size],
