@@ -23,5 +23,5 @@
 - A saved cookbook holds the seed and the recipes, and its vectors are worked out again on loading. So the way that vectors follow from a seed must never change.
 - A file from the first release still opens, but that release can't read the files that are saved now.
 - Questions that arrive together are answered together, in order. No answer depends on what else is asked, and none waits more than a moment for further questions.
-- `invent` replaces the file that it's given. Only memory limits the number of recipes.
+- `invent` replaces the file that it's given. Only memory limits the number of recipes, and a number that no machine could hold (over 28 trillion) is refused with 2.
 - A closed output pipe ends the program quietly, with 141.

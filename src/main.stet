@@ -82,6 +82,11 @@ fn open_book(source: Source) -> Cookbook {
 }
 
 fn invent(path: Path, invention: Invention) -> Outcome {
+  if invention.recipes > kitchen.max_recipes {
+    Log.line("oracle: that many recipes can't fit in memory")
+    return :failed
+  }
+
   book = kitchen.invent(invention.seed, invention.recipes)
   io.save_with(path, add => {
     add(book_file.preamble(book))

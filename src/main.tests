@@ -45,6 +45,8 @@ test "each command, and each exit code" with scenarios {
     }
 
     expect run_command("invent empty -n 0").exit_code == 2
+    expect run_command("invent huge -n 92337203685477580")
+      == CommandResult { exit_code: 2, stderr: "oracle: that many recipes can't fit in memory\n" }
     expect run_command("invent --help").stdout.contains("how many recipes it has (at least 1)")
     expect run_command("ask -b missing")
       == CommandResult { exit_code: 2, stderr: "oracle: \"missing\": no such file or folder\n" }
