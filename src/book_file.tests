@@ -1,5 +1,7 @@
 import codec
+import ./answer
 import ./kitchen
+import ./oracle { Oracle }
 import ./plain_kitchen
 
 fn encode(book: Cookbook) -> List<u8> { preamble(book) + book.cells.bytes }
@@ -62,8 +64,12 @@ const first_release_file = """
   0203e0e00446747269666c65670506070809e00a01
   """
 
+fn from_hex(lines: Str) -> List<u8> {
+  codec.from_hex(lines.replace("\n", "")) else panic("it's hex")
+}
+
 test "a file from the first release still opens" {
-  book = decode(codec.from_hex(first_release_file.replace("\n", "")) else panic("it's hex"))
+  book = decode(from_hex(first_release_file))
   expected = kitchen.invent(1, 2)
   expect book.size == 2 and book.heading.seed == 1
   expect book.heading.ingredients == expected.heading.ingredients
@@ -93,4 +99,63 @@ test "any longhand cookbook opens with its own names and casts, and can be saved
 test "a cookbook with wide cells reads back" {
   book = plain_kitchen.invent(1, 300).compact()
   expect book.cells.width == 2 and decode(encode(book)) == book
+}
+
+// Cooks have files like these two, so never write them again to make a test pass. No two of the
+// first recipe's cells are equal. They take one byte each in this file, and two in the next.
+const narrow_file = """
+  434f4f4b424f4f4be327b6b282971e5d880184e474e19cf2b8e9ec694463616b6544666f6f6c43706965447461727444
+  736f757044737465774573616c61644570696c6166476372756d626c6567446f61747344706c756d4763757374617264
+  4667696e676572456c656d6f6e46706563616e73446d696e746741004206014306050244060504034506050302044606
+  04030201054700010203040506260102030405060708030901020001000200020101
+  """
+
+const wide_file = """
+  434f4f4b424f4f4be0409ce582971e5d880284e474e19cf2b8e9ec694463616b6544666f6f6c43706965447461727444
+  736f757044737465774573616c61644570696c6166476372756d626c6567446f61747344706c756d4763757374617264
+  4667696e676572456c656d6f6e46706563616e73446d696e746741004206014306050244060504034506050302044606
+  04030201054700010203040506260100020003000400050006000700080006002c010100020000000100000002000000
+  020001000100
+  """
+
+test "a file in today's format keeps its meaning, and is written back as it was" {
+  (file, name) = each(
+    (from_hex(narrow_file), "plum and ginger crumble with mint no. 9"),
+    (
+      from_hex(wide_file),
+      "plum and ginger crumble with mint and pecans and custard and lemon no. 300",
+    ),
+  )
+
+  book = decode(file)
+  expect List.filled_by(book.size, dish => book.describe(dish)) == [
+    "{name}: oats (base), plum (star), custard (sauce), ginger (seasoning), lemon (tang), "
+      + "pecans (crunch), mint (garnish)",
+    "plum pie: oats (base), plum (star), mint (seasoning), lemon (crunch)",
+  ]
+
+  expect encode(book) == file
+}
+
+// The pie has four pairs, so these distances depend on its tiebreak too.
+test "a file in today's format keeps its answers" {
+  var printed = ""
+  questions: List<Text> = ["what is like plum pie", "what plays ginger's part in plum pie"]
+  answer.reply_to_each(Oracle(decode(from_hex(narrow_file))), questions, (_, reply) => {
+    :answer(text) = reply else panic("the book has the dish and the ingredient")
+    printed.add(text)
+  })
+
+  expect printed == """
+    The dish most like plum pie is plum and ginger crumble with mint no. 9, 22.1σ above chance.
+         22.1σ  3894 bits apart  plum and ginger crumble with mint no. 9
+    In plum pie, the part of ginger is played by mint, 31.2σ above chance.
+      The role of ginger in plum and ginger crumble with mint no. 9:
+         31.2σ  3438 bits apart  seasoning
+      The seasoning in plum pie:
+         37.1σ  3145 bits apart  mint
+          1.2σ  4937 bits apart  lemon (doubtful)
+          0.3σ  4984 bits apart  oats (doubtful)
+
+    """
 }
