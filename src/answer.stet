@@ -110,6 +110,12 @@ fn find_ingredient(book: Cookbook, name: Str) -> Size fails Unanswerable {
 }
 
 fn analogy_reply(sage: Oracle, ingredient: Size, source: Size, target: Size) -> Text {
+  // It's called doubtful just when the role or the best ingredient is a weak match.
+  spec steps = sage.analogy(ingredient, source, target, stand_ins_shown)
+  claim if steps.stand_ins.first() is some(best) {
+    result.starts_with("Doubtful") == (steps.role.distance > 4700 or best.distance > 4700)
+  }
+
   analogy = sage.analogy(ingredient, source, target, stand_ins_shown)
   asked_name = sage.book.ingredient(ingredient)
   source_name = sage.book.name(source)
@@ -139,6 +145,8 @@ fn analogy_reply(sage: Oracle, ingredient: Size, source: Size, target: Size) -> 
 }
 
 fn similar_reply(book: Cookbook, dish: Size, found: [Match]) -> Text {
+  claim result.starts_with("Doubtful") == (found.size > 0 and found[0].distance > 4700)
+
   name = book.name(dish)
   best = found.first() else return "The cookbook has no dish but {name}.\n"
   verdict = "{book.name(best.index)}, {above_chance(best)}."

@@ -112,3 +112,14 @@ test "more replies than are made at once still come in order" {
   expect replies(sage, lines)
     == List.filled_by(lines.size, i => Reply.answer("{sage.book.describe(i % 18)}\n"))
 }
+
+test "at every distance, the figure that's printed agrees with the word doubtful" {
+  for distance in 0..=10_000 {
+    tenths = (5000 - distance).floor_div(5)
+    figure = "{if tenths < 0 { "-" } else { "" }}{tenths.abs() / 10}.{tenths.abs() % 10}σ"
+    found = Match { index: 0, distance }
+    expect above_chance(found) == "{figure} above chance"
+    expect row("dal", found, found.is_doubtful()).words().list().join(" ")
+      == "{figure} {distance} bits apart dal{if tenths < 60 { " (doubtful)" } else { "" }}"
+  }
+}
