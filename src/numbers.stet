@@ -1,21 +1,56 @@
 // A list of sizes, each stored in as few bytes as the largest needs. In most cookbooks that's one.
+part numbers_proofs
 
 // Eight bytes hold any Size.
 pub type Width = Int where 1 <= it <= 8
 
 // Each number has its lowest byte first.
 pub type Numbers { pub readonly width: Width, pub readonly bytes: List<u8> }
-  tested claim are_sizes(@width, @bytes)
+  claim holds_sizes(@width, @bytes)
 
-pub fn Numbers.new() -> Numbers { Numbers { width: 1, bytes: [] } }
+// The number that's stored at a position, or 0 if there's none.
+pub spec fn stored(width: Width, bytes: [u8], at: Int) -> Int {
+  opaque
+
+  claim result >= 0
+
+  if at < 0 or at * width + width > bytes.size { return 0 }
+  little_endian(bytes[at * width..at * width + width])
+}
 
 // Whether the bytes are a whole number of Sizes.
-fn are_sizes(width: Width, bytes: [u8]) -> Bool {
+pub spec fn holds_sizes(width: Width, bytes: [u8]) -> Bool {
   bytes.size % width == 0
-    and (width < 8 or bytes.chunks(8).all(cell => Size.of(cell.load_le64(0)) is not none))
+    and (width < 8 or every at in 0..bytes.size / 8 { stored(8, bytes, at) <= 1 << 56 })
+}
+
+pub spec fn Numbers.item(self, at: Int) -> Int { stored(@width, @bytes, at) }
+
+pub fn Numbers.new() -> Numbers {
+  claim result.count() == 0
+
+  Numbers { width: 1, bytes: [] }
+}
+
+fn are_sizes(width: Width, bytes: [u8]) -> Bool {
+  claim result == holds_sizes(width, bytes)
+
+  if bytes.size % width != 0 { return false }
+  if width < 8 { return true }
+  for at in 0..bytes.size / 8 {
+    invariant every earlier in 0..at { stored(8, bytes, earlier) <= 1 << 56 }
+
+    prove bytes.load_le64(8 * at) == stored(8, bytes, at) by { loads_64(bytes, 8 * at) }
+    if Size.of(bytes.load_le64(8 * at)) is none { return false }
+  }
+
+  true
 }
 
 pub fn Numbers.of(width: Width, take bytes: List<u8>) -> Numbers? {
+  claim (result is not none) == holds_sizes(width, bytes)
+  claim if result is some(numbers) { numbers.width == width and numbers.bytes == bytes }
+
   if are_sizes(width, bytes) { Numbers { width, bytes } } else { none }
 }
 
@@ -23,10 +58,15 @@ pub fn Numbers.count(self) -> Size { @bytes.size / @width }
 
 // Returns the `n` numbers from `start`.
 pub inline fn Numbers.run<n>(self, start: Size) -> [Size; n] {
+  claim every i in 0..n { start + i < @count() and result[i] == @item(start + i) }
+
   var run: [Size; n] = [0; n]
   if @width == 1 {
     cells = @bytes[start..start + n]
     for i in 0..n { run[i] = cells[i] }
+    prove every i in 0..n { @item(start + i) == @bytes[start + i] } by {
+      one_byte_each(@bytes, start + i)
+    }
   } else {
     for i in 0..n { run[i] = @get(start + i) }
   }
@@ -35,7 +75,12 @@ pub inline fn Numbers.run<n>(self, start: Size) -> [Size; n] {
 }
 
 pub fn Numbers.get(self, at: Size) -> Size {
+  require at * @width < @bytes.size
+  claim at < @count() and result == @item(at)
+
+  prove at < @count() and at * @width + @width <= @bytes.size by { cases @width }
   word = @bytes[at * @width..].load_le64_padded()
+  proof low_bytes(word, @bytes[at * @width..], @width)
   Int(word & (~u64(0) >> (64 - 8 * @width)))
 }
 
@@ -68,18 +113,63 @@ simd fn block_maxima(bytes: [u8], block_size: Size) -> List<u8> {
 }
 
 pub inline fn Numbers.set(edit self, at: Size, number: Size) {
+  claim @count() == (old self).count() and @item(at) == number
+  claim every other in 0..@count() { other == at or @item(other) == (old self).item(other) }
+
   if @width == 1 and number <= 255 { @bytes[at] = u8(number) } else { @set_wide(at, number) }
 }
 
 fn Numbers.set_wide(edit self, at: Size, number: Size) {
-  while @width < 8 and number >> (8 * @width) != 0 { @widen() }
+  claim @count() == (old self).count() and @item(at) == number
+  claim every other in 0..@count() { other == at or @item(other) == (old self).item(other) }
+
+  while @width < 8 and number >> (8 * @width) != 0 {
+    invariant @count() == (old self).count()
+    invariant every i in 0..@count() { @item(i) == (old self).item(i) }
+
+    @widen()
+  }
+
+  spec earlier = @bytes
   @bytes.chunk(at, @width).copy_from(u64(number).le_bytes()[..@width])
+  prove stored(@width, @bytes, at) == number by {
+    narrowed(u64(number), @width)
+    unfold stored(@width, @bytes, at)
+  }
+
+  prove every other in 0..@bytes.size / @width {
+    other == at or stored(@width, @bytes, other) == stored(@width, earlier, other)
+  } by {
+    written_elsewhere(@width, earlier, @bytes, at, other)
+  }
 }
 
 fn Numbers.widen(edit self) {
+  require @width < 8
+  claim @count() == (old self).count()
+  claim every at in 0..@count() { @item(at) == (old self).item(at) }
+
   var wider = List.filled(@count() * (@width + 1), u8(0))
+  prove wider.size % (@width + 1) == 0 and wider.size / (@width + 1) == @count() by { cases @width }
   for at in 0..@count() {
+    invariant every i in 0..at { stored(@width + 1, wider, i) == @item(i) }
+    invariant every i in at * (@width + 1)..wider.size { wider[i] == 0 }
+
+    spec earlier = wider
     wider.chunk(at, @width + 1)[..@width].copy_from(@bytes.chunk(at, @width))
+    prove every i in 0..at {
+      stored(@width + 1, wider, i) == stored(@width + 1, earlier, i)
+    } by {
+      written_elsewhere(@width + 1, earlier, wider, at, i)
+    }
+
+    spec cell = @bytes[at * @width..at * @width + @width]
+    prove wider[at * (@width + 1)..at * (@width + 1) + @width + 1] == cell + [0]
+    prove stored(@width + 1, wider, at) == @item(at) by {
+      little_endian_push(cell, 0)
+      unfold stored(@width + 1, wider, at)
+      unfold stored(@width, @bytes, at)
+    }
   }
 
   @bytes = wider
@@ -87,8 +177,16 @@ fn Numbers.widen(edit self) {
 }
 
 pub inline fn Numbers.extend<n>(edit self, run: [Size; n]) {
+  spec start = (old self).count()
+  claim @count() == start + n
+  claim every at in 0..start { @item(at) == (old self).item(at) }
+  claim every i in 0..n { @item(start + i) == run[i] }
+
   var narrow = [u8(0); n], all_bits = 0
   for i in 0..n {
+    invariant all_bits >= 0
+      and every j in 0..i { run[j] <= all_bits and narrow[j] == u8.wrap(run[j]) }
+
     narrow[i] = u8.wrap(run[i])
     all_bits |= run[i]
   }
@@ -97,7 +195,18 @@ pub inline fn Numbers.extend<n>(edit self, run: [Size; n]) {
 }
 
 fn Numbers.extend_wide(edit self, run: [Size]) {
+  claim @count() == (old self).count() + run.size
+  claim every at in 0..(old self).count() { @item(at) == (old self).item(at) }
+  claim every i in 0..run.size { @item((old self).count() + i) == run[i] }
+
   start = @count()
   @bytes.grow_by(run.size * @width, 0)
-  for i, number in run { @set_wide(start + i, number) }
+  proof zeros_added(@width, old @bytes, @bytes, run.size)
+  for i, number in run {
+    invariant @count() == start + run.size
+    invariant every at in 0..start { @item(at) == (old self).item(at) }
+    invariant every j in 0..i { @item(start + j) == run[j] }
+
+    @set_wide(start + i, number)
+  }
 }
