@@ -29,21 +29,49 @@ data Layout { heading: Heading, cell_width: Width }
 
 Layout is Bytes { is_saved = true }
 
+// Whether a file has the signature, and the right checksum for the rest.
+spec fn is_intact(file: [u8]) -> Bool {
+  file.size >= header_size
+    and file[..checksum_at] == signature
+    and little_endian(file[checksum_at..header_size]) == crc.crc32_of(0, file[header_size..])
+}
+
+// Whether a file is what saving the book writes.
+spec fn is_file_of(file: [u8], book: Cookbook) -> Bool {
+  cells_at = file.size - book.cells.bytes.size
+  is_intact(file)
+    and cells_at >= header_size
+    and file[cells_at..] == book.cells.bytes
+    and bytes.spells(file[header_size..cells_at], Layout {
+      heading: book.heading,
+      cell_width: book.cells.width,
+    })
+}
+
 // Returns all that comes before `book.cells.bytes` in the file, so that those needn't be copied.
 pub fn preamble(book: Cookbook) -> List<u8> {
-  tested claim decode(result + book.cells.bytes) == book
+  claim is_file_of(result + book.cells.bytes, book)
 
   layout = bytes.encode(Layout { heading: book.heading, cell_width: book.cells.width })
   var file = copy signature.bytes
   file.put_le32(crc.crc32(crc.crc32(0, layout), book.cells.bytes))
   file.extend(layout)
+  proof crc.crc32_of_concatenation(0, layout, book.cells.bytes)
+  prove (file + book.cells.bytes)[header_size..] == layout + book.cells.bytes
   file
 }
 
 // The file's memory goes on to hold the recipes.
 pub fn decode(take file: List<u8>) -> Cookbook fails Unreadable {
+  claim every book: Cookbook {
+    if is_file_of(file, book) { succeeds and result == book }
+  }
+
+  claim if not is_intact(file) { fails }
+
   if not file.starts_with(signature) { fail :foreign }
   checksum = file.le32(checksum_at) else fail :damaged
+  proof loads_32(file, checksum_at)
   if crc.crc32(0, file[header_size..]) != checksum { fail :damaged }
 
   var at = header_size
@@ -53,4 +81,27 @@ pub fn decode(take file: List<u8>) -> Cookbook fails Unreadable {
   file.remove_range(0, at)
   cells = Numbers.of(layout.cell_width, file) else fail :invalid
   Cookbook.of(layout.heading, cells) else fail :invalid
+}
+
+// A saved cookbook reads back as it was.
+pub proof fn reads_back(book: Cookbook, file: List<u8>) {
+  claim if preamble(book) returns head and file == head + book.cells.bytes {
+    not (decode(file) fails) and if decode(file) returns reloaded { reloaded == book }
+  }
+}
+
+// Change any one byte of a file that opens, and it's refused.
+pub proof fn damage_is_refused(file: List<u8>, at: Int, byte: u8) {
+  require 0 <= at < file.size, byte != file[at]
+  claim if decode(file) succeeds { decode(file.with_item_at(at, byte)) fails }
+
+  damaged = file.with_item_at(at, byte)
+  if at >= header_size {
+    crc.crc32_shows_change(0, file[header_size..], at - header_size, byte)
+    prove damaged[header_size..] == file[header_size..].with_item_at(at - header_size, byte)
+    prove damaged[checksum_at..header_size] == file[checksum_at..header_size]
+  } else if file.size >= header_size {
+    little_endian_same(file[checksum_at..header_size], damaged[checksum_at..header_size])
+    prove damaged[header_size..] == file[header_size..]
+  }
 }

@@ -57,20 +57,45 @@ pub type Cookbook {
   pub readonly cells: Numbers,
   pub readonly size: Size,
 }
-  claim @size == @cells.count() / cells_per_recipe and is_consistent(@heading, @cells)
+  claim @size == @cells.count() / cells_per_recipe and is_well_formed(@heading, @cells)
+
+// Whether the cells make whole recipes, and nothing refers to what isn't there.
+pub spec fn is_well_formed(heading: Heading, cells: Numbers) -> Bool {
+  cells.count() % cells_per_recipe == 0
+    and (every shelf in heading.shelves {
+      every id in shelf { id < heading.ingredients.size }
+    })
+    and every at in 0..cells.count() { fits_cell(heading, at % cells_per_recipe, cells.item(at)) }
+}
+
+pub spec fn fits_cell(heading: Heading, cell: Int, number: Int) -> Bool {
+  if 0 <= cell < role_count { return number <= heading.shelves[cell].size }
+  if cell == stem_cell { return number < heading.stems.size }
+  cell != mentions_cell or number <= mentioned_roles.size
+}
 
 pub fn Cookbook.of(take heading: Heading, take cells: Numbers) -> Cookbook? {
+  claim (result is not none) == is_well_formed(heading, cells)
+  claim if result is some(book) { book.heading == heading and book.cells == cells }
+
   if not is_consistent(heading, cells) { return none }
   size = cells.count() / cells_per_recipe
   Cookbook { heading, cells, size }
 }
 
-// Whether the cells make whole recipes, and nothing refers to what isn't there.
 fn is_consistent(heading: Heading, cells: Numbers) -> Bool {
+  claim result == is_well_formed(heading, cells)
+
   if heading.shelves.any(shelf => shelf.any(id => id >= heading.ingredients.size)) { return false }
   if cells.count() % cells_per_recipe != 0 { return false }
 
   largest = cells.column_maxima(cells_per_recipe)
+  prove if is_well_formed(heading, cells) and cells.count() > 0 {
+    every cell in 0..cells_per_recipe { fits_cell(heading, cell, largest[cell]) }
+  } by {
+    prove fits_cell(heading, stem_cell % cells_per_recipe, cells.item(stem_cell))
+  }
+
   (cells.count() == 0 or largest[stem_cell] < heading.stems.size)
     and largest[mentions_cell] <= mentioned_roles.size
     and Role.all.all(role => largest[Int(role)] <= heading.shelves[Int(role)].size)

@@ -26,6 +26,13 @@ pub spec fn holds_sizes(width: Width, bytes: [u8]) -> Bool {
 
 pub spec fn Numbers.item(self, at: Int) -> Int { stored(@width, @bytes, at) }
 
+// Whether a number is 0, or is somewhere in one column of rows of `n`.
+pub spec fn Numbers.has_in_column(self, number: Int, column: Int, n: Int) -> Bool {
+  require n > 0
+
+  number == 0 or any at in 0..@count() { at % n == column and @item(at) == number }
+}
+
 pub fn Numbers.new() -> Numbers {
   claim result.count() == 0
 
@@ -87,13 +94,34 @@ pub fn Numbers.get(self, at: Size) -> Size {
 // Takes the numbers as rows of `n`, which they must fill, and returns the largest in each column.
 pub fn Numbers.column_maxima(self, n: Size) -> List<Size> {
   require n > 0
+  claim result.size == n
+  claim every at in 0..@count() { @item(at) <= result[at % n] }
+  claim every column in 0..n { @has_in_column(result[column], column, n) }
 
   var maxima = List<Size>.filled(n, 0)
   if @width == 1 {
-    for at, byte in block_maxima(@bytes, 32 * n) { maxima[at % n] = max(maxima[at % n], byte) }
+    folded = block_maxima(@bytes, 32 * n)
+    for at, byte in folded {
+      invariant every i in 0..at { folded[i] <= maxima[i % n] }
+      invariant every column in 0..n { @has_in_column(maxima[column], column, n) }
+
+      prove @has_in_column(byte, at % n, n) by { folding_keeps_columns(self, byte, at, n) }
+      maxima[at % n] = max(maxima[at % n], byte)
+    }
+
+    prove every at in 0..@count() { @item(at) <= maxima[at % n] } by { same_column(at, n) }
   } else {
     for start in 0..@count() by n {
-      for column in 0..n { maxima[column] = max(maxima[column], @get(start + column)) }
+      invariant every at in 0..min(start, @count()) { @item(at) <= maxima[at % n] }
+      invariant every column in 0..n { @has_in_column(maxima[column], column, n) }
+
+      for column in 0..n {
+        invariant every at in 0..start + column { @item(at) <= maxima[at % n] }
+        invariant every other in 0..n { @has_in_column(maxima[other], other, n) }
+
+        prove (start + column) % n == column
+        maxima[column] = max(maxima[column], @get(start + column))
+      }
     }
   }
 
@@ -102,11 +130,35 @@ pub fn Numbers.column_maxima(self, n: Size) -> List<Size> {
 
 simd fn block_maxima(bytes: [u8], block_size: Size) -> List<u8> {
   require block_size > 0
+  claim result.size == block_size
+  claim every i in 0..bytes.size { bytes[i] <= result[i % block_size] }
+  claim every at in 0..block_size { is_in_column(bytes, result[at], at, block_size) }
 
   var maxima = List.filled(block_size, u8(0))
-  for block in bytes.chunks(block_size) {
+  for k in 0..bytes.size.ceil_div(block_size) {
+    invariant every i in 0..min(k * block_size, bytes.size) { bytes[i] <= maxima[i % block_size] }
+    invariant every at in 0..block_size { is_in_column(bytes, maxima[at], at, block_size) }
+
+    block = bytes.chunk_up_to(k, block_size)
+    spec earlier = maxima
     edit part = maxima[..block.size]
     for at in 0..block.size { part[at] = max(part[at], block[at]) }
+    prove every at in 0..block_size {
+      maxima[at]
+        == if at < block.size { max(earlier[at], bytes[k * block_size + at]) } else { earlier[at] }
+    }
+
+    prove every i in k * block_size..k * block_size + block.size {
+      i % block_size == i - k * block_size
+    } by {
+      column_of(k, i - k * block_size, block_size)
+    }
+
+    prove every at in 0..block.size {
+      is_in_column(bytes, bytes[k * block_size + at], at, block_size)
+    } by {
+      column_of(k, at, block_size)
+    }
   }
 
   maxima

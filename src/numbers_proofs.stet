@@ -74,3 +74,39 @@ proof fn all_zeros(bytes: [u8]) {
 
   if bytes.size > 0 { all_zeros(bytes[1..]) }
 }
+
+spec fn is_in_column(bytes: [u8], byte: u8, column: Int, n: Int) -> Bool {
+  opaque
+
+  require n > 0
+
+  byte == 0 or any at in 0..bytes.size { at % n == column and bytes[at] == byte }
+}
+
+proof fn column_of(row: Int, column: Int, n: Int) {
+  require 0 <= row, 0 <= column < n
+  claim (row * n + column) % n == column
+}
+
+// A block is 32 whole rows, so a position in it has the same column as one in the whole list.
+proof fn same_column(at: Int, n: Int) {
+  require at >= 0, n > 0
+  claim at % (32 * n) % n == at % n
+
+  rest = at % (32 * n)
+  column_of(32 * (at / (32 * n)) + rest / n, rest % n, n)
+}
+
+proof fn folding_keeps_columns(numbers: Numbers, byte: u8, place: Int, n: Int) {
+  require numbers.width == 1, n > 0, place >= 0, is_in_column(numbers.bytes, byte, place, 32 * n)
+  claim numbers.has_in_column(byte, place % n, n)
+
+  prove every at in 0..numbers.bytes.size {
+    if at % (32 * n) == place and numbers.bytes[at] == byte {
+      numbers.has_in_column(byte, place % n, n)
+    }
+  } by {
+    same_column(at, n)
+    one_byte_each(numbers.bytes, at)
+  }
+}
