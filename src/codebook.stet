@@ -1,6 +1,8 @@
 // The vectors that stand for a cookbook's roles and ingredients, and the encoding of its dishes.
+part codebook_proofs
+
 import ./cookbook { Cast, Heading, role_count }
-import ./hypervector { Vector, bind }
+import ./hypervector { Vector, bind, differing_bits, random_bit }
 
 // The lists are in the order of `Role.all` and `Heading.ingredients`.
 pub type Codebook {
@@ -8,10 +10,21 @@ pub type Codebook {
   pub readonly roles: List<Vector>,
   pub readonly ingredients: List<Vector>,
 }
+  // Roles and then ingredients take the seed's vectors from 0 up, and tiebreaks take those below 0.
+  // Changing that would change the answers from every saved cookbook.
+  claim @roles.size == role_count
+  claim every role in 0..role_count { is_drawn(@roles[role], @seed, role) }
+  claim every id in 0..@ingredients.size { is_drawn(@ingredients[id], @seed, role_count + id) }
 
-// Roles and then ingredients take the seed's vectors from 0 up, and tiebreaks take those below 0.
-// Changing that would change the answers from every saved cookbook.
+spec fn is_drawn(vector: Vector, seed: Int, index: Int) -> Bool {
+  opaque
+
+  every i in 0..10_000 { vector.bit(i) == random_bit(seed, index, i) }
+}
+
 pub fn Codebook.new(heading: Heading) -> Codebook {
+  claim result.is_for(heading)
+
   seed = heading.seed
   roles = List.filled_by(role_count, role => Vector.random(seed, role))
   ingredients = List.filled_by(heading.ingredients.size, id => Vector.random(seed, role_count + id))
@@ -24,11 +37,63 @@ pub fn Codebook.is_for(self, heading: Heading) -> Bool {
     and @ingredients.size == heading.ingredients.size
 }
 
+// The rest of these spec functions are SPEC.md's vectors, a bit at a time. A pair is an XOR.
+pub spec fn Codebook.pair_bit(self, role: Int, id: Int, i: Int) -> Bool {
+  0 <= role < @roles.size
+    and 0 <= id < @ingredients.size
+    and 0 <= i < 10_000
+    and @roles[role].bit(i) != @ingredients[id].bit(i)
+}
+
+// How many of the first `n` roles are filled.
+pub spec fn filled(cast: Cast, n: Int) -> Int {
+  require 0 <= n <= role_count
+  claim 0 <= result <= n
+
+  if n == 0 { 0 } else { filled(cast, n - 1) + Int(cast[n - 1] is not none) }
+}
+
+// How many of their pairs have bit i set.
+pub spec fn Codebook.ayes(self, cast: Cast, n: Int, i: Int) -> Int {
+  require 0 <= n <= role_count
+  claim 0 <= result <= filled(cast, n)
+
+  if n == 0 { return 0 }
+  @ayes(cast, n - 1, i) + Int(cast[n - 1] is some(id) and @pair_bit(n - 1, id, i))
+}
+
+// A dish is the majority vote of its pairs.
+pub spec fn Codebook.dish_bit(self, cast: Cast, i: Int) -> Bool {
+  opaque
+
+  require i >= 0
+
+  ayes = @ayes(cast, role_count, i)
+  noes = filled(cast, role_count) - ayes
+  if ayes == noes { random_bit(@seed, tiebreak_index(cast), i) } else { ayes > noes }
+}
+
+pub spec fn Codebook.encodes(self, cast: Cast, vector: Vector) -> Bool {
+  every i in 0..10_000 { vector.bit(i) == @dish_bit(cast, i) }
+}
+
+// In how many of the first `n` bits a dish differs from a pair. That's also how far the dish is
+// from either half of the pair, once the other is unbound from it.
+pub spec fn Codebook.pair_distance(self, cast: Cast, role: Int, id: Int, n: Int) -> Int {
+  if n <= 0 { return 0 }
+  @pair_distance(cast, role, id, n - 1) + Int(@dish_bit(cast, n - 1) != @pair_bit(role, id, n - 1))
+}
+
 // Binds each ingredient to its role, and bundles the pairs.
 pub simd fn Codebook.encode(self, cast: Cast) -> Vector {
+  claim @encodes(cast, result)
+
   var pairs = List<Vector>()
   pairs.reserve(role_count)
   for role, part in cast {
+    invariant pairs.size == filled(cast, role)
+    invariant every i in 0..10_000 { pairs.count(pair => pair.bit(i)) == @ayes(cast, role, i) }
+
     id = part else continue
     pairs.push(bind(@roles[role], @ingredients[id]))
   }

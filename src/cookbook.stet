@@ -45,6 +45,11 @@ pub inline fn Recipe.cells(self) -> [Size; cells_per_recipe] {
 }
 
 pub inline fn Recipe.at(cells: Numbers, dish: Size) -> Recipe {
+  claim dish < cells.count() / cells_per_recipe
+  claim every role in 0..role_count {
+    result.picks[role] == cells.item(dish * cells_per_recipe + role)
+  }
+
   row = cells.run<cells_per_recipe>(dish * cells_per_recipe)
   var picks: Picks = [0; role_count]
   for role in 0..role_count { picks[role] = row[role] }
@@ -101,13 +106,59 @@ fn is_consistent(heading: Heading, cells: Numbers) -> Bool {
     and Role.all.all(role => largest[Int(role)] <= heading.shelves[Int(role)].size)
 }
 
-pub inline fn Cookbook.recipe(self, dish: Size) -> Recipe { Recipe.at(@cells, dish) }
+pub spec fn Cookbook.pick(self, dish: Int, role: Int) -> Int {
+  @cells.item(dish * cells_per_recipe + role)
+}
+
+// The ingredient that the cells give for a role in a dish.
+pub spec fn Cookbook.part(self, dish: Int, role: Int) -> Size? {
+  require 0 <= role < role_count
+
+  @heading.shelves[role].get(@pick(dish, role) - 1)
+}
+
+pub spec fn Cookbook.written_cast(self, dish: Int) -> Cast {
+  opaque
+
+  claim every role in 0..role_count { result[role] == @part(dish, role) }
+
+  [
+    @part(dish, 0),
+    @part(dish, 1),
+    @part(dish, 2),
+    @part(dish, 3),
+    @part(dish, 4),
+    @part(dish, 5),
+    @part(dish, 6),
+  ]
+}
+
+pub inline fn Cookbook.recipe(self, dish: Size) -> Recipe {
+  claim dish < @size
+  claim every role in 0..role_count {
+    result.picks[role] == @pick(dish, role) and result.picks[role] <= @heading.shelves[role].size
+  }
+
+  prove every role in 0..role_count {
+    if dish < @size {
+      fits_cell(@heading, (dish * cells_per_recipe + role) % cells_per_recipe, @pick(dish, role))
+    }
+  }
+
+  Recipe.at(@cells, dish)
+}
 
 pub fn Cookbook.ingredient(self, id: Size) -> Str { @heading.ingredients[id] }
 
 pub inline fn Cookbook.cast(self, dish: Size) -> Cast {
+  claim dish < @size and result == @written_cast(dish)
+
   var cast: Cast = [none; role_count]
   for role, pick in @recipe(dish).picks {
+    invariant every r in 0..role_count {
+      cast[r] == if r < role { @part(dish, r) } else { none }
+    }
+
     if pick > 0 { cast[role] = @heading.shelves[role][pick - 1] }
   }
 

@@ -34,9 +34,27 @@ pub fn Vector.of_bits(is_set: fn(Int) -> Bool) -> Vector {
 
 // Returns one of a seed's many unrelated vectors. It's the same on every machine.
 pub fn Vector.random(seed: Int, index: Int) -> Vector {
+  claim every i in 0..10_000 { result.bit(i) == random_bit(seed, index, i) }
+
   var rng = random.stream(seed, index), words = [u64(0); word_count]
-  for w in 0..full_words { words[w] = rng.next() }
+  spec first = 4 *% u64.wrap(index)
+  prove rng.stand_in().0 == mixed(seed, first +% 1)
+  prove rng.stand_in().1 == mixed(seed, first +% 2)
+  prove rng.stand_in().2 == mixed(seed, first +% 3)
+  prove rng.stand_in().3 == mixed(seed, first +% 4)
+  for w in 0..full_words {
+    invariant rng.stand_in() == generator(seed, index, w)
+    invariant every earlier in 0..w { words[earlier] == random_word(seed, index, earlier) }
+
+    words[w] = rng.next()
+  }
+
   words[full_words] = rng.next() & last_word_mask
+  prove words[full_words] == random_word(seed, index, full_words) & last_word_mask
+  prove every k in 0..16 {
+    has_bit(words[full_words], k) == has_bit(random_word(seed, index, full_words), k)
+  }
+
   Vector { words }
 }
 

@@ -157,3 +157,38 @@ proof fn words_vote_as_bits_do(voters: [Vector], tiebreak: Vector, i: Int) {
   voters_are_counted(voters, tiebreak, voters.size, i)
   spare_seats_alternate(voters, tiebreak, max_voters, i)
 }
+
+// Every saved cookbook's answers depend on these four, which say how vectors follow from a seed.
+// The generator is xoshiro256**, and it starts from four numbers of the seed's SplitMix64.
+pub spec fn random_bit(seed: Int, index: Int, i: Int) -> Bool {
+  require i >= 0
+
+  has_bit(random_word(seed, index, i / 64), i % 64)
+}
+
+pub spec fn random_word(seed: Int, index: Int, w: Int) -> u64 {
+  (generator(seed, index, w).1 *% 5).rotate_left(7) *% 9
+}
+
+// The generator's state after `draws` words.
+pub spec fn generator(seed: Int, index: Int, draws: Int) -> (u64, u64, u64, u64) {
+  if draws <= 0 {
+    first = 4 *% u64.wrap(index)
+    return (
+      mixed(seed, first +% 1),
+      mixed(seed, first +% 2),
+      mixed(seed, first +% 3),
+      mixed(seed, first +% 4),
+    )
+  }
+
+  (a, b, c, d) = generator(seed, index, draws - 1)
+  (a ^ d ^ b, b ^ c ^ a, c ^ a ^ (b <<% 17), (d ^ b).rotate_left(45))
+}
+
+pub spec fn mixed(seed: Int, n: u64) -> u64 {
+  x = u64.wrap(seed) +% n *% 0x9e37_79b9_7f4a_7c15
+  y = (x ^ (x >> 30)) *% 0xbf58_476d_1ce4_e5b9
+  z = (y ^ (y >> 27)) *% 0x94d0_49bb_1331_11eb
+  z ^ (z >> 31)
+}

@@ -30,11 +30,11 @@ pub fn Match.is_doubtful(self) -> Bool {
   chance_distance - @distance < sure_sigmas * sigma
 }
 
-spec fn Match.beats(self, index: Int, distance: Int) -> Bool {
+pub spec fn Match.beats(self, index: Int, distance: Int) -> Bool {
   @distance < distance or @distance == distance and @index < index
 }
 
-spec fn is_in_order(matches: [Match]) -> Bool {
+pub spec fn is_in_order(matches: [Match]) -> Bool {
   every later in 0..matches.size {
     every earlier in 0..later {
       matches[earlier].beats(matches[later].index, matches[later].distance)
@@ -43,9 +43,18 @@ spec fn is_in_order(matches: [Match]) -> Bool {
 }
 
 // Whether a candidate is either among the matches, or beaten by all of them.
-spec fn is_fair_to(matches: [Match], index: Int, distance: Int) -> Bool {
+pub spec fn is_fair_to(matches: [Match], index: Int, distance: Int) -> Bool {
   (any found in matches { found.index == index })
     or every found in matches { found.beats(index, distance) }
+}
+
+// Whether the matches have the true distances, nearest first, and pass over no candidate.
+pub spec fn is_ranking(matches: [Match], distances: [Int]) -> Bool {
+  is_in_order(matches)
+    and (every found in matches {
+      found.index < distances.size and found.distance == distances[found.index]
+    })
+    and every index in 0..distances.size { is_fair_to(matches, index, distances[index]) }
 }
 
 // Returns the `count` nearest candidates, nearest first. The earlier candidate wins a tie.
