@@ -17,9 +17,14 @@
 // Add that up over all the bits. The sum of `against` is the sum of the query's distances to the
 // seats, and a book has few enough pairs to measure them all. The sum of `cost` doesn't depend on
 // the query. Only the hits have to be counted bit by bit, and the bound holds if any are left out.
-import ./codebook { Codebook, tiebreak_index }
-import ./cookbook { Cookbook, Picks, role_count }
-import ./hypervector { Vector, bind, dimensions, full_words, last_word_mask, row_words, word_count }
+part clues_proofs
+
+import ./codebook { Codebook, filled, tiebreak_index }
+import ./cookbook { Cast, Cookbook, Picks, role_count }
+import ./hypervector {
+  Vector, bind, differing_bits, dimensions, generator, random_word, full_words, last_word_mask,
+  row_words, word_count,
+}
 
 pub const row_count = word_count / row_words
 pub const tile_size = 8
@@ -188,9 +193,15 @@ inline fn add_bits(a: u64, b: u64, c: u64) -> (u64, u64) { (a ^ b ^ c, (a & b) |
 // Puts the words of `Vector.random(seed, index)` in each slot's `harmless`, by running the same
 // generator, xoshiro256**, in eight lanes at once.
 inline fn draw_tiebreaks(seed: Int, indexes: [Int; tile_size], edit clues: [Clues; tile_size]) {
+  claim every slot in 0..tile_size {
+    is_drawn_up_to(clues[slot].harmless, seed, indexes[slot], word_count)
+  }
+
   var a = [u64(0); tile_size], b = [u64(0); tile_size]
   var c = [u64(0); tile_size], d = [u64(0); tile_size]
   for slot in 0..tile_size {
+    invariant every s in 0..slot { (a[s], b[s], c[s], d[s]) == generator(seed, indexes[s], 0) }
+
     first = 4 *% u64.wrap(indexes[slot])
     a[slot] = split_mix(seed, first +% 1)
     b[slot] = split_mix(seed, first +% 2)
@@ -199,9 +210,45 @@ inline fn draw_tiebreaks(seed: Int, indexes: [Int; tile_size], edit clues: [Clue
   }
 
   for row in 0..row_count {
+    invariant every s in 0..tile_size {
+      (a[s], b[s], c[s], d[s]) == generator(seed, indexes[s], row * row_words)
+    }
+
+    invariant every s in 0..tile_size {
+      is_drawn_up_to(clues[s].harmless, seed, indexes[s], row * row_words)
+    }
+
     var drawn = [[u64(0); tile_size]; row_words]
     for w in 0..row_words {
+      invariant every s in 0..tile_size {
+        (a[s], b[s], c[s], d[s]) == generator(seed, indexes[s], row * row_words + w)
+      }
+
+      invariant every v in 0..w {
+        every s in 0..tile_size {
+          drawn[v][s] == random_word(seed, indexes[s], row * row_words + v)
+        }
+      }
+
       for slot in 0..tile_size {
+        invariant every s in 0..slot {
+          (a[s], b[s], c[s], d[s]) == generator(seed, indexes[s], row * row_words + w + 1)
+        }
+
+        invariant every s in slot..tile_size {
+          (a[s], b[s], c[s], d[s]) == generator(seed, indexes[s], row * row_words + w)
+        }
+
+        invariant every v in 0..w {
+          every s in 0..tile_size {
+            drawn[v][s] == random_word(seed, indexes[s], row * row_words + v)
+          }
+        }
+
+        invariant every s in 0..slot {
+          drawn[w][s] == random_word(seed, indexes[s], row * row_words + w)
+        }
+
         drawn[w][slot] = (b[slot] *% 5).rotate_left(7) *% 9
         shifted = b[slot] <<% 17
         c[slot] ^= a[slot]
@@ -215,17 +262,43 @@ inline fn draw_tiebreaks(seed: Int, indexes: [Int; tile_size], edit clues: [Clue
 
     var turned = [[u64(0); row_words]; tile_size]
     for slot in 0..tile_size {
+      invariant every s in 0..slot {
+        every v in 0..row_words { turned[s][v] == drawn[v][s] }
+      }
+
       for w in 0..row_words { turned[slot][w] = drawn[w][slot] }
     }
 
     for slot in 0..tile_size {
-      for w in 0..row_words { clues[slot].harmless[row * row_words + w] = turned[slot][w] }
+      invariant every s in 0..slot {
+        is_drawn_up_to(clues[s].harmless, seed, indexes[s], row * row_words + row_words)
+      }
+
+      invariant every s in slot..tile_size {
+        is_drawn_up_to(clues[s].harmless, seed, indexes[s], row * row_words)
+      }
+
+      for w in 0..row_words {
+        invariant every s in 0..slot {
+          is_drawn_up_to(clues[s].harmless, seed, indexes[s], row * row_words + row_words)
+        }
+
+        invariant every s in slot + 1..tile_size {
+          is_drawn_up_to(clues[s].harmless, seed, indexes[s], row * row_words)
+        }
+
+        invariant is_drawn_up_to(clues[slot].harmless, seed, indexes[slot], row * row_words + w)
+
+        clues[slot].harmless[row * row_words + w] = turned[slot][w]
+      }
     }
   }
 }
 
 // Returns the nth number of SplitMix64, which seeds the generator.
 inline fn split_mix(seed: Int, n: u64) -> u64 {
+  claim result == hypervector.mixed(seed, n)
+
   var x = u64.wrap(seed) +% n *% 0x9e37_79b9_7f4a_7c15
   x = (x ^ (x >> 30)) *% 0xbf58_476d_1ce4_e5b9
   x = (x ^ (x >> 27)) *% 0x94d0_49bb_1331_11eb

@@ -167,6 +167,8 @@ pub spec fn random_bit(seed: Int, index: Int, i: Int) -> Bool {
 }
 
 pub spec fn random_word(seed: Int, index: Int, w: Int) -> u64 {
+  opaque
+
   (generator(seed, index, w).1 *% 5).rotate_left(7) *% 9
 }
 
