@@ -23,7 +23,7 @@ import ./codebook { Codebook, filled, tiebreak_index }
 import ./cookbook { Cast, Cookbook, Picks, role_count }
 import ./hypervector {
   Vector, bind, differing_bits, dimensions, generator, random_word, full_words, last_word_mask,
-  row_words, word_count,
+  low_bits, one_more_bit, row_words, word_count,
 }
 
 pub const row_count = word_count / row_words
@@ -86,6 +86,22 @@ pub fn reach(voters: Size, distance: hypervector.Distance) -> Int {
 // distance if its roles' halves and any of those hits come to more than `allowance + reach(…)`.
 pub data Clues { harmless: Words, telling: Words }
 
+// The table at the top of this file, for a vote whose ayes exceed its noes by `lead`.
+spec fn is_telling(lead: Int) -> Bool { not (2 <= lead <= 3 or -3 <= lead <= -2) }
+spec fn cost_of(lead: Int) -> Int { 2 + Int(is_telling(lead)) + Int(lead >= 6 or lead <= -6) }
+
+spec fn is_harmless(lead: Int, tiebreak: Bool) -> Bool {
+  if lead == 0 { tiebreak } else { lead == 1 or lead <= -4 }
+}
+
+// Whether bit i of the clues is right for such a vote.
+spec fn Clues.fit(self, i: Int, lead: Int, tiebreak: Bool) -> Bool {
+  require 0 <= i < 64 * word_count
+
+  has_bit(@telling[i / 64], i % 64) == is_telling(lead)
+    and (not is_telling(lead) or has_bit(@harmless[i / 64], i % 64) == is_harmless(lead, tiebreak))
+}
+
 // The clues to some dishes, and for each, the positions of its pairs and its allowance.
 pub data Tile {
   size: Int where 0 <= it <= tile_size = 0,
@@ -141,6 +157,12 @@ inline fn count_votes(
   has_seven: Bool,
   edit clues: Clues,
 ) -> Int {
+  spec tiebreak = old clues.harmless
+  claim result == seat_costs(vectors, seats, has_seven, 10_000)
+  claim every i in 0..64 * full_words {
+    clues.fit(i, seat_lead(vectors, seats, has_seven, i), has_bit(tiebreak[i / 64], i % 64))
+  }
+
   a = vectors[seats[0]].words
   b = vectors[seats[1]].words
   c = vectors[seats[2]].words
@@ -152,26 +174,28 @@ inline fn count_votes(
   // A lane counts at most 128 in each row, so it never wraps.
   var lanes = [u64(0); row_words]
   for row in 0..row_count {
+    invariant lanes.sum() == extra_costs(vectors, seats, has_seven, tiebreak, row * row_words)
+    invariant every w in row * row_words..word_count { clues.harmless[w] == tiebreak[w] }
+    invariant every w in 0..row * row_words {
+      votes = weighed(vectors, seats, has_seven, tiebreak, w)
+      clues.harmless[w] == votes.harmless and clues.telling[w] == votes.telling
+    }
+
     var harmless = [u64(0); row_words], telling = [u64(0); row_words]
     for lane in 0..row_words {
-      w = row * row_words + lane
-      (first_sum, first_carry) = add_bits(a[w], b[w], c[w])
-      (second_sum, second_carry) = add_bits(d[w], e[w], f[w])
-      (ones, third_carry) = add_bits(first_sum, second_sum, if has_seven { g[w] } else { 0 })
-      (twos, fours) = add_bits(first_carry, second_carry, third_carry)
-
-      var unanimous = ~(twos ^ fours)
-      if has_seven {
-        harmless[lane] = ~twos
-        telling[lane] = ~((ones ^ twos) & (fours ^ twos))
-        unanimous &= ~(ones ^ twos)
-      } else {
-        harmless[lane] = ~fours & (~twos | clues.harmless[w])
-        telling[lane] = ones | ~(twos ^ fours)
-        unanimous &= ~ones
+      invariant lanes.sum()
+        == extra_costs(vectors, seats, has_seven, tiebreak, row * row_words + lane)
+      invariant every done in 0..lane {
+        votes = weighed(vectors, seats, has_seven, tiebreak, row * row_words + done)
+        harmless[done] == votes.harmless and telling[done] == votes.telling
       }
 
-      lanes[lane] +%= u64(telling[lane].count_ones()) +% u64(unanimous.count_ones())
+      w = row * row_words + lane
+      votes = weigh([a[w], b[w], c[w], d[w], e[w], f[w], g[w]], clues.harmless[w], has_seven)
+      prove votes == weighed(vectors, seats, has_seven, tiebreak, w)
+      harmless[lane] = votes.harmless
+      telling[lane] = votes.telling
+      lanes[lane] +%= u64(votes.telling.count_ones()) +% u64(votes.unanimous.count_ones())
     }
 
     for lane in 0..row_words { clues.harmless[row * row_words + lane] = harmless[lane] }
@@ -183,8 +207,46 @@ inline fn count_votes(
   for w in full_words + 1..word_count { clues.telling[w] = 0 }
 
   var total = u64(0)
-  for count in lanes { total +%= count }
+  for lane, count in lanes {
+    invariant total == lanes[..lane].sum()
+
+    total +%= count
+  }
+
+  proof words_add_up_costs(vectors, seats, has_seven, tiebreak, word_count)
+  proof padding_is_unanimous(vectors, seats, has_seven, 64 * word_count)
+  prove every i in 0..64 * full_words {
+    clues.fit(i, seat_lead(vectors, seats, has_seven, i), has_bit(tiebreak[i / 64], i % 64))
+  } by {
+    weighs_each_bit(vectors, seats, has_seven, tiebreak, i / 64, i % 64)
+  }
+
   2 * dimensions + Int(total) - 2 * (64 * word_count - dimensions)
+}
+
+// What's known of 64 votes, with a bit for each.
+data Votes { harmless: u64, telling: u64, unanimous: u64 }
+
+// With six seats, the last ballots are ignored, and with seven the tiebreak is.
+inline fn weigh(ballots: [u64; role_count], tiebreak: u64, has_seven: Bool) -> Votes {
+  [a, b, c, d, e, f, g] = ballots
+  (first_sum, first_carry) = add_bits(a, b, c)
+  (second_sum, second_carry) = add_bits(d, e, f)
+  (ones, third_carry) = add_bits(first_sum, second_sum, if has_seven { g } else { 0 })
+  (twos, fours) = add_bits(first_carry, second_carry, third_carry)
+  if has_seven {
+    Votes {
+      harmless: ~twos,
+      telling: ~((ones ^ twos) & (fours ^ twos)),
+      unanimous: ~(twos ^ fours) & ~(ones ^ twos),
+    }
+  } else {
+    Votes {
+      harmless: ~fours & (~twos | tiebreak),
+      telling: ones | ~(twos ^ fours),
+      unanimous: ~(twos ^ fours) & ~ones,
+    }
+  }
 }
 
 // Returns the sum and the carry of 64 additions.

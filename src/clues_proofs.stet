@@ -6,3 +6,210 @@ spec fn is_drawn_up_to(words: Words, seed: Int, index: Int, end: Int) -> Bool {
 
   every w in 0..end { words[w] == random_word(seed, index, w) }
 }
+
+type Seats = [Size; role_count + 1]
+
+spec fn seat_word(vectors: [Vector], seats: Seats, seat: Int, w: Int) -> u64 {
+  require 0 <= seat < role_count, 0 <= w < word_count
+
+  if seats[seat] < vectors.size { vectors[seats[seat]].words[w] } else { 0 }
+}
+
+// How many of the first `n` seats vote for bit i.
+spec fn seat_ayes(vectors: [Vector], seats: Seats, n: Int, i: Int) -> Int {
+  require 0 <= n <= role_count, 0 <= i < 64 * word_count
+
+  if n == 0 { return 0 }
+  seat_ayes(vectors, seats, n - 1, i)
+    + Int(has_bit(seat_word(vectors, seats, n - 1, i / 64), i % 64))
+}
+
+spec fn seat_lead(vectors: [Vector], seats: Seats, has_seven: Bool, i: Int) -> Int {
+  opaque
+
+  require 0 <= i < 64 * word_count
+
+  n = if has_seven { 7 } else { 6 }
+  2 * seat_ayes(vectors, seats, n, i) - n
+}
+
+spec fn seat_costs(vectors: [Vector], seats: Seats, has_seven: Bool, n: Int) -> Int {
+  require 0 <= n <= 64 * word_count
+  claim 0 <= result <= 4 * n
+
+  if n == 0 { return 0 }
+  seat_costs(vectors, seats, has_seven, n - 1)
+    + cost_of(seat_lead(vectors, seats, has_seven, n - 1))
+}
+
+// What `count_votes` works out for word `w`.
+spec fn weighed(
+  vectors: [Vector],
+  seats: Seats,
+  has_seven: Bool,
+  tiebreak: Words,
+  w: Int,
+) -> Votes {
+  opaque
+
+  require 0 <= w < word_count
+
+  weigh(
+    [
+      seat_word(vectors, seats, 0, w),
+      seat_word(vectors, seats, 1, w),
+      seat_word(vectors, seats, 2, w),
+      seat_word(vectors, seats, 3, w),
+      seat_word(vectors, seats, 4, w),
+      seat_word(vectors, seats, 5, w),
+      seat_word(vectors, seats, 6, w),
+    ],
+    tiebreak[w],
+    has_seven,
+  )
+}
+
+// What the bits of the first `n` words cost, beyond 2 each.
+spec fn extra_costs(
+  vectors: [Vector],
+  seats: Seats,
+  has_seven: Bool,
+  tiebreak: Words,
+  n: Int,
+) -> Int {
+  require 0 <= n <= word_count
+  claim 0 <= result <= 128 * n
+
+  if n == 0 { return 0 }
+  votes = weighed(vectors, seats, has_seven, tiebreak, n - 1)
+  extra_costs(vectors, seats, has_seven, tiebreak, n - 1)
+    + votes.telling.count_ones()
+    + votes.unanimous.count_ones()
+}
+
+spec fn Votes.fit(self, k: Int, lead: Int, tiebreak: Bool) -> Bool {
+  has_bit(@telling, k) == is_telling(lead)
+    and has_bit(@unanimous, k) == (lead >= 6 or lead <= -6)
+    and (not is_telling(lead) or has_bit(@harmless, k) == is_harmless(lead, tiebreak))
+}
+
+proof fn adders_weigh_votes(
+  a: u64,
+  b: u64,
+  c: u64,
+  d: u64,
+  e: u64,
+  f: u64,
+  g: u64,
+  tiebreak: u64,
+  k: Int,
+) {
+  require 0 <= k < 64
+
+  spec six = Int(has_bit(a, k))
+    + Int(has_bit(b, k))
+    + Int(has_bit(c, k))
+    + Int(has_bit(d, k))
+    + Int(has_bit(e, k))
+    + Int(has_bit(f, k))
+  claim weigh([a, b, c, d, e, f, g], tiebreak, false)
+    .fit(k, 2 * six - 6, has_bit(tiebreak, k)) by bits
+  claim weigh([a, b, c, d, e, f, g], tiebreak, true)
+    .fit(k, 2 * (six + Int(has_bit(g, k))) - 7, has_bit(tiebreak, k)) by bits
+}
+
+proof fn weighs_each_bit(
+  vectors: [Vector],
+  seats: Seats,
+  has_seven: Bool,
+  tiebreak: Words,
+  w: Int,
+  k: Int,
+) {
+  require 0 <= w < word_count, 0 <= k < 64
+  claim weighed(vectors, seats, has_seven, tiebreak, w)
+    .fit(k, seat_lead(vectors, seats, has_seven, 64 * w + k), has_bit(tiebreak[w], k))
+
+  prove (64 * w + k) / 64 == w and (64 * w + k) % 64 == k
+
+  unfold weighed(vectors, seats, has_seven, tiebreak, w)
+  unfold seat_lead(vectors, seats, has_seven, 64 * w + k)
+  unfold seat_ayes(vectors, seats, 7, 64 * w + k) 8
+  adders_weigh_votes(
+    seat_word(vectors, seats, 0, w),
+    seat_word(vectors, seats, 1, w),
+    seat_word(vectors, seats, 2, w),
+    seat_word(vectors, seats, 3, w),
+    seat_word(vectors, seats, 4, w),
+    seat_word(vectors, seats, 5, w),
+    seat_word(vectors, seats, 6, w),
+    tiebreak[w],
+    k,
+  )
+}
+
+proof fn word_adds_up_costs(
+  vectors: [Vector],
+  seats: Seats,
+  has_seven: Bool,
+  tiebreak: Words,
+  w: Int,
+  n: Int,
+) {
+  require 0 <= w < word_count, 0 <= n <= 64
+
+  spec votes = weighed(vectors, seats, has_seven, tiebreak, w)
+  claim seat_costs(vectors, seats, has_seven, 64 * w + n)
+    == seat_costs(vectors, seats, has_seven, 64 * w)
+      + 2 * n
+      + low_bits(votes.telling, n).count_ones()
+      + low_bits(votes.unanimous, n).count_ones()
+
+  if n > 0 {
+    word_adds_up_costs(vectors, seats, has_seven, tiebreak, w, n - 1)
+    weighs_each_bit(vectors, seats, has_seven, tiebreak, w, n - 1)
+    one_more_bit(votes.telling, n - 1)
+    one_more_bit(votes.unanimous, n - 1)
+  }
+}
+
+proof fn words_add_up_costs(
+  vectors: [Vector],
+  seats: Seats,
+  has_seven: Bool,
+  tiebreak: Words,
+  n: Int,
+) {
+  require 0 <= n <= word_count
+  claim seat_costs(vectors, seats, has_seven, 64 * n)
+    == 128 * n + extra_costs(vectors, seats, has_seven, tiebreak, n)
+
+  if n > 0 {
+    words_add_up_costs(vectors, seats, has_seven, tiebreak, n - 1)
+    word_adds_up_costs(vectors, seats, has_seven, tiebreak, n - 1, 64)
+  }
+}
+
+proof fn padding_has_no_ayes(vectors: [Vector], seats: Seats, n: Int, i: Int) {
+  require 0 <= n <= role_count, 10_000 <= i < 64 * word_count
+  claim seat_ayes(vectors, seats, n, i) == 0
+
+  if n > 0 {
+    padding_has_no_ayes(vectors, seats, n - 1, i)
+    word = seat_word(vectors, seats, n - 1, i / 64)
+    prove word == 0 or word <= last_word_mask and i % 64 >= 16
+    prove not has_bit(word, i % 64)
+  }
+}
+
+proof fn padding_is_unanimous(vectors: [Vector], seats: Seats, has_seven: Bool, n: Int) {
+  require 10_000 <= n <= 64 * word_count
+  claim seat_costs(vectors, seats, has_seven, n)
+    == seat_costs(vectors, seats, has_seven, 10_000) + 4 * (n - 10_000)
+
+  if n > 10_000 {
+    padding_is_unanimous(vectors, seats, has_seven, n - 1)
+    padding_has_no_ayes(vectors, seats, if has_seven { 7 } else { 6 }, n - 1)
+    unfold seat_lead(vectors, seats, has_seven, n - 1)
+  }
+}

@@ -21,13 +21,13 @@ pub spec fn plain_vote(voters: [Vector], tiebreak: Vector, i: Int) -> Bool {
   if ayes == noes { tiebreak.bit(i) } else { ayes > noes }
 }
 
-spec fn low_bits(word: u64, n: Int) -> u64 {
+pub spec fn low_bits(word: u64, n: Int) -> u64 {
   require 0 <= n <= 64
 
   if n == 64 { word } else { word & ((u64(1) << n) - 1) }
 }
 
-proof fn one_more_bit(word: u64, n: Int) {
+pub proof fn one_more_bit(word: u64, n: Int) {
   require 0 <= n < 64
   claim low_bits(word, n + 1).count_ones()
     == low_bits(word, n).count_ones() + Int(has_bit(word, n)) by bits
