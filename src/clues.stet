@@ -20,10 +20,10 @@
 part clues_proofs
 
 import ./codebook { Codebook, filled, tiebreak_index }
-import ./cookbook { Cast, Cookbook, Picks, role_count }
+import ./cookbook { Cast, Cookbook, Picks, Shelves, role_count }
 import ./hypervector {
-  Vector, bind, differing_bits, dimensions, generator, random_word, full_words, last_word_mask,
-  low_bits, one_more_bit, row_words, word_count,
+  Vector, bind, differing_bits, dimensions, generator, random_bit, random_word, full_words,
+  last_word_mask, low_bits, one_more_bit, row_words, word_count,
 }
 
 pub const row_count = word_count / row_words
@@ -36,42 +36,112 @@ pub type Half = u16 where it <= dimensions / 2
 
 // The vector of every pair of a role and an ingredient that's on its shelf. A pair's position is
 // its pick plus its role's entry in `starts`. A role that's missing has a position too, for pick 0.
-pub type Pairs { vectors: List<Vector>, starts: [Size; role_count] }
+pub type Pairs {
+  vectors: List<Vector>,
+  pub readonly starts: [Size; role_count],
+  pub readonly codes: ProofOnly<Codebook>,
+  pub readonly shelves: ProofOnly<Shelves>,
+}
+  claim every role in 0..role_count {
+    has_shelf(@vectors, @starts[role], @codes, role, @shelves[role])
+  }
+  claim every role in 0..role_count {
+    every earlier in 0..role { @starts[earlier] + @shelves[earlier].size < @starts[role] }
+  }
+
+pub spec fn Pairs.is_for(self, book: Cookbook) -> Bool {
+  identical(@shelves, book.heading.shelves) and @codes.seed == book.heading.seed
+}
 
 // The missing roles' positions hold the voters for spare seats: zeros for the first role, and ones
 // for the second.
 pub fn Pairs.new(book: Cookbook, codes: Codebook) -> Pairs {
+  claim identical(result.codes, codes) and identical(result.shelves, book.heading.shelves)
+
   var vectors = List<Vector>(), starts: [Size; role_count] = [0; role_count]
   vectors.reserve(book.heading.shelves.sum(shelf => shelf.size + 1))
   for role, shelf in book.heading.shelves {
+    invariant every done in 0..role {
+      has_shelf(vectors, starts[done], codes, done, book.heading.shelves[done])
+    }
+
+    invariant every done in 0..role {
+      every earlier in 0..done {
+        starts[earlier] + book.heading.shelves[earlier].size < starts[done]
+      }
+    }
+
     starts[role] = vectors.size
-    vectors.push(if role == 1 { all_ones } else { Vector.zero() })
-    for id in shelf { vectors.push(bind(codes.roles[role], codes.ingredients[id])) }
+    vectors.push(if role == 1 { Vector.ones() } else { Vector.zero() })
+    for place, id in shelf {
+      invariant every done in 0..role {
+        has_shelf(vectors, starts[done], codes, done, book.heading.shelves[done])
+      }
+
+      invariant vectors.size == starts[role] + 1 + place
+        and is_uniform(vectors[starts[role]], role == 1)
+      invariant every at in starts[role] + 1..vectors.size {
+        is_pair(vectors[at], codes, role, shelf[at - starts[role] - 1])
+      }
+
+      vectors.push(bind(codes.roles[role], codes.ingredients[id]))
+      prove is_pair(vectors[vectors.size - 1], codes, role, id)
+    }
   }
 
-  Pairs { vectors, starts }
+  Pairs { vectors, starts, codes: proof_only(codes), shelves: proof_only(book.heading.shelves) }
 }
-
-const all_ones = Vector.of_bits(_ => true)
 
 pub fn Pairs.count(self) -> Size { @vectors.size }
 
 pub inline fn Pairs.positions(self, picks: Picks) -> [Size; role_count] {
+  claim every role in 0..role_count { result[role] == @starts[role] + picks[role] }
+
   var positions = @starts
   for role in 0..role_count { positions[role] += picks[role] }
   positions
 }
 
-// Returns half of the query's distance to each pair. A missing role counts as a quarter of the
-// bits, since two spare seats are all the bits away between them.
+// Half of the query's distance to a pair. A missing role counts as a quarter of the bits, since two
+// spare seats are all the bits away between them.
+pub spec fn Pairs.half(self, query: Vector, at: Int) -> Int {
+  opaque
+
+  if at < 0 or at >= @vectors.size { return 0 }
+  if @starts.has(at) { 2500 } else { differing_bits(query, @vectors[at], 10_000) / 2 }
+}
+
 pub simd fn Pairs.halves(self, query: Vector) -> List<Half> {
+  claim result.size == @count() and every at, half in result { half == @half(query, at) }
+
   var halves = List<Half>.filled(@vectors.size, 0)
-  for i, pair in @vectors { halves[i] = u16(hypervector.distance(query, pair) / 2) }
-  for start in @starts { halves[start] = dimensions / 4 }
+  for i, pair in @vectors {
+    invariant every at in 0..i {
+      halves[at] == differing_bits(query, @vectors[at], 10_000) / 2
+    }
+
+    halves[i] = u16(hypervector.distance(query, pair) / 2)
+  }
+
+  for role, start in @starts {
+    invariant every at in 0..halves.size {
+      halves[at]
+        == if @starts[..role].has(at) {
+          2500
+        } else {
+          differing_bits(query, @vectors[at], 10_000) / 2
+        }
+    }
+
+    halves[start] = dimensions / 4
+  }
+
   halves
 }
 
 pub inline fn voter_count(picks: Picks) -> Size {
+  claim result == picks.count(pick => pick > 0)
+
   var count = 0
   for pick in picks { count += Int(pick > 0) }
   count
@@ -112,51 +182,134 @@ pub data Tile {
   allowances: [u16; tile_size] = [0; tile_size],
 }
 
+// Whether a slot holds the clues to a dish.
+pub spec fn Tile.describes(self, slot: Int, book: Cookbook, pairs: Pairs, dish: Int) -> Bool {
+  0 <= slot < @size
+    and @voters == filled(book.written_cast(dish), role_count)
+    and are_positions(@pairs[slot], book, pairs, dish)
+    and are_clues_to(@clues[slot], @allowances[slot], pairs.codes, book.written_cast(dish))
+    and @allowances[slot] <= max_allowance
+}
+
+// No bit costs more than 4, and six seats add half the bits again. An allowance is half of that.
+pub const max_allowance = 22_500
+
 // Fills the first slots with the clues to these dishes, which each have `voters` pairs.
 pub simd fn Tile.fill(edit self, book: Cookbook, pairs: Pairs, dishes: [Size], voters: Size) {
   require dishes.size <= tile_size
+  proved require pairs.is_for(book)
+  proved require every dish in dishes { filled(book.written_cast(dish), role_count) == voters }
+  claim @size == dishes.size and every slot, dish in dishes { @describes(slot, book, pairs, dish) }
 
   (@size, @voters) = (dishes.size, voters)
   if voters % 2 == 0 {
     var indexes = [0; tile_size]
-    for slot, dish in dishes { indexes[slot] = tiebreak_index(book.cast(dish)) }
+    for slot, dish in dishes {
+      invariant every done in 0..slot {
+        indexes[done] == tiebreak_index(book.written_cast(dishes[done]))
+      }
+
+      indexes[slot] = tiebreak_index(book.cast(dish))
+    }
+
     draw_tiebreaks(book.heading.seed, indexes, edit @clues)
   }
 
-  zeros = pairs.starts[0]
-  ones = pairs.starts[1]
   for slot, dish in dishes {
-    var seats = [zeros; role_count + 1], taken = 0
+    invariant every done in 0..slot { @describes(done, book, pairs, dishes[done]) }
+    invariant every later in slot..dishes.size {
+      voters % 2 == 1
+        or has_tiebreak(@clues[later].harmless, pairs.codes, book.written_cast(dishes[later]))
+    }
+
     picks = book.recipe(dish).picks
     @pairs[slot] = pairs.positions(picks)
-    for role, pick in picks {
-      seats[taken] = @pairs[slot][role]
-      taken += Int(pick > 0)
-    }
-
-    for seat in voters..role_count {
-      seats[seat] = if seat % 2 == 0 { zeros } else { ones }
-    }
-
-    // Six seats leave out one of the seven roles, whose stand-in the halves still include.
-    cost = if voters % 2 == 0 {
-      count_votes(pairs.vectors, seats, false, edit @clues[slot]) + dimensions / 2
-    } else {
-      count_votes(pairs.vectors, seats, true, edit @clues[slot])
-    }
-
-    @allowances[slot] = u16(cost.ceil_div(2))
+    spec cast = book.written_cast(dish)
+    prove are_positions(@pairs[slot], book, pairs, dish)
+    proof positions_hold_pairs(@pairs[slot], book, pairs, dish)
+    seats = pairs.seats(@pairs[slot], picks, voters, proof_only(cast))
+    @allowances[slot] = pairs.find_clues(seats, voters, edit @clues[slot], proof_only(cast))
   }
+}
+
+// For each seat at a vote, the position of its voter. The last is only there to be written over.
+type Seats = [Size; role_count + 1]
+
+// Seats a dish's pairs first, and then zeros and ones in turn.
+inline fn Pairs.seats(
+  self,
+  positions: [Size; role_count],
+  picks: Picks,
+  voters: Size,
+  cast: ProofOnly<Cast>,
+) -> Seats {
+  proved require voters == filled(cast, role_count) and @stand_for(positions, cast)
+  proved require every role in 0..role_count { (picks[role] > 0) == (cast[role] is not none) }
+  claim @are_seated(result, cast)
+
+  zeros = @starts[0]
+  ones = @starts[1]
+  var seats = [zeros; role_count + 1], taken = 0
+  for role, pick in picks {
+    invariant taken == filled(cast, role)
+    invariant every earlier in 0..role {
+      cast[earlier] is none
+        or filled(cast, earlier) < taken and seats[filled(cast, earlier)] == positions[earlier]
+    }
+
+    seats[taken] = positions[role]
+    taken += Int(pick > 0)
+  }
+
+  spec seated = seats
+  for seat in voters..role_count {
+    invariant every earlier in 0..voters { seats[earlier] == seated[earlier] }
+    invariant every spare in voters..seat { seats[spare] == @starts[spare % 2] }
+
+    seats[seat] = if seat % 2 == 0 { zeros } else { ones }
+  }
+
+  prove every i in 0..10_000 {
+    seat_lead(@vectors, seats, voters % 2 == 1, i) == lead(@codes, cast, i)
+  } by {
+    pairs_are_counted(self, positions, seats, cast, role_count, i)
+    spare_seats_cancel(self, seats, voters, 6 + voters % 2, i)
+    unfold seat_lead(@vectors, seats, voters % 2 == 1, i)
+  }
+
+  seats
+}
+
+// Works out a dish's clues, and returns its allowance.
+inline fn Pairs.find_clues(
+  self,
+  seats: Seats,
+  voters: Size,
+  edit clues: Clues,
+  cast: ProofOnly<Cast>,
+) -> u16 {
+  proved require voters == filled(cast, role_count) and @are_seated(seats, cast)
+  proved require voters % 2 == 1 or has_tiebreak(clues.harmless, @codes, cast)
+  claim are_clues_to(clues, result, @codes, cast) and result <= max_allowance
+
+  // Six seats leave out one of the seven roles, whose stand-in the halves still include.
+  cost = if voters % 2 == 0 {
+    count_votes(@vectors, seats, false, edit clues) + dimensions / 2
+  } else {
+    count_votes(@vectors, seats, true, edit clues)
+  }
+
+  proof seats_cost_the_same(self, seats, cast, 10_000)
+  prove every i in 0..64 * full_words {
+    clues.fit(i, lead(@codes, cast, i), random_bit(@codes.seed, tiebreak_index(cast), i))
+  }
+
+  u16(cost.ceil_div(2))
 }
 
 // Works out a dish's clues, and returns the sum of its bits' costs. With six seats,
 // `clues.harmless` must start as the tiebreak.
-inline fn count_votes(
-  vectors: [Vector],
-  seats: [Size; role_count + 1],
-  has_seven: Bool,
-  edit clues: Clues,
-) -> Int {
+inline fn count_votes(vectors: [Vector], seats: Seats, has_seven: Bool, edit clues: Clues) -> Int {
   spec tiebreak = old clues.harmless
   claim result == seat_costs(vectors, seats, has_seven, 10_000)
   claim every i in 0..64 * full_words {

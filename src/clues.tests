@@ -1,6 +1,8 @@
 import random
 import ./longhand { Longhand }
 
+const all_ones = Vector.of_bits(_ => true)
+
 // Returns a book of `tile_size` dishes, each with `voters` roles chosen at random.
 fn book_with(seed: Int, voters: Size) -> Cookbook {
   var rng = random.new(seed)

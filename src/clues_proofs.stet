@@ -7,8 +7,6 @@ spec fn is_drawn_up_to(words: Words, seed: Int, index: Int, end: Int) -> Bool {
   every w in 0..end { words[w] == random_word(seed, index, w) }
 }
 
-type Seats = [Size; role_count + 1]
-
 spec fn seat_word(vectors: [Vector], seats: Seats, seat: Int, w: Int) -> u64 {
   require 0 <= seat < role_count, 0 <= w < word_count
 
@@ -212,4 +210,152 @@ proof fn padding_is_unanimous(vectors: [Vector], seats: Seats, has_seven: Bool, 
     padding_has_no_ayes(vectors, seats, if has_seven { 7 } else { 6 }, n - 1)
     unfold seat_lead(vectors, seats, has_seven, n - 1)
   }
+}
+
+spec fn is_uniform(vector: Vector, bit: Bool) -> Bool {
+  opaque
+
+  every i in 0..10_000 { vector.bit(i) == bit }
+}
+
+spec fn is_pair(vector: Vector, codes: Codebook, role: Int, id: Int) -> Bool {
+  opaque
+
+  every i in 0..10_000 { vector.bit(i) == codes.pair_bit(role, id, i) }
+}
+
+// Whether a spare seat's voter is at `start`, and a role's pairs come after it.
+spec fn has_shelf(
+  vectors: [Vector],
+  start: Size,
+  codes: Codebook,
+  role: Int,
+  shelf: [Size],
+) -> Bool {
+  start + shelf.size < vectors.size
+    and is_uniform(vectors[start], role == 1)
+    and every at in start + 1..start + 1 + shelf.size {
+      is_pair(vectors[at], codes, role, shelf[at - start - 1])
+    }
+}
+
+spec fn are_positions(
+  positions: [Size; role_count],
+  book: Cookbook,
+  pairs: Pairs,
+  dish: Int,
+) -> Bool {
+  every role in 0..role_count {
+    positions[role] == pairs.starts[role] + book.pick(dish, role)
+      and book.pick(dish, role) <= book.heading.shelves[role].size
+  }
+}
+
+// Whether these are the positions of a dish's pairs, and of the roles that it lacks.
+spec fn Pairs.stand_for(self, positions: [Size; role_count], cast: Cast) -> Bool {
+  every role in 0..role_count {
+    at = positions[role]
+    at < @vectors.size
+      and if cast[role] is some(id) {
+        is_pair(@vectors[at], @codes, role, id) and not @starts.has(at)
+      } else {
+        @starts.has(at)
+      }
+  }
+}
+
+proof fn positions_hold_pairs(
+  positions: [Size; role_count],
+  book: Cookbook,
+  pairs: Pairs,
+  dish: Int,
+) {
+  require pairs.is_for(book), are_positions(positions, book, pairs, dish)
+  claim pairs.stand_for(positions, book.written_cast(dish))
+}
+
+// By how much the ayes exceed the noes, among a dish's pairs.
+spec fn lead(codes: Codebook, cast: Cast, i: Int) -> Int {
+  2 * codes.ayes(cast, role_count, i) - filled(cast, role_count)
+}
+
+spec fn costs(codes: Codebook, cast: Cast, n: Int) -> Int {
+  if n <= 0 {
+    0
+  } else {
+    costs(codes, cast, n - 1) + cost_of(lead(codes, cast, n - 1))
+  }
+}
+
+spec fn Pairs.are_seated(self, seats: Seats, cast: Cast) -> Bool {
+  every i in 0..10_000 {
+    seat_lead(@vectors, seats, filled(cast, role_count) % 2 == 1, i) == lead(@codes, cast, i)
+  }
+}
+
+spec fn has_tiebreak(words: Words, codes: Codebook, cast: Cast) -> Bool {
+  is_drawn_up_to(words, codes.seed, tiebreak_index(cast), word_count)
+}
+
+// Only whole words' hits are ever counted, so the last 16 bits' clues don't matter.
+spec fn are_clues_to(clues: Clues, allowance: Int, codes: Codebook, cast: Cast) -> Bool {
+  opaque
+
+  2 * allowance >= costs(codes, cast, 10_000) + 5000 * (1 - filled(cast, role_count) % 2)
+    and every i in 0..64 * full_words {
+      clues.fit(i, lead(codes, cast, i), random_bit(codes.seed, tiebreak_index(cast), i))
+    }
+}
+
+proof fn pairs_are_counted(
+  pairs: Pairs,
+  positions: [Size; role_count],
+  seats: Seats,
+  cast: Cast,
+  n: Int,
+  i: Int,
+) {
+  require 0 <= n <= role_count, 0 <= i < 10_000, pairs.stand_for(positions, cast)
+  require every role in 0..role_count {
+    cast[role] is none or seats[filled(cast, role)] == positions[role]
+  }
+
+  claim seat_ayes(pairs.vectors, seats, filled(cast, n), i) == pairs.codes.ayes(cast, n, i)
+
+  if n > 0 {
+    pairs_are_counted(pairs, positions, seats, cast, n - 1, i)
+    if cast[n - 1] is some(id) {
+      prove pairs.vectors[positions[n - 1]].bit(i) == pairs.codes.pair_bit(n - 1, id, i)
+    }
+  }
+}
+
+// The odd spare seats vote aye, and the even ones no.
+proof fn spare_seats_cancel(pairs: Pairs, seats: Seats, voters: Int, n: Int, i: Int) {
+  require 0 <= voters <= n <= role_count, 0 <= i < 10_000
+  require every spare in voters..role_count { seats[spare] == pairs.starts[spare % 2] }
+  claim seat_ayes(pairs.vectors, seats, n, i)
+    == seat_ayes(pairs.vectors, seats, voters, i) + n / 2 - voters / 2
+
+  if n > voters {
+    spare_seats_cancel(pairs, seats, voters, n - 1, i)
+    prove is_uniform(pairs.vectors[seats[n - 1]], n % 2 == 0)
+    prove pairs.vectors[seats[n - 1]].bit(i) == (n % 2 == 0)
+  }
+}
+
+proof fn seats_cost_the_same(pairs: Pairs, seats: Seats, cast: Cast, n: Int) {
+  require 0 <= n <= 10_000, pairs.are_seated(seats, cast)
+  claim seat_costs(pairs.vectors, seats, filled(cast, role_count) % 2 == 1, n)
+    == costs(pairs.codes, cast, n)
+
+  if n > 0 { seats_cost_the_same(pairs, seats, cast, n - 1) }
+}
+
+pub proof fn picks_fill_roles(picks: Picks, cast: Cast, n: Int) {
+  require 0 <= n <= role_count,
+    every role in 0..role_count { (picks[role] > 0) == (cast[role] is not none) }
+  claim picks[..n].count(pick => pick > 0) == filled(cast, n)
+
+  if n > 0 { picks_fill_roles(picks, cast, n - 1) }
 }

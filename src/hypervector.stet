@@ -20,7 +20,20 @@ pub type Vector { pub readonly words: [u64; word_count] }
   claim @words[full_words] <= last_word_mask
   claim every w in full_words + 1..word_count { @words[w] == 0 }
 
-pub fn Vector.zero() -> Vector { Vector { words: [0; word_count] } }
+pub fn Vector.zero() -> Vector {
+  claim every i in 0..10_000 { not result.bit(i) }
+
+  Vector { words: [0; word_count] }
+}
+
+pub fn Vector.ones() -> Vector {
+  claim every i in 0..10_000 { result.bit(i) }
+
+  var words = [u64(0); word_count]
+  for w in 0..full_words { words[w] = ~u64(0) }
+  words[full_words] = last_word_mask
+  Vector { words }
+}
 
 // Returns the vector whose bit i is `is_set(i)`. It's slow, and is for stating a vector exactly.
 pub fn Vector.of_bits(is_set: fn(Int) -> Bool) -> Vector {

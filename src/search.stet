@@ -95,13 +95,14 @@ fn sift(
   end: Size,
   count: Size,
 ) -> List<(Size, Match)> {
-  var by_voters = List.filled(role_count + 1, List<Size>())
-  for dish in first..end { by_voters[voter_count(book.recipe(dish).picks)].push(dish) }
+  proved require pairs.is_for(book)
 
+  by_voters = group_by_voters(book, first, end)
   var best = List.filled(filter.queries.size, List<Match>())
   var tile = Tile {}, track = Track()
   for voters, alike in by_voters {
-    for dishes in alike.chunks(tile_size) {
+    for k in 0..alike.size.ceil_div(tile_size) {
+      dishes = alike.chunk_up_to(k, tile_size)
       tile.fill(book, pairs, dishes, voters)
       filter.sift(tile, edit track)
       for slot, dish in dishes {
@@ -124,6 +125,35 @@ fn sift(
   }
 
   found
+}
+
+// Returns the dishes from `first` up to `end`, by their number of pairs.
+fn group_by_voters(book: Cookbook, first: Size, end: Size) -> List<List<Size>> {
+  claim result.size == role_count + 1
+  claim every voters, alike in result {
+    every dish in alike { pair_count(book, dish) == voters }
+  }
+
+  claim every dish in first..end { result[pair_count(book, dish)].has(dish) }
+
+  var by_voters = List.filled(role_count + 1, List<Size>())
+  for dish in first..end {
+    invariant every voters, alike in by_voters {
+      every other in alike { pair_count(book, other) == voters }
+    }
+
+    invariant every other in first..dish { by_voters[pair_count(book, other)].has(other) }
+
+    picks = book.recipe(dish).picks
+    proof clues.picks_fill_roles(picks, book.written_cast(dish), role_count)
+    by_voters[voter_count(picks)].push(dish)
+  }
+
+  by_voters
+}
+
+spec fn pair_count(book: Cookbook, dish: Int) -> Int {
+  codebook.filled(book.written_cast(dish), role_count)
 }
 
 // Measures a dish in full against the queries that it survived, and keeps it for those it's near.
