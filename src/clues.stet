@@ -17,7 +17,7 @@
 // Add that up over all the bits. The sum of `against` is the sum of the query's distances to the
 // seats, and a book has few enough pairs to measure them all. The sum of `cost` doesn't depend on
 // the query. Only the hits have to be counted bit by bit, and the bound holds if any are left out.
-part clues_proofs
+part clues_proofs, bound_proofs
 
 import ./codebook { Codebook, filled, tiebreak_index }
 import ./cookbook { Cast, Cookbook, Picks, Shelves, role_count }
@@ -180,6 +180,51 @@ pub data Tile {
     [Clues { harmless: [0; word_count], telling: [0; word_count] }; tile_size],
   pairs: [[Size; role_count]; tile_size] = [[0; role_count]; tile_size],
   allowances: [u16; tile_size] = [0; tile_size],
+}
+
+// Counts a query's hits in the first `n` words.
+pub spec fn Clues.hits(self, query: Vector, n: Int) -> Int {
+  require 0 <= n <= word_count
+  claim 0 <= result <= 64 * n
+
+  if n == 0 { return 0 }
+  @hits(query, n - 1) + ((query.words[n - 1] ^ @harmless[n - 1]) & @telling[n - 1]).count_ones()
+}
+
+// Adds up a query's halves for the first `n` roles of a dish.
+pub spec fn Pairs.half_sum(self, query: Vector, positions: [Size; role_count], n: Int) -> Int {
+  require 0 <= n <= role_count
+
+  if n == 0 {
+    0
+  } else {
+    @half_sum(query, positions, n - 1) + @half(query, positions[n - 1])
+  }
+}
+
+// The bound never rules out a dish that's within the limit.
+pub proof fn bound_holds(
+  book: Cookbook,
+  pairs: Pairs,
+  tile: Tile,
+  slot: Int,
+  dish: Int,
+  query: Vector,
+  limit: hypervector.Distance,
+) {
+  require pairs.is_for(book), tile.describes(slot, book, pairs, dish)
+  require pairs.codes.query_distance(query, book.written_cast(dish), 10_000) <= limit
+  claim pairs.half_sum(query, tile.pairs[slot], role_count)
+      + tile.clues[slot].hits(query, full_words)
+    <= tile.allowances[slot] + reach(tile.voters, limit)
+
+  cast = book.written_cast(dish)
+  positions_hold_pairs(tile.pairs[slot], book, pairs, dish)
+  halves_are_no_more(pairs, query, tile.pairs[slot], cast, role_count)
+  words_count_their_hits(tile.clues[slot], query, full_words)
+  unfold are_clues_to(tile.clues[slot], tile.allowances[slot], pairs.codes, cast)
+  bits_add_up_to_bound(pairs.codes, cast, tile.clues[slot], query, 10_000)
+  cases tile.voters % 2 == 0
 }
 
 // Whether a slot holds the clues to a dish.

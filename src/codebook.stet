@@ -77,6 +77,14 @@ pub spec fn Codebook.encodes(self, cast: Cast, vector: Vector) -> Bool {
   every i in 0..10_000 { vector.bit(i) == @dish_bit(cast, i) }
 }
 
+// In how many of the first `n` bits a vector differs from a dish.
+pub spec fn Codebook.query_distance(self, query: Vector, cast: Cast, n: Int) -> Int {
+  require n <= 10_000
+
+  if n <= 0 { return 0 }
+  @query_distance(query, cast, n - 1) + Int(query.bit(n - 1) != @dish_bit(cast, n - 1))
+}
+
 // In how many of the first `n` bits a dish differs from a pair. That's also how far the dish is
 // from either half of the pair, once the other is unbound from it.
 pub spec fn Codebook.pair_distance(self, cast: Cast, role: Int, id: Int, n: Int) -> Int {
