@@ -3,6 +3,8 @@
 // First, a whole panel is compared with a dish on its last few words, which should rule it out for
 // the queries that it's unlike. The rest, the *runners*, go on one by one from the first row, in
 // rounds, until their bounds (see clues.stet) are past their limits or the rows run out.
+part sieve_proofs
+
 import masks
 import parallel
 import ./clues { Clues, Pairs, Tile, tile_size }
@@ -21,6 +23,17 @@ pub type Sieve {
   panels: Panels,
   meshes: List<Mesh>,
 } where meshes.size == panels.count and panels.count <= max_panels
+  claim @limits.size == @queries.size and @queries.size <= @meshes.size * panel_size
+  claim every q in 0..@queries.size {
+    @meshes[q / panel_size].holds(q % panel_size, @queries[q], @limits[q])
+  }
+
+// Whether the panels hold the queries' distances to these pairs.
+pub spec fn Sieve.is_for(self, pairs: Pairs) -> Bool {
+  every q, query in @queries {
+    every at in 0..pairs.count() { @panels.half(at, q) == pairs.half(query, at) }
+  }
+}
 
 // What's needed to rule dishes out for one panel. `plans` is by a dish's number of pairs, and
 // `columns` has the queries' last whole words side by side.
@@ -34,6 +47,7 @@ const words_per_step = 4
 // Queries should come in order of their limits, since a panel's are compared on the same words.
 pub fn Sieve.new(pairs: Pairs, take queries: List<Vector>, take limits: List<Distance>) -> Sieve {
   require queries.size == limits.size, queries.size <= max_queries
+  claim result.queries == queries and result.limits == limits and result.is_for(pairs)
 
   panels = Panels(pairs, parallel.map(queries, query => pairs.halves(query)))
   meshes = parallel.filled_by(panels.count, k => {
@@ -44,13 +58,31 @@ pub fn Sieve.new(pairs: Pairs, take queries: List<Vector>, take limits: List<Dis
 }
 
 fn Mesh.new(queries: [Vector], limits: [Distance]) -> Mesh {
+  require queries.size == limits.size, limits.size <= panel_size
+  claim every lane in 0..queries.size { result.holds(lane, queries[lane], limits[lane]) }
+
   var plans = [Plan(limits, 0); role_count + 1]
-  for voters in 1..=role_count { plans[voters] = Plan(limits, voters) }
+  for voters in 1..role_count + 1 {
+    invariant every v in 0..voters {
+      every lane, limit in limits { plans[v].reaches[lane] == clues.reach(v, limit) }
+    }
+
+    plans[voters] = Plan(limits, voters)
+  }
 
   column_count = plans.map(plan => plan.shared_words).max() else 0
   var columns = List.filled(column_count, [u64(0); panel_size])
   for lane, query in queries {
-    for i, word in query.words[full_words - column_count..full_words] { columns[i][lane] = word }
+    invariant every done in 0..lane { has_column(columns, done, queries[done]) }
+
+    for i, word in query.words[full_words - column_count..full_words] {
+      invariant every done in 0..lane { has_column(columns, done, queries[done]) }
+      invariant every j in 0..i {
+        columns[j][lane] == query.words[full_words - column_count + j]
+      }
+
+      columns[i][lane] = word
+    }
   }
 
   Mesh { plans, columns }
@@ -65,6 +97,9 @@ const unanimous_shares = [0, 0, 0, 0, 0, 0, 4, 2]
 const luck = 150
 
 fn Plan.new(limits: [Distance], voters: Size) -> Plan {
+  require limits.size <= panel_size
+  claim every lane, limit in limits { result.reaches[lane] == clues.reach(voters, limit) }
+
   var reaches = [u16(0); panel_size]
   for lane, limit in limits { reaches[lane] = u16(clues.reach(voters, limit)) }
 
@@ -112,11 +147,7 @@ pub fn Track.new() -> Track { Track {} }
 // Finds the survivors for each of the tile's dishes. Every query that has the dish within its limit
 // is among them.
 pub simd fn Sieve.sift(self, tile: Tile, edit track: Track) {
-  for slot in 0..tile.size {
-    @panels.each_sum(tile.pairs[slot], (k, sums) => {
-      for lane in 0..panel_size { track.levels[slot][k * panel_size + lane] = sums[lane] }
-    })
-  }
+  for slot in 0..tile.size { @add_up_halves(tile.pairs[slot], edit track.levels[slot]) }
 
   var shared_words = 0
   for k, mesh in @meshes {
@@ -135,6 +166,25 @@ pub simd fn Sieve.sift(self, tile: Tile, edit track: Track) {
       track.survivors[slot].extend(runners.queries[..runners.count])
     }
   }
+}
+
+// Starts each query's bound at the sum of its halves for a dish's pairs.
+inline fn Sieve.add_up_halves(self, pairs: [Size; role_count], edit levels: [u16; max_queries]) {
+  claim every q in 0..@panels.count * panel_size {
+    levels[q] == @panels.half_sum(q, pairs, role_count)
+  }
+
+  @panels.each_sum(pairs, (k, sums) => {
+    invariant every q in 0..k * panel_size { levels[q] == @panels.half_sum(q, pairs, role_count) }
+
+    for lane in 0..panel_size {
+      invariant every q in 0..k * panel_size + lane {
+        levels[q] == @panels.half_sum(q, pairs, role_count)
+      }
+
+      levels[k * panel_size + lane] = sums[lane]
+    }
+  })
 }
 
 // Compares panel `k` with each of the tile's dishes.
