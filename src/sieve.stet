@@ -244,14 +244,34 @@ inline fn shared_hits(columns: [[u64; panel_size]], dish: Clues) -> [u16; panel_
 // Takes two panels at a time, since the end of each list of bits is hard to predict.
 inline fn Runners.line_up(edit self, running: [u32], rooms: [u16; max_queries]) {
   require running.size <= max_panels
+  claim every q in 0..running.size / 2 * 64 {
+    if is_running(running, q) { @has(q, rooms[q]) }
+  }
 
   var count = 0
   for k in 0..running.size / 2 {
+    invariant every q in 0..64 * k {
+      if is_running(running, q) { @lists(count, q, rooms[q]) }
+    }
+
     var left = u64(running[2 * k]) | u64(running[2 * k + 1]) << 32
+    prove every q in 64 * k..64 * k + 64 {
+      is_running(running, q) == has_bit(left, q - 64 * k)
+    } by {
+      two_panels(running, k, q)
+    }
+
     while left != 0 {
+      invariant every q in 0..64 * k + 64 {
+        if is_running(running, q) { has_bit(left, q - 64 * k) or @lists(count, q, rooms[q]) }
+      }
+
       query = 64 * k + masks.first_set_bit(left)
+      spec earlier = self
       @queries[count] = u16(query)
       @rooms[count] = rooms[query]
+      proof one_more_runner(earlier, self, count)
+      proof lowest_bit_is_cleared(left, query - 64 * k)
       count += 1
       left &= left - 1
     }
@@ -263,32 +283,55 @@ inline fn Runners.line_up(edit self, running: [u32], rooms: [u16; max_queries]) 
 inline fn Runners.race(edit self, queries: [Vector], dish: Clues, voters: Size, end_row: Size) {
   require end_row <= clues.row_count
 
+  // A runner only drops out if it has too little room for its hits in the rows before `end_row`.
+  claim every q in 0..queries.size {
+    if (old self).has(q, hits_in(queries, q, dish, 0, end_row)) { @has(q, 0) }
+  }
+
   var row: Size = 0
   if voters % 2 == 0 and end_row >= first_even_rows {
-    @run<first_even_rows>(queries, dish, 0)
+    @run<first_even_rows>(queries, dish, 0, proof_only(end_row))
     row = first_even_rows
   } else if end_row >= first_odd_rows {
-    @run<first_odd_rows>(queries, dish, 0)
+    @run<first_odd_rows>(queries, dish, 0, proof_only(end_row))
     row = first_odd_rows
   }
 
   while @count > 0 and row + later_rows <= end_row {
-    @run<later_rows>(queries, dish, row)
+    invariant row <= end_row and @keeps_up(old self, queries, dish, row, end_row)
+
+    @run<later_rows>(queries, dish, row, proof_only(end_row))
     row += later_rows
   }
 
   while @count > 0 and row < end_row {
-    @run<1>(queries, dish, row)
+    invariant row <= end_row and @keeps_up(old self, queries, dish, row, end_row)
+
+    @run<1>(queries, dish, row, proof_only(end_row))
     row += 1
   }
 }
 
 // Counts each runner's hits in `rows` rows from `start`, and drops those that have too many.
-inline fn Runners.run<rows>(edit self, queries: [Vector], dish: Clues, start: Size) {
+inline fn Runners.run<rows>(
+  edit self,
+  queries: [Vector],
+  dish: Clues,
+  start: Size,
+  end_row: ProofOnly<Size>,
+) {
   require start + rows <= clues.row_count
+  proved require start + rows <= end_row <= clues.row_count
+  claim every q in 0..queries.size {
+    if (old self).has(q, hits_in(queries, q, dish, start, end_row)) {
+      @has(q, hits_in(queries, q, dish, start + rows, end_row))
+    }
+  }
 
   var harmless = [[u64(0); row_words]; rows], telling = [[u64(0); row_words]; rows]
   for row in 0..rows {
+    invariant are_rows_of(harmless[..row], telling[..row], dish, start)
+
     for lane in 0..row_words {
       harmless[row][lane] = dish.harmless[(start + row) * row_words + lane]
       telling[row][lane] = dish.telling[(start + row) * row_words + lane]
@@ -297,38 +340,152 @@ inline fn Runners.run<rows>(edit self, queries: [Vector], dish: Clues, start: Si
 
   // The last group is filled out by earlier runners, whose hits are ignored.
   for group in 0..@count.ceil_div(group_size) {
+    invariant every j in 0..group * group_size {
+      @hit_count(j) == hits_in(queries, @queries[j], dish, start, start + rows)
+    }
+
+    spec first = group * group_size
+    spec gains = [
+      hits_in(queries, @queries[first], dish, start, start + rows),
+      hits_in(queries, @queries[first + 1], dish, start, start + rows),
+      hits_in(queries, @queries[first + 2], dish, start, start + rows),
+      hits_in(queries, @queries[first + 3], dish, start, start + rows),
+    ]
+
     var packed = [u64(0); row_words]
     for i in 0..group_size {
-      words = queries[@queries[group * group_size + i]].words
-      var counts = [u64(0); row_words]
-      for row in 0..rows {
-        for lane in 0..row_words {
-          word = words[(start + row) * row_words + lane]
-          counts[lane] +%= u64(((word ^ harmless[row][lane]) & telling[row][lane]).count_ones())
-        }
-      }
+      invariant packed.sum() == in_quarters(gains, i)
+        and every word in packed { word < quarter_weight(i) }
 
-      for lane in 0..row_words { packed[lane] |= counts[lane] <<% (16 * i) }
+      query = queries[@queries[group * group_size + i]]
+      counts = row_hits(query, harmless, telling, start, proof_only(dish))
+      prove counts.sum() == gains[i]
+      pack(edit packed, counts, i)
     }
 
     var hits = u64(0)
-    for quarters in packed { hits +%= quarters }
-    @hits.store_le64(8 * group, hits)
+    for lane, quarters in packed {
+      invariant hits == packed[..lane].sum()
+
+      hits +%= quarters
+    }
+
+    @store_hits(group, hits, proof_only(gains))
   }
 
+  spec counted = self
   @drop_the_beaten()
+  prove every q in 0..queries.size {
+    if (old self).has(q, hits_in(queries, q, dish, start, end_row)) {
+      @has(q, hits_in(queries, q, dish, start + rows, end_row))
+    }
+  } by {
+    room_is_left(old self, counted, self, queries, q, dish, start, start + rows, end_row)
+  }
+}
+
+// Counts a query's hits in the rows from `start`, lane by lane.
+inline fn row_hits<rows>(
+  query: Vector,
+  harmless: [[u64; row_words]; rows],
+  telling: [[u64; row_words]; rows],
+  start: Size,
+  dish: ProofOnly<Clues>,
+) -> [u64; row_words] {
+  proved require start + rows <= clues.row_count and are_rows_of(harmless, telling, dish, start)
+  claim result.sum()
+    == dish.hits(query, (start + rows) * row_words) - dish.hits(query, start * row_words)
+
+  var counts = [u64(0); row_words]
+  for row in 0..rows {
+    invariant counts.sum()
+      == dish.hits(query, (start + row) * row_words) - dish.hits(query, start * row_words)
+
+    for lane in 0..row_words {
+      invariant counts.sum()
+        == dish.hits(query, (start + row) * row_words + lane) - dish.hits(query, start * row_words)
+
+      word = query.words[(start + row) * row_words + lane]
+      counts[lane] +%= u64(((word ^ harmless[row][lane]) & telling[row][lane]).count_ones())
+    }
+  }
+
+  counts
+}
+
+// Puts each lane's count in quarter `i` of its word.
+inline fn pack(edit packed: [u64; row_words], counts: [u64; row_words], i: Int) {
+  proved require 0 <= i < group_size and counts.sum() < 65_536
+  proved require every word in packed { word < quarter_weight(i) }
+  claim packed.sum() == (old packed).sum() + in_quarter(counts.sum(), i)
+  claim every word in packed { word < quarter_weight(i + 1) }
+
+  for lane in 0..row_words {
+    invariant packed.sum() == (old packed).sum() + in_quarter(counts[..lane].sum(), i)
+    invariant every l in 0..row_words {
+      packed[l] < quarter_weight(if l < lane { i + 1 } else { i })
+    }
+
+    proof or_is_addition(packed[lane], counts[lane], i)
+    packed[lane] |= counts[lane] <<% (16 * i)
+  }
+}
+
+inline fn Runners.store_hits(
+  edit self,
+  group: Size,
+  hits: u64,
+  gains: ProofOnly<[Int; group_size]>,
+) {
+  proved require hits == in_quarters(gains, group_size)
+    and every gain in gains { 0 <= gain < 65_536 }
+  claim every j in 0..group * group_size { @hit_count(j) == (old self).hit_count(j) }
+  claim every i in 0..group_size { @hit_count(group * group_size + i) == gains[i] }
+
+  @hits.store_le64(8 * group, hits)
+  proof quarters_read_back(self, group, gains)
 }
 
 inline fn Runners.drop_the_beaten(edit self) {
+  claim every j in 0..old @count { @carries_on(@count, old self, j) }
+
   var kept = 0
   for k in 0..@count.ceil_div(panel_size) {
+    invariant 0 <= kept <= k * panel_size and @is_unchanged_from(k * panel_size, old self)
+    invariant every j in 0..min(k * panel_size, @count) { @carries_on(kept, old self, j) }
+
     first = k * panel_size
     has_room = masks.bitmask_x32(i => @hits.load_le16(2 * (first + i)) <= @rooms[first + i])
     var left = u64(has_room) & ((u64(1) << min(@count - first, panel_size)) - 1)
+    prove every i in 0..64 {
+      has_bit(left, i) == (i < min(@count - first, panel_size) and (old self).has_room(first + i))
+    } by {
+      first_bits(has_room, min(@count - first, panel_size), i)
+      if i < panel_size { loads_hit_count(self, first + i) }
+    }
+
+    spec var next = first
     while left != 0 {
+      invariant 0 <= kept <= next
+        and first <= next <= first + panel_size
+        and @is_unchanged_from(next, old self)
+      invariant every i in 0..64 {
+        if has_bit(left, i) { next <= first + i and i < panel_size }
+      }
+
+      invariant every j in 0..min(first + panel_size, @count) {
+        has_bit(left, j - first) or @carries_on(kept, old self, j)
+      }
+
       at = first + masks.first_set_bit(left)
+      spec earlier = self
       @queries[kept] = @queries[at]
       @rooms[kept] = @rooms[at] - @hits.load_le16(2 * at)
+      proof loads_hit_count(self, at)
+      proof one_more_runner(earlier, self, kept)
+      proof lowest_bit_is_cleared(left, at - first)
+      prove @carries_on(kept + 1, old self, at)
+      spec next = at + 1
       kept += 1
       left &= left - 1
     }

@@ -15,3 +15,220 @@ spec fn Mesh.holds(self, lane: Int, query: Vector, limit: Distance) -> Bool {
     @plans[voters].reaches[lane] == clues.reach(voters, limit)
   }
 }
+
+// Query q's hits in the rows from `start` up to `end`.
+spec fn hits_in(queries: [Vector], q: Int, dish: Clues, start: Int, end: Int) -> Int {
+  require 0 <= start <= end <= clues.row_count
+  claim 0 <= result <= 10_240 by {
+    if 0 <= q < queries.size {
+      hits_only_rise(dish, queries[q], start * row_words, end * row_words)
+    }
+  }
+
+  if q < 0 or q >= queries.size { return 0 }
+  dish.hits(queries[q], end * row_words) - dish.hits(queries[q], start * row_words)
+}
+
+proof fn hits_only_rise(dish: Clues, query: Vector, start: Int, end: Int) {
+  require 0 <= start <= end <= hypervector.word_count
+  claim dish.hits(query, start) <= dish.hits(query, end)
+
+  if end > start { hits_only_rise(dish, query, start, end - 1) }
+}
+
+spec fn is_running(running: [u32], q: Int) -> Bool {
+  0 <= q < running.size * panel_size and has_bit(running[q / panel_size], q % panel_size)
+}
+
+proof fn two_panels(running: [u32], k: Int, q: Int) {
+  require 0 <= k < running.size / 2, 64 * k <= q < 64 * k + 64
+  claim is_running(running, q)
+    == has_bit(u64(running[2 * k]) | u64(running[2 * k + 1]) << 32, q - 64 * k)
+
+  halves_of_word(running[2 * k], running[2 * k + 1], q - 64 * k)
+  cases q < 64 * k + 32
+}
+
+proof fn halves_of_word(low: u32, high: u32, i: Int) {
+  require 0 <= i < 64
+  claim has_bit(u64(low) | u64(high) << 32, i)
+    == if i < 32 { has_bit(low, i) } else { has_bit(high, i - 32) } by bits
+}
+
+proof fn lowest_bit_is_cleared(word: u64, lowest: Int) {
+  require has_bit(word, lowest), every i in 0..64 { i >= lowest or not has_bit(word, i) }
+  claim every i in 0..64 {
+    has_bit(word & (word - 1), i) == (has_bit(word, i) and i != lowest)
+  } by bits
+}
+
+proof fn first_bits(word: u32, n: Int, i: Int) {
+  require 0 <= n <= 32, 0 <= i < 64
+  claim has_bit(u64(word) & ((u64(1) << n) - 1), i) == (i < n and has_bit(word, i)) by bits
+}
+
+// Whether query q is among the first `count` runners, with at least this much room.
+spec fn Runners.lists(self, count: Int, q: Int, room: Int) -> Bool {
+  opaque
+
+  any j in 0..min(count, max_queries + panel_size) { @queries[j] == q and @rooms[j] >= room }
+}
+
+spec fn Runners.has(self, q: Int, room: Int) -> Bool { @lists(@count, q, room) }
+
+proof fn one_more_runner(before: Runners, after: Runners, count: Int) {
+  require 0 <= count < max_queries + panel_size
+  require every j in 0..count {
+    after.queries[j] == before.queries[j] and after.rooms[j] == before.rooms[j]
+  }
+
+  claim after.lists(count + 1, after.queries[count], after.rooms[count])
+  claim every q: Int {
+    every room: Int {
+      if before.lists(count, q, room) { after.lists(count + 1, q, room) }
+    }
+  }
+}
+
+// Whether each runner that started with room for all of its hits has room for those that are left.
+spec fn Runners.keeps_up(
+  self,
+  start: Runners,
+  queries: [Vector],
+  dish: Clues,
+  row: Int,
+  end_row: Int,
+) -> Bool {
+  require 0 <= row <= end_row <= clues.row_count
+
+  every q in 0..queries.size {
+    if start.has(q, hits_in(queries, q, dish, 0, end_row)) {
+      @has(q, hits_in(queries, q, dish, row, end_row))
+    }
+  }
+}
+
+spec fn are_rows_of(
+  harmless: [[u64; row_words]],
+  telling: [[u64; row_words]],
+  dish: Clues,
+  start: Size,
+) -> Bool {
+  harmless.size == telling.size
+    and start + harmless.size <= clues.row_count
+    and every row in 0..harmless.size {
+      every lane in 0..row_words {
+        harmless[row][lane] == dish.harmless[(start + row) * row_words + lane]
+          and telling[row][lane] == dish.telling[(start + row) * row_words + lane]
+      }
+    }
+}
+
+spec fn in_quarter(n: Int, i: Int) -> Int {
+  match i {
+    0 => n
+    1 => n * 0x1_0000
+    2 => n * 0x1_0000_0000
+    3 => n * 0x1_0000_0000_0000
+    else => n * 0x1_0000_0000_0000 * 0x1_0000
+  }
+}
+
+spec fn quarter_weight(i: Int) -> Int { in_quarter(1, i) }
+
+// The word whose quarters are the first `n` of the numbers.
+spec fn in_quarters(numbers: [Int; group_size], n: Int) -> Int {
+  (if n > 0 { numbers[0] } else { 0 })
+    + (if n > 1 { in_quarter(numbers[1], 1) } else { 0 })
+    + (if n > 2 { in_quarter(numbers[2], 2) } else { 0 })
+    + if n > 3 { in_quarter(numbers[3], 3) } else { 0 }
+}
+
+proof fn or_is_addition(word: u64, count: u64, i: Int) {
+  require 0 <= i < group_size, word < quarter_weight(i), count < 65_536
+  claim word | count <<% (16 * i) == word + in_quarter(count, i) by { cases i }
+}
+
+spec fn Runners.hit_count(self, j: Int) -> Int {
+  if 0 <= j < max_queries + panel_size {
+    Int(@hits[2 * j]) + 256 * Int(@hits[2 * j + 1])
+  } else {
+    0
+  }
+}
+
+proof fn loads_hit_count(runners: Runners, j: Int) {
+  require 0 <= j < max_queries + panel_size
+  claim runners.hits.load_le16(2 * j) == runners.hit_count(j)
+}
+
+proof fn quarters_read_back(runners: Runners, group: Int, numbers: [Int; group_size]) {
+  require 0 <= group < (max_queries + panel_size) / group_size,
+    every number in numbers { 0 <= number < 65_536 }
+  require runners.hits.load_le64(8 * group) == in_quarters(numbers, group_size)
+  claim every i in 0..group_size { runners.hit_count(group * group_size + i) == numbers[i] }
+
+  first = group * group_size
+  prove runners.hits.load_le64(8 * group) == in_quarters(
+    [
+      runners.hit_count(first),
+      runners.hit_count(first + 1),
+      runners.hit_count(first + 2),
+      runners.hit_count(first + 3),
+    ],
+    group_size,
+  )
+  prove runners.hit_count(first) == numbers[0]
+  prove runners.hit_count(first + 1) == numbers[1]
+  prove runners.hit_count(first + 2) == numbers[2]
+  prove runners.hit_count(first + 3) == numbers[3]
+}
+
+spec fn Runners.has_room(self, j: Int) -> Bool {
+  0 <= j < max_queries + panel_size and @hit_count(j) <= @rooms[j]
+}
+
+// Whether runner j of `before`, if it had room for its hits, is among the first `count` runners
+// with the rest of that room.
+spec fn Runners.carries_on(self, count: Int, before: Runners, j: Int) -> Bool {
+  not before.has_room(j) or @lists(count, before.queries[j], before.rooms[j] - before.hit_count(j))
+}
+
+spec fn Runners.is_unchanged_from(self, start: Int, before: Runners) -> Bool {
+  every j in max(start, 0)..max_queries + panel_size {
+    @queries[j] == before.queries[j] and @rooms[j] == before.rooms[j]
+  }
+}
+
+proof fn room_is_left(
+  before: Runners,
+  counted: Runners,
+  after: Runners,
+  queries: [Vector],
+  q: Int,
+  dish: Clues,
+  start: Int,
+  middle: Int,
+  end: Int,
+) {
+  require 0 <= start <= middle <= end <= clues.row_count
+  require counted.count == before.count,
+    counted.queries == before.queries,
+    counted.rooms == before.rooms
+  require every j in 0..counted.count {
+    counted.hit_count(j) == hits_in(queries, counted.queries[j], dish, start, middle)
+  }
+
+  require every j in 0..counted.count { after.carries_on(after.count, counted, j) }
+  claim if before.has(q, hits_in(queries, q, dish, start, end)) {
+    after.has(q, hits_in(queries, q, dish, middle, end))
+  }
+
+  prove every j in 0..before.count {
+    if before.queries[j] == q and before.rooms[j] >= hits_in(queries, q, dish, start, end) {
+      after.has(q, hits_in(queries, q, dish, middle, end))
+    }
+  } by {
+    prove after.lists(after.count, q, before.rooms[j] - counted.hit_count(j))
+  }
+}
