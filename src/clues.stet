@@ -214,6 +214,7 @@ pub proof fn bound_holds(
 ) {
   require pairs.is_for(book), tile.describes(slot, book, pairs, dish)
   require pairs.codes.query_distance(query, book.written_cast(dish), 10_000) <= limit
+  claim every at in tile.pairs[slot] { at < pairs.count() }
   claim pairs.half_sum(query, tile.pairs[slot], role_count)
       + tile.clues[slot].hits(query, full_words)
     <= tile.allowances[slot] + reach(tile.voters, limit)

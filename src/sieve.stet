@@ -8,7 +8,7 @@ part sieve_proofs
 import masks
 import parallel
 import ./clues { Clues, Pairs, Tile, tile_size }
-import ./cookbook { role_count }
+import ./cookbook { Cookbook, role_count }
 import ./hypervector { Distance, Vector, dimensions, full_words, row_words }
 import ./panel { Panels, panel_size }
 import ./scout
@@ -144,22 +144,94 @@ data Runners {
 
 pub fn Track.new() -> Track { Track {} }
 
+// Whether query q's bound for a slot's dish, with the hits of every whole word, is within its
+// limit.
+pub spec fn Sieve.is_in_reach(self, tile: Tile, slot: Int, q: Int) -> Bool {
+  0 <= slot < tile.size
+    and 0 <= q < @queries.size
+    and tile.allowances[slot] <= clues.max_allowance
+    and @panels.half_sum(q, tile.pairs[slot], role_count)
+        + tile.clues[slot].hits(@queries[q], full_words)
+      <= tile.allowances[slot] + clues.reach(tile.voters, @limits[q])
+}
+
+pub proof fn near_dish_is_in_reach(
+  sieve: Sieve,
+  book: Cookbook,
+  pairs: Pairs,
+  tile: Tile,
+  slot: Int,
+  dish: Int,
+  q: Int,
+) {
+  require pairs.is_for(book),
+    sieve.is_for(pairs),
+    tile.describes(slot, book, pairs, dish),
+    0 <= q < sieve.queries.size
+  claim if pairs.codes.query_distance(sieve.queries[q], book.written_cast(dish), 10_000)
+      <= sieve.limits[q] {
+    sieve.is_in_reach(tile, slot, q)
+  } by {
+    clues.bound_holds(book, pairs, tile, slot, dish, sieve.queries[q], sieve.limits[q])
+    panels_add_up_halves(sieve, pairs, q, tile.pairs[slot], role_count)
+  }
+}
+
 // Finds the survivors for each of the tile's dishes. Every query that has the dish within its limit
 // is among them.
 pub simd fn Sieve.sift(self, tile: Tile, edit track: Track) {
-  for slot in 0..tile.size { @add_up_halves(tile.pairs[slot], edit track.levels[slot]) }
+  claim every slot in 0..tile.size {
+    every q in 0..@queries.size {
+      if @is_in_reach(tile, slot, q) { track.survivors[slot].has(u16(q)) }
+    }
+  }
+
+  for slot in 0..tile.size {
+    invariant every done in 0..slot { @is_unsifted(tile, done, track.levels[done], 0) }
+
+    @add_up_halves(tile.pairs[slot], edit track.levels[slot])
+  }
 
   var shared_words = 0
   for k, mesh in @meshes {
-    mesh.find_runners(tile, k, edit track)
+    invariant 0 <= shared_words <= full_words
+    invariant every slot in 0..tile.size {
+      @is_unsifted(tile, slot, track.levels[slot], k)
+        and @has_runners(
+          tile,
+          slot,
+          track.levels[slot],
+          track.running[slot],
+          k,
+          full_words - shared_words,
+        )
+    }
+
+    @find_runners(tile, k, edit track, proof_only(shared_words))
     shared_words = max(shared_words, mesh.plans[tile.voters].shared_words)
   }
 
   // No word may be counted twice.
   end_row = (full_words - shared_words) / row_words
   for slot in 0..tile.size {
+    invariant every done in 0..slot {
+      every q in 0..@queries.size {
+        if @is_in_reach(tile, done, q) { track.survivors[done].has(u16(q)) }
+      }
+    }
+
     edit runners = track.runners
     runners.line_up(track.running[slot][..@panels.count.round_up(2)], track.levels[slot])
+    prove every q in 0..@queries.size {
+      if @is_in_reach(tile, slot, q) {
+        runners.has(q, hits_in(@queries, q, tile.clues[slot], 0, end_row))
+      }
+    } by {
+      hits_only_rise(tile.clues[slot], @queries[q], end_row * row_words, full_words - shared_words)
+      prove is_running(track.running[slot][..@panels.count.round_up(2)], q)
+      prove runners.has(q, track.levels[slot][q])
+    }
+
     runners.race(@queries, tile.clues[slot], tile.voters, end_row)
     track.survivors[slot].clear()
     if runners.count > 0 {
@@ -188,33 +260,120 @@ inline fn Sieve.add_up_halves(self, pairs: [Size; role_count], edit levels: [u16
 }
 
 // Compares panel `k` with each of the tile's dishes.
-inline fn Mesh.find_runners(self, tile: Tile, k: Size, edit track: Track) {
-  require k < max_panels
-
-  plan = @plans[tile.voters]
-  columns = @columns.last_items(plan.shared_words)
-  for slot in 0..tile.size {
-    hits = shared_hits(columns, tile.clues[slot])
-
-    // A bound stays below 45,000 and a cap below 37,500, and only a runner's room is used.
-    var bounds = [u16(0); panel_size], caps = [u16(0); panel_size]
-    allowance = tile.allowances[slot]
-    for lane in 0..panel_size {
-      bounds[lane] = track.levels[slot][k * panel_size + lane] +% hits[lane]
-      caps[lane] = allowance +% plan.reaches[lane]
-    }
-
-    for lane in 0..panel_size {
-      track.levels[slot][k * panel_size + lane] = caps[lane] -% bounds[lane]
-    }
-
-    track.running[slot][k] = masks.bitmask_x32(lane => bounds[lane] <= caps[lane])
+inline fn Sieve.find_runners(
+  self,
+  tile: Tile,
+  k: Size,
+  edit track: Track,
+  shared_words: ProofOnly<Int>,
+) {
+  require k < @meshes.size
+  proved require 0 <= shared_words <= full_words
+  proved require every slot in 0..tile.size {
+    @is_unsifted(tile, slot, track.levels[slot], k)
+      and @has_runners(
+        tile,
+        slot,
+        track.levels[slot],
+        track.running[slot],
+        k,
+        full_words - shared_words,
+      )
   }
+
+  spec words_left = full_words - max(shared_words, @meshes[k].plans[tile.voters].shared_words)
+  claim every slot in 0..tile.size {
+    @is_unsifted(tile, slot, track.levels[slot], k + 1)
+      and @has_runners(tile, slot, track.levels[slot], track.running[slot], k + 1, words_left)
+  }
+
+  plan = @meshes[k].plans[tile.voters]
+  columns = @meshes[k].columns.last_items(plan.shared_words)
+  for slot in 0..tile.size {
+    invariant every later in slot..tile.size {
+      track.levels[later] == (old track).levels[later]
+        and track.running[later] == (old track).running[later]
+    }
+
+    invariant every done in 0..slot {
+      @is_unsifted(tile, done, track.levels[done], k + 1)
+        and @has_runners(tile, done, track.levels[done], track.running[done], k + 1, words_left)
+    }
+
+    hits = shared_hits(columns, tile.clues[slot])
+    spec levels = track.levels[slot]
+    spec running = track.running[slot]
+    track.running[slot][k] = plan.make_room(hits, tile.allowances[slot], k, edit track.levels[slot])
+    prove every q in 0..min(k * panel_size, @queries.size) {
+      if @is_in_reach(tile, slot, q) {
+        @is_runner(tile, slot, track.levels[slot], track.running[slot], q, words_left)
+      }
+    } by {
+      prove @is_runner(tile, slot, levels, running, q, full_words - shared_words)
+      hits_only_rise(tile.clues[slot], @queries[q], words_left, full_words - shared_words)
+    }
+
+    prove every q in k * panel_size..min((k + 1) * panel_size, @queries.size) {
+      if @is_in_reach(tile, slot, q) {
+        @is_runner(tile, slot, track.levels[slot], track.running[slot], q, words_left)
+      }
+    } by {
+      lane = q - k * panel_size
+      prove q / panel_size == k and q % panel_size == lane
+      mesh_counts_last_hits(
+        @meshes[k],
+        lane,
+        @queries[q],
+        @limits[q],
+        tile.voters,
+        tile.clues[slot],
+        words_left,
+      )
+      prove Int(levels[q]) + hits[lane] + tile.clues[slot].hits(@queries[q], words_left)
+        <= Int(tile.allowances[slot]) + plan.reaches[lane]
+        <= 65_535
+    }
+  }
+}
+
+// Adds the hits to panel `k`'s bounds, and turns those into rooms. Returns a bit for each runner.
+inline fn Plan.make_room(
+  self,
+  hits: [u16; panel_size],
+  allowance: u16,
+  k: Size,
+  edit levels: [u16; max_queries],
+) -> u32 {
+  require k < max_panels
+  claim every q in 0..max_queries {
+    k * panel_size <= q < (k + 1) * panel_size or levels[q] == (old levels)[q]
+  }
+
+  claim every lane in 0..panel_size {
+    bound = Int((old levels)[k * panel_size + lane]) + hits[lane]
+    cap = Int(allowance) + @reaches[lane]
+    if bound <= cap <= 65_535 {
+      has_bit(result, lane) and levels[k * panel_size + lane] == cap - bound
+    }
+  }
+
+  // A bound stays below 45,000 and a cap below 37,500, and only a runner's room is used.
+  var bounds = [u16(0); panel_size], caps = [u16(0); panel_size]
+  for lane in 0..panel_size {
+    bounds[lane] = levels[k * panel_size + lane] +% hits[lane]
+    caps[lane] = allowance +% @reaches[lane]
+  }
+
+  for lane in 0..panel_size { levels[k * panel_size + lane] = caps[lane] -% bounds[lane] }
+  masks.bitmask_x32(lane => bounds[lane] <= caps[lane])
 }
 
 // Counts every query's hits in the columns, which are a whole number of steps.
 inline fn shared_hits(columns: [[u64; panel_size]], dish: Clues) -> [u16; panel_size] {
   require columns.size <= full_words
+  claim every lane in 0..panel_size {
+    result[lane] == column_hits(columns, dish, lane, columns.size / words_per_step * words_per_step)
+  }
 
   harmless = dish.harmless[full_words - columns.size..full_words]
   telling = dish.telling[full_words - columns.size..full_words]
@@ -222,10 +381,18 @@ inline fn shared_hits(columns: [[u64; panel_size]], dish: Clues) -> [u16; panel_
   // There are only ten thousand bits, so no count wraps.
   var counts = [[u64(0); row_words]; panel_size / row_words]
   for step in 0..columns.size / words_per_step {
+    invariant has_counted(counts, columns, dish, step * words_per_step, 0)
+
     for offset in 0..words_per_step {
+      invariant has_counted(counts, columns, dish, step * words_per_step + offset, 0)
+
       i = step * words_per_step + offset
       for part in 0..panel_size / row_words {
+        invariant has_counted(counts, columns, dish, i, part * row_words)
+
         for lane in 0..row_words {
+          invariant has_counted(counts, columns, dish, i, part * row_words + lane)
+
           word = columns[i][part * row_words + lane]
           counts[part][lane] +%= u64(((word ^ harmless[i]) & telling[i]).count_ones())
         }
@@ -235,7 +402,17 @@ inline fn shared_hits(columns: [[u64; panel_size]], dish: Clues) -> [u16; panel_
 
   var hits = [u16(0); panel_size]
   for part in 0..panel_size / row_words {
-    for lane in 0..row_words { hits[part * row_words + lane] = u16.wrap(counts[part][lane]) }
+    invariant every done in 0..part * row_words {
+      hits[done] == counts[done / row_words][done % row_words]
+    }
+
+    for lane in 0..row_words {
+      invariant every done in 0..part * row_words + lane {
+        hits[done] == counts[done / row_words][done % row_words]
+      }
+
+      hits[part * row_words + lane] = u16.wrap(counts[part][lane])
+    }
   }
 
   hits

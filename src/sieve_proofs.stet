@@ -16,6 +16,131 @@ spec fn Mesh.holds(self, lane: Int, query: Vector, limit: Distance) -> Bool {
   }
 }
 
+proof fn panels_add_up_halves(
+  sieve: Sieve,
+  pairs: Pairs,
+  q: Int,
+  positions: [Size; role_count],
+  n: Int,
+) {
+  require sieve.is_for(pairs), 0 <= q < sieve.queries.size, 0 <= n <= role_count
+  require every at in positions { at < pairs.count() }
+  claim sieve.panels.half_sum(q, positions, n) == pairs.half_sum(sieve.queries[q], positions, n)
+
+  if n > 0 { panels_add_up_halves(sieve, pairs, q, positions, n - 1) }
+}
+
+// Whether the levels from panel `k` on are still the sums of their halves.
+spec fn Sieve.is_unsifted(self, tile: Tile, slot: Int, levels: [u16; max_queries], k: Int) -> Bool {
+  require 0 <= slot < tile_size, k >= 0
+
+  every q in k * panel_size..@panels.count * panel_size {
+    levels[q] == @panels.half_sum(q, tile.pairs[slot], role_count)
+  }
+}
+
+// Whether query q is a runner, with room for its hits in the first `words` words.
+spec fn Sieve.is_runner(
+  self,
+  tile: Tile,
+  slot: Int,
+  levels: [u16; max_queries],
+  running: [u32; max_panels],
+  q: Int,
+  words: Int,
+) -> Bool {
+  require 0 <= slot < tile_size, 0 <= q < @queries.size, 0 <= words <= full_words
+
+  has_bit(running[q / panel_size], q % panel_size)
+    and levels[q] >= tile.clues[slot].hits(@queries[q], words)
+}
+
+// Whether that's so of each query in the first `k` panels that has the dish in reach.
+spec fn Sieve.has_runners(
+  self,
+  tile: Tile,
+  slot: Int,
+  levels: [u16; max_queries],
+  running: [u32; max_panels],
+  k: Int,
+  words: Int,
+) -> Bool {
+  require 0 <= slot < tile_size, 0 <= words <= full_words
+
+  every q in 0..min(k * panel_size, @queries.size) {
+    if @is_in_reach(tile, slot, q) { @is_runner(tile, slot, levels, running, q, words) }
+  }
+}
+
+// Counts a lane's hits in the first `n` columns.
+spec fn column_hits(columns: [[u64; panel_size]], dish: Clues, lane: Int, n: Int) -> Int {
+  require 0 <= lane < panel_size, 0 <= n <= columns.size <= full_words
+  claim 0 <= result <= 64 * n
+
+  if n == 0 { return 0 }
+  w = full_words - columns.size + n - 1
+  column_hits(columns, dish, lane, n - 1)
+    + ((columns[n - 1][lane] ^ dish.harmless[w]) & dish.telling[w]).count_ones()
+}
+
+// Whether `n` columns have been counted, and one more in the first `lanes` lanes.
+spec fn has_counted(
+  counts: [[u64; row_words]; panel_size / row_words],
+  columns: [[u64; panel_size]],
+  dish: Clues,
+  n: Int,
+  lanes: Int,
+) -> Bool {
+  require n >= 0, n + Int(lanes > 0) <= columns.size <= full_words
+
+  every part in 0..panel_size / row_words {
+    every i in 0..row_words {
+      lane = part * row_words + i
+      counts[part][i] == column_hits(columns, dish, lane, if lane < lanes { n + 1 } else { n })
+    }
+  }
+}
+
+proof fn columns_are_last_words(
+  columns: [[u64; panel_size]],
+  dish: Clues,
+  lane: Int,
+  query: Vector,
+  n: Int,
+) {
+  require has_column(columns, lane, query), 0 <= n <= columns.size
+
+  spec start = full_words - columns.size
+  claim column_hits(columns, dish, lane, n) == dish.hits(query, start + n) - dish.hits(query, start)
+
+  if n > 0 { columns_are_last_words(columns, dish, lane, query, n - 1) }
+}
+
+// No hit in the shared words is also among the words that are left for the runners.
+proof fn mesh_counts_last_hits(
+  mesh: Mesh,
+  lane: Int,
+  query: Vector,
+  limit: Distance,
+  voters: Int,
+  dish: Clues,
+  words_left: Int,
+) {
+  require 0 <= lane < panel_size, 0 <= voters <= role_count, mesh.holds(lane, query, limit)
+  require 0 <= words_left <= full_words - mesh.plans[voters].shared_words
+
+  spec columns = mesh.columns.last_items(mesh.plans[voters].shared_words)
+  spec counted = columns.size / words_per_step * words_per_step
+  claim mesh.plans[voters].reaches[lane] == clues.reach(voters, limit) <= 15_000
+  claim column_hits(columns, dish, lane, counted) + dish.hits(query, words_left)
+    <= dish.hits(query, full_words)
+
+  unfold mesh.holds(lane, query, limit)
+  columns_are_last_words(columns, dish, lane, query, counted)
+  hits_only_rise(dish, query, words_left, full_words - columns.size)
+  hits_only_rise(dish, query, full_words - columns.size + counted, full_words)
+}
+
 // Query q's hits in the rows from `start` up to `end`.
 spec fn hits_in(queries: [Vector], q: Int, dish: Clues, start: Int, end: Int) -> Int {
   require 0 <= start <= end <= clues.row_count
