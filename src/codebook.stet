@@ -77,9 +77,16 @@ pub spec fn Codebook.encodes(self, cast: Cast, vector: Vector) -> Bool {
   every i in 0..10_000 { vector.bit(i) == @dish_bit(cast, i) }
 }
 
+// In how many of the first `n` bits two dishes differ.
+pub spec fn Codebook.dish_distance(self, a: Cast, b: Cast, n: Int) -> Int {
+  if n <= 0 { return 0 }
+  @dish_distance(a, b, n - 1) + Int(@dish_bit(a, n - 1) != @dish_bit(b, n - 1))
+}
+
 // In how many of the first `n` bits a vector differs from a dish.
 pub spec fn Codebook.query_distance(self, query: Vector, cast: Cast, n: Int) -> Int {
   require n <= 10_000
+  claim 0 <= result <= max(n, 0)
 
   if n <= 0 { return 0 }
   @query_distance(query, cast, n - 1) + Int(query.bit(n - 1) != @dish_bit(cast, n - 1))

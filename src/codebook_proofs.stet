@@ -21,3 +21,29 @@ pub proof fn unbinding_measures_pair(
     unbinding_measures_pair(codes, cast, role, id, unbound, other, n - 1)
   }
 }
+
+pub proof fn vector_stands_for_dish(
+  codes: Codebook,
+  query: Vector,
+  cast: Cast,
+  vector: Vector,
+  n: Int,
+) {
+  require 0 <= n <= 10_000, codes.encodes(cast, vector)
+  claim differing_bits(query, vector, n) == codes.query_distance(query, cast, n)
+
+  if n > 0 { vector_stands_for_dish(codes, query, cast, vector, n - 1) }
+}
+
+pub proof fn query_stands_for_dish(
+  codes: Codebook,
+  cast: Cast,
+  query: Vector,
+  other: Cast,
+  n: Int,
+) {
+  require 0 <= n <= 10_000, codes.encodes(cast, query)
+  claim codes.query_distance(query, other, n) == codes.dish_distance(cast, other, n)
+
+  if n > 0 { query_stands_for_dish(codes, cast, query, other, n - 1) }
+}

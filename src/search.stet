@@ -3,18 +3,33 @@
 // Each query first gets a limit from the scout. Dishes are then taken a tile at a time, and each is
 // compared with each query only until its bound (see clues.stet) is beyond that limit. The few that
 // are left are measured in full. So the answers are just those of measuring every dish.
+part search_proofs
+
 import parallel
 import ./clues { Pairs, Tile, tile_size, voter_count }
 import ./codebook { Codebook }
 import ./cookbook { Cookbook, role_count }
-import ./hypervector { Vector }
+import ./hypervector { Distance, Vector, differing_bits }
 import ./panel { panel_size }
-import ./ranking { Match }
+import ./ranking { Match, is_in_order, is_ranking }
 import ./scout
 import ./sieve { Sieve, Track }
 
 const max_jobs = 64
 const min_dishes_per_job = 256
+
+// How far each dish in the book is from this one, by SPEC.md's vectors.
+pub spec fn dish_distances(book: Cookbook, codes: Codebook, dish: Int) -> [Int] {
+  opaque
+
+  claim result.size == book.size
+  claim every other in 0..book.size {
+    result[other] == codes.dish_distance(book.written_cast(dish), book.written_cast(other), 10_000)
+  }
+
+  range_list(0, book.size)
+    .map(other => codes.dish_distance(book.written_cast(dish), book.written_cast(other), 10_000))
+}
 
 // Returns, for each of the dishes, the `count` that are nearest to it, including itself. They're
 // nearest first, and the earlier one wins a tie.
@@ -25,15 +40,22 @@ pub fn nearest_to_each(
   count: Size,
 ) -> List<List<Match>> {
   require count > 0
+  claim result.size == dishes.size
+  claim every i, dish in dishes {
+    result[i].size == min(count, book.size)
+      and is_ranking(result[i], dish_distances(book, codes, dish))
+  }
 
   if dishes.is_empty() { return [] }
 
   // The bounds start from each query's distance to every pair, so they only pay if pairs are few.
-  if book.heading.shelves.sum(shelf => shelf.size) > book.size / 2 {
-    by_measuring_all(book, codes, dishes, count)
-  } else {
-    by_sifting(book, codes, dishes, count)
+  if book.heading.shelves.sum(shelf => shelf.size) <= book.size / 2 {
+    // Nothing is proved about the scout. If a limit were ever too tight, its list would be short.
+    sifted = by_sifting(book, codes, dishes, count)
+    if sifted.all(found => found.size == min(count, book.size)) { return sifted }
   }
+
+  by_measuring_all(book, codes, dishes, count)
 }
 
 fn by_measuring_all(
@@ -43,13 +65,28 @@ fn by_measuring_all(
   count: Size,
 ) -> List<List<Match>> {
   require count > 0, dishes.size > 0, codes.is_for(book.heading)
+  claim result.size == dishes.size
+  claim every i, dish in dishes {
+    result[i].size == min(count, book.size)
+      and is_ranking(result[i], dish_distances(book, codes, dish))
+  }
 
   vectors = parallel.filled_by(book.size, dish => codes.encode(book.cast(dish)))
-  parallel.map(dishes, dish => ranking.nearest(vectors[dish], vectors, count))
+  prove are_encodings(vectors, book, codes)
+  nearest = parallel.map(dishes, dish => ranking.nearest(vectors[dish], vectors, count))
+  prove every i, dish in dishes { is_ranking(nearest[i], dish_distances(book, codes, dish)) } by {
+    vectors_stand_for_dishes(vectors, book, codes, dish)
+  }
+
+  nearest
 }
 
 fn by_sifting(book: Cookbook, codes: Codebook, dishes: [Size], count: Size) -> List<List<Match>> {
   require count > 0, dishes.size > 0, codes.is_for(book.heading)
+  claim result.size == dishes.size
+  claim every i, dish in dishes { is_ranking(result[i], dish_distances(book, codes, dish)) }
+
+  // This also tests that no list is short, and that nothing panics.
   tested claim same as by_measuring_all
 
   pairs = Pairs(book, codes)
@@ -59,28 +96,102 @@ fn by_sifting(book: Cookbook, codes: Codebook, dishes: [Size], count: Size) -> L
 
   var nearest = List.filled(dishes.size, List<Match>())
   for pass in order.chunks(pass_size) {
+    invariant nearest.size == dishes.size
+    invariant every i, dish in dishes { is_ranking(nearest[i], dish_distances(book, codes, dish)) }
+
     queries = parallel.map(pass, i => codes.encode(book.cast(dishes[i])))
     filter = Sieve(pairs, queries, pass.map(i => limits[i]))
-    job_size = max(book.size.ceil_div(max_jobs), min_dishes_per_job)
-    results = parallel.filled_by(book.size.ceil_div(job_size), job => {
-      first = job * job_size
-      sift(book, codes, pairs, filter, first, min(first + job_size, book.size), count)
-    })
+    found = sift_book(book, codes, pairs, filter, count)
+    for query, i in pass {
+      invariant nearest.size == dishes.size
+      invariant every j, dish in dishes {
+        is_ranking(nearest[j], dish_distances(book, codes, dish))
+      }
 
-    for result in results {
-      for (query, found) in result { keep(edit nearest[pass[query]], found, count) }
+      nearest[i] = found[query]
+      proof query_is_dish(book, codes, filter.queries[query], dishes[i])
     }
   }
 
   nearest
 }
 
+// Returns the nearest of the dishes that are within each query's limit.
+fn sift_book(
+  book: Cookbook,
+  codes: Codebook,
+  pairs: Pairs,
+  filter: Sieve,
+  count: Size,
+) -> List<List<Match>> {
+  proved require count > 0 and belong_together(book, codes, pairs, filter)
+  claim result.size == filter.queries.size
+  claim every q, query in filter.queries {
+    is_ranking(result[q], query_distances(book, codes, query))
+  }
+
+  spec goal = goal_of(book, codes, filter, count)
+  job_size = max(book.size.ceil_div(max_jobs), min_dishes_per_job)
+  results = parallel.filled_by(book.size.ceil_div(job_size), job => {
+    first = job * job_size
+    sift(book, codes, pairs, filter, first, min(first + job_size, book.size), count)
+  })
+
+  var nearest = List.filled(filter.queries.size, List<Match>())
+  for job, finds in results {
+    invariant goal.are_shortlists(nearest)
+    invariant every dish in 0..min(job * job_size, book.size) { goal.is_covered(nearest, dish) }
+
+    prove goal.is_report(finds, job * job_size, min(job * job_size + job_size, book.size))
+    merge(edit nearest, finds, count, proof_only(goal))
+  }
+
+  prove every q in 0..nearest.size { is_ranking(nearest[q], goal.distances[q]) } by {
+    covering_all_is_ranking(goal, nearest, q)
+  }
+
+  nearest
+}
+
+// Adds one job's finds to each query's best.
+fn merge(edit best: [List<Match>], finds: [(Size, Match)], count: Size, goal: ProofOnly<Goal>) {
+  proved require goal.count == count and goal.are_shortlists(best)
+  proved require every find in finds { goal.is_near(find.0, find.1) }
+  claim goal.are_shortlists(best) and goal.is_progress(old best, best)
+  claim every dish in 0..goal.dish_count {
+    if goal.is_accounted_for(finds, dish) { goal.is_covered(best, dish) }
+  }
+
+  for at, (query, found) in finds {
+    invariant goal.are_shortlists(best) and goal.is_progress(old best, best)
+    invariant every j in 0..at {
+      is_settled(best[finds[j].0], finds[j].1.index, finds[j].1.distance, count)
+    }
+
+    spec earlier = best
+    keep(edit best[query], found, count)
+    proof keeping_is_progress(goal, earlier, best, query, found)
+  }
+
+  prove every dish in 0..goal.dish_count {
+    if goal.is_accounted_for(finds, dish) { goal.is_covered(best, dish) }
+  } by {
+    merging_covers(goal, finds, best, dish)
+  }
+}
+
+// Adds a match to a short sorted list, unless it's there already or too far down.
 fn keep(edit best: List<Match>, found: Match, count: Size) {
+  proved require is_in_order(best) and best.size <= count
+  claim has_kept(old best, best, found, count)
+
   place =
     best.partition_point(other => (other.distance, other.index) < (found.distance, found.index))
-  if place < count {
+  prove every i in 0..best.size { best[i].beats(found.index, found.distance) == (i < place) }
+  if place < count and best.get(place) != found {
     best.insert(place, found)
     best.truncate(count)
+    proof inserting_keeps(old best, best, found, place, count)
   }
 }
 
@@ -95,43 +206,123 @@ fn sift(
   end: Size,
   count: Size,
 ) -> List<(Size, Match)> {
-  proved require pairs.is_for(book)
+  proved require belong_together(book, codes, pairs, filter)
+  spec goal = goal_of(book, codes, filter, count)
+  claim goal.is_report(result, first, end)
 
-  by_voters = group_by_voters(book, first, end)
   var best = List.filled(filter.queries.size, List<Match>())
   var tile = Tile {}, track = Track()
+  by_voters = group_by_voters(book, first, end)
   for voters, alike in by_voters {
+    invariant goal.are_shortlists(best)
+    invariant every done in 0..voters {
+      every dish in by_voters[done] { goal.is_covered(best, dish) }
+    }
+
     for k in 0..alike.size.ceil_div(tile_size) {
+      invariant goal.are_shortlists(best)
+      invariant every done in 0..voters {
+        every dish in by_voters[done] { goal.is_covered(best, dish) }
+      }
+
+      invariant every j in 0..min(k * tile_size, alike.size) { goal.is_covered(best, alike[j]) }
+
       dishes = alike.chunk_up_to(k, tile_size)
       tile.fill(book, pairs, dishes, voters)
       filter.sift(tile, edit track)
-      for slot, dish in dishes {
-        if track.survivors[slot].is_empty() { continue }
-        measure(
+      prove every slot, dish in dishes { goal.are_survivors(track.survivors[slot], dish) } by {
+        survivors_are_enough(
+          book,
+          codes,
+          pairs,
           filter,
-          track.survivors[slot],
-          dish,
-          codes.encode(book.cast(dish)),
           count,
-          edit best,
+          tile,
+          slot,
+          dish,
+          track.survivors[slot],
         )
       }
+
+      measure_survivors(book, codes, filter, dishes, track, count, edit best)
     }
   }
 
-  var found = List<(Size, Match)>()
+  list_finds(best, proof_only(first), proof_only(end), proof_only(goal))
+}
+
+inline fn measure_survivors(
+  book: Cookbook,
+  codes: Codebook,
+  filter: Sieve,
+  dishes: [Size],
+  track: Track,
+  count: Size,
+  edit best: [List<Match>],
+) {
+  spec goal = goal_of(book, codes, filter, count)
+  proved require dishes.size <= tile_size and goal.are_shortlists(best)
+  proved require every slot, dish in dishes { goal.are_survivors(track.survivors[slot], dish) }
+  claim goal.are_shortlists(best) and goal.is_progress(old best, best)
+  claim every dish in dishes { goal.is_covered(best, dish) }
+
+  for slot, dish in dishes {
+    invariant goal.are_shortlists(best) and goal.is_progress(old best, best)
+    invariant every done in 0..slot { goal.is_covered(best, dishes[done]) }
+
+    if track.survivors[slot].is_empty() {
+      proof no_survivors(goal, best, track.survivors[slot], dish)
+      continue
+    }
+
+    vector = codes.encode(book.cast(dish))
+    prove every q, query in filter.queries {
+      differing_bits(query, vector, 10_000) == goal.distances[q][dish]
+    } by {
+      codebook.vector_stands_for_dish(codes, query, book.written_cast(dish), vector, 10_000)
+    }
+
+    measure(filter, track.survivors[slot], dish, vector, count, edit best, proof_only(goal))
+  }
+}
+
+// Most jobs find nothing for most queries, so one list of all their finds takes far less memory.
+fn list_finds(
+  best: [List<Match>],
+  first: ProofOnly<Size>,
+  end: ProofOnly<Size>,
+  goal: ProofOnly<Goal>,
+) -> List<(Size, Match)> {
+  proved require goal.are_shortlists(best)
+    and every dish in first..end { goal.is_covered(best, dish) }
+  claim goal.is_report(result, first, end)
+
+  var finds = List<(Size, Match)>()
   for query, matches in best {
-    for near in matches { found.push((query, near)) }
+    invariant every find in finds { goal.is_near(find.0, find.1) }
+    invariant every done in 0..query { lists_all(finds, done, best[done]) }
+
+    for at, near in matches {
+      invariant every find in finds { goal.is_near(find.0, find.1) }
+      invariant every done in 0..query { lists_all(finds, done, best[done]) }
+      invariant lists_all(finds, query, matches[..at])
+
+      finds.push((query, near))
+    }
   }
 
-  found
+  prove every dish in first..end { goal.is_accounted_for(finds, dish) } by {
+    listing_accounts(goal, best, finds, dish)
+  }
+
+  finds
 }
 
 // Returns the dishes from `first` up to `end`, by their number of pairs.
 fn group_by_voters(book: Cookbook, first: Size, end: Size) -> List<List<Size>> {
   claim result.size == role_count + 1
   claim every voters, alike in result {
-    every dish in alike { pair_count(book, dish) == voters }
+    every dish in alike { dish < book.size and pair_count(book, dish) == voters }
   }
 
   claim every dish in first..end { result[pair_count(book, dish)].has(dish) }
@@ -139,7 +330,7 @@ fn group_by_voters(book: Cookbook, first: Size, end: Size) -> List<List<Size>> {
   var by_voters = List.filled(role_count + 1, List<Size>())
   for dish in first..end {
     invariant every voters, alike in by_voters {
-      every other in alike { pair_count(book, other) == voters }
+      every other in alike { other < book.size and pair_count(book, other) == voters }
     }
 
     invariant every other in first..dish { by_voters[pair_count(book, other)].has(other) }
@@ -164,11 +355,27 @@ simd fn measure(
   vector: Vector,
   count: Size,
   edit best: [List<Match>],
+  goal: ProofOnly<Goal>,
 ) {
-  for query in survivors {
+  proved require goal.count == count and goal.limits == filter.limits and goal.are_shortlists(best)
+  proved require goal.are_survivors(survivors, dish)
+  proved require every q, query in filter.queries {
+    differing_bits(query, vector, 10_000) == goal.distances[q][dish]
+  }
+
+  claim goal.are_shortlists(best)
+    and goal.is_progress(old best, best)
+    and goal.is_covered(best, dish)
+
+  for at, query in survivors {
+    invariant goal.are_shortlists(best) and goal.is_progress(old best, best)
+    invariant every j in 0..at { goal.covers(best[survivors[j]], survivors[j], dish) }
+
     distance = hypervector.distance(filter.queries[query], vector)
     if distance <= filter.limits[query] {
+      spec earlier = best
       keep(edit best[query], Match { index: dish, distance }, count)
+      proof keeping_is_progress(goal, earlier, best, query, Match { index: dish, distance })
     }
   }
 }

@@ -65,3 +65,9 @@ test "the sieve keeps every dish that's within a limit" (seed: Int, picks: [u8; 
     expect found.filter_map(((asker, near)) => if asker == query { near } else { none }) == within
   }
 }
+
+test "a match that's offered again is kept once" {
+  var best = List<Match>()
+  for index in [2, 1, 2, 1] { keep(edit best, Match { index, distance: 7 }, 3) }
+  expect best.map(found => found.index) == [1, 2]
+}
