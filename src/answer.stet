@@ -41,6 +41,8 @@ pub type Reply = answer(Text) | refusal(Unanswerable)
 type Research { dishes: Map<Text, Lookup>, similar: Map<Size, List<Match>> }
 
 fn Research.new(sage: Oracle, questions: [Question?]) -> Research {
+  claim every dish, found in result.similar { sage.are_likest(found, dish, similar_shown) }
+
   var names = List<Str>(), liked = Set<Size>()
   for asked in questions {
     match asked {
@@ -57,7 +59,12 @@ fn Research.new(sage: Oracle, questions: [Question?]) -> Research {
 
   var similar = Map<Size, List<Match>>()
   liked_dishes = liked.keys()
-  for i, found in sage.similar(liked_dishes, similar_shown) { similar[liked_dishes[i]] = found }
+  for i, found in sage.similar(liked_dishes, similar_shown) {
+    invariant every dish, likest in similar { sage.are_likest(likest, dish, similar_shown) }
+
+    similar[liked_dishes[i]] = found
+  }
+
   Research { dishes, similar }
 }
 

@@ -3,7 +3,7 @@ import ./codebook { Codebook }
 import ./cookbook { Cookbook, role_count }
 import ./dish_finder { DishFinder }
 import ./hypervector { Vector, bind, differing_bits }
-import ./ranking { Match, is_ranking, nearest }
+import ./ranking { Match, is_fair_to, is_in_order, is_ranking, nearest }
 import ./search
 
 pub type Oracle { pub readonly book: Cookbook, pub readonly finder: DishFinder, codes: Codebook }
@@ -85,22 +85,91 @@ pub fn Oracle.analogy(self, ingredient: Size, source: Size, target: Size, count:
   Analogy { role, stand_ins }
 }
 
+// Whether these are the `count` other dishes that are nearest to a dish, or all the others.
+pub spec fn Oracle.are_likest(self, matches: [Match], dish: Size, count: Size) -> Bool {
+  ranks_the_others(matches, search.dish_distances(@book, @codes, dish), dish, count)
+}
+
+// The matches have their true distances, nearest first, and only `dish` is passed over.
+spec fn ranks_the_others(matches: [Match], distances: [Int], dish: Size, count: Size) -> Bool {
+  matches.size == min(count, distances.size - 1)
+    and is_in_order(matches)
+    and (every found in matches {
+      found.index != dish
+        and found.index < distances.size
+        and found.distance == distances[found.index]
+    })
+    and every other in 0..distances.size {
+      other == dish or is_fair_to(matches, other, distances[other])
+    }
+}
+
 // Returns, for each of the dishes, the `count` others that are nearest to it.
 pub fn Oracle.similar(self, dishes: [Size], count: Size) -> List<List<Match>> {
+  require every dish in dishes { dish < @book.size }
   claim result.size == dishes.size
-  claim every i, dish in dishes {
-    every other in result[i] { other.index != dish }
-  }
+  claim every i, dish in dishes { @are_likest(result[i], dish, count) }
 
   found = search.nearest_to_each(@book, @codes, dishes, count + 1)
-  List.filled_by(dishes.size, i => without(found[i], dishes[i], count))
+  likest = List.filled_by(dishes.size, i => without(found[i], dishes[i], count))
+  prove every i, dish in dishes { @are_likest(likest[i], dish, count) } by {
+    leaving_out_keeps_ranking(
+      found[i],
+      likest[i],
+      search.dish_distances(@book, @codes, dish),
+      dish,
+      count,
+    )
+  }
+
+  likest
 }
 
 fn without(matches: [Match], dish: Size, count: Size) -> List<Match> {
-  claim every other in result { other.index != dish }
+  claim is_without(result, matches, dish, count)
 
   var others = copy matches
-  others.retain(other => other.index != dish)
+  if matches.find_where(other => other.index == dish) is some(place) { _ = others.remove(place) }
   others.truncate(count)
   others
+}
+
+spec fn is_without(others: [Match], matches: [Match], dish: Size, count: Size) -> Bool {
+  place = matches.find_where(other => other.index == dish) else matches.size
+  others.size == min(count, matches.size - Int(place < matches.size)) and every i, other in others {
+    other == matches[if i < place { i } else { i + 1 }]
+  }
+}
+
+proof fn leaving_out_keeps_ranking(
+  matches: [Match],
+  others: [Match],
+  distances: [Int],
+  dish: Size,
+  count: Size,
+) {
+  require dish < distances.size,
+    matches.size == min(count + 1, distances.size),
+    is_ranking(matches, distances)
+  require is_without(others, matches, dish, count)
+  claim ranks_the_others(others, distances, dish, count)
+
+  place = matches.find_where(other => other.index == dish) else matches.size
+
+  // If the dish isn't among the matches, they can't be the whole book, so there's one to spare.
+  if place == matches.size {
+    pigeonhole_in_range(
+      matches,
+      found => found.index - Int(found.index > dish),
+      0,
+      distances.size - 1,
+    )
+  }
+
+  prove every i, found in matches {
+    i == place or is_fair_to(others, found.index, found.distance)
+  } by {
+    at = if i < place { i } else { i - 1 }
+    if i != place and at < others.size { prove others[at] == found }
+  }
 }
