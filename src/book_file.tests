@@ -159,3 +159,48 @@ test "a file in today's format keeps its answers" {
 
     """
 }
+
+// The kitchen never writes such books: dishes with no roles, twins, an ingredient in every role or
+// twice on a shelf, and any number in a name.
+test "a file with any cells and a right checksum is refused, or else every dish can be asked about" (
+  seed: Int,
+  shelves: [[u8; 2]; 7],
+  rows: List<([u8; 7], u8, Size)>,
+  flaw: (u8, u8)?,
+) {
+  var heading = Heading {
+    seed,
+    ingredients: ["egg", "ham", "rye"],
+    shelves: [[]; 7],
+    stems: ["pie"],
+  }
+
+  for role, shelf in shelves { heading.shelves[role] = shelf.map(id => Size(id % 3)) }
+
+  var cells = Numbers.new()
+  for (picks, mentions, number) in rows.first_items(4) {
+    var recipe = cookbook.Recipe { picks: [0; 7], stem: 0, mentions: mentions % 7, number }
+    for role, pick in picks { recipe.picks[role] = pick % 3 }
+    cells.extend(recipe.cells())
+  }
+
+  var is_sound = true
+  if flaw is some((at, value)) and at < cells.count() {
+    cells.set(at, value)
+    is_sound = value <= [2, 2, 2, 2, 2, 2, 2, 0, 6, 255][at % 10]
+  }
+
+  body = bytes.encode(Layout { heading, cell_width: cells.width }) + cells.bytes
+  file = concat([signature, crc.crc32(0, body).le_bytes(), body])
+  expect refusal(file) == if is_sound { none } else { some(Unreadable.invalid) }
+  if not is_sound { return }
+
+  book = decode(file)
+  questions: List<Text> = List.filled_by(book.size, dish => book.name(dish)).flat_map(name => [
+    "what is in {name}",
+    "what is like {name}",
+    "ham is to {book.name(0)} as what is to {name}",
+  ])
+
+  answer.reply_to_each(Oracle(book), questions, (_, reply) => { expect reply is :answer(_) })
+}
