@@ -121,9 +121,6 @@ pub simd fn Codebook.encode(self, cast: Cast) -> Vector {
 // Each cast has its own tiebreak. Over a third of the bits tie among four pairs, so one tiebreak
 // for the whole book would make unrelated dishes of that size look alike, by 14 sigmas.
 pub inline fn tiebreak_index(cast: Cast) -> Int {
-  // So a tiebreak's index is never a role's or an ingredient's.
-  claim result < 0
-
   var hash = u64(0)
   for part in cast {
     hash = (hash +% if part is some(id) { u64(id) + 1 } else { 0 }) *% 0x9e37_79b9_7f4a_7c15
@@ -131,3 +128,6 @@ pub inline fn tiebreak_index(cast: Cast) -> Int {
 
   -1 - Int(hash >> 1)
 }
+
+// No role or ingredient has a tiebreak's index.
+pub proof fn tiebreaks_are_apart(cast: Cast) { claim tiebreak_index(cast) < 0 }
