@@ -59,11 +59,7 @@ fn Research.new(sage: Oracle, questions: [Question?]) -> Research {
 
   var similar = Map<Size, List<Match>>()
   liked_dishes = liked.keys()
-  for i, found in sage.similar(liked_dishes, similar_shown) {
-    invariant every dish, likest in similar { sage.are_likest(likest, dish, similar_shown) }
-
-    similar[liked_dishes[i]] = found
-  }
+  for i, found in sage.similar(liked_dishes, similar_shown) { similar[liked_dishes[i]] = found }
 
   Research { dishes, similar }
 }

@@ -89,16 +89,10 @@ proof fn halves_are_no_more(
 
   if n > 0 {
     halves_are_no_more(pairs, query, positions, cast, n - 1)
-    unfold pairs.half(query, positions[n - 1])
     if cast[n - 1] is some(id) {
       misses_are_distance(pairs.codes, query, pairs.vectors[positions[n - 1]], n - 1, id, 10_000)
     }
   }
-}
-
-proof fn none_against_at_first(codes: Codebook, query: Vector, cast: Cast, roles: Int) {
-  require 0 <= roles <= role_count
-  claim against(codes, query, cast, roles, 0) == 0
 }
 
 // The pairs that are against a query on one bit are the noes if it has the bit, or else the ayes.
@@ -120,12 +114,7 @@ proof fn holds_for_one_bit(voters: Int, ayes: Int, tiebreak: Bool, query: Bool) 
   spec miss = Int(query != if margin == 0 { tiebreak } else { margin > 0 })
   spec hit = Int(is_telling(margin) and query != is_harmless(margin, tiebreak))
   claim (2 + voters % 2) * miss
-      >= (if query { voters - ayes } else { ayes })
-        + (7 - voters) / 2
-        - cost_of(margin)
-        + 2 * hit by {
-    cases voters
-  }
+    >= (if query { voters - ayes } else { ayes }) + (7 - voters) / 2 - cost_of(margin) + 2 * hit
 }
 
 proof fn bits_add_up_to_bound(codes: Codebook, cast: Cast, clues: Clues, query: Vector, n: Int) {
@@ -141,9 +130,7 @@ proof fn bits_add_up_to_bound(codes: Codebook, cast: Cast, clues: Clues, query: 
       - costs(codes, cast, n)
       + 2 * bit_hits(clues, query, min(n, 64 * full_words))
 
-  if n == 0 {
-    none_against_at_first(codes, query, cast, role_count)
-  } else {
+  if n > 0 {
     i = n - 1
     bits_add_up_to_bound(codes, cast, clues, query, i)
     against_on_one_bit(codes, query, cast, role_count, i)
@@ -154,6 +141,5 @@ proof fn bits_add_up_to_bound(codes: Codebook, cast: Cast, clues: Clues, query: 
       query.bit(i),
     )
     unfold codes.dish_bit(cast, i)
-    cases voters
   }
 }

@@ -74,10 +74,6 @@ pub fn Pairs.new(book: Cookbook, codes: Codebook) -> Pairs {
     starts[role] = vectors.size
     vectors.push(if role == 1 { Vector.ones() } else { Vector.zero() })
     for place, id in shelf {
-      invariant every done in 0..role {
-        has_shelf(vectors, starts[done], codes, done, book.heading.shelves[done])
-      }
-
       invariant vectors.size == starts[role] + 1 + place
         and is_uniform(vectors[starts[role]], role == 1)
       invariant every at in starts[role] + 1..vectors.size {
@@ -85,7 +81,6 @@ pub fn Pairs.new(book: Cookbook, codes: Codebook) -> Pairs {
       }
 
       vectors.push(bind(codes.roles[role], codes.ingredients[id]))
-      prove is_pair(vectors[vectors.size - 1], codes, role, id)
     }
   }
 
@@ -115,13 +110,7 @@ pub simd fn Pairs.halves(self, query: Vector) -> List<Half> {
   claim result.size == @count() and every at, half in result { half == @half(query, at) }
 
   var halves = List<Half>.filled(@vectors.size, 0)
-  for i, pair in @vectors {
-    invariant every at in 0..i {
-      halves[at] == differing_bits(query, @vectors[at], 10_000) / 2
-    }
-
-    halves[i] = u16(hypervector.distance(query, pair) / 2)
-  }
+  for i, pair in @vectors { halves[i] = u16(hypervector.distance(query, pair) / 2) }
 
   for role, start in @starts {
     invariant every at in 0..halves.size {
@@ -223,9 +212,7 @@ pub proof fn bound_holds(
   positions_hold_pairs(tile.pairs[slot], book, pairs, dish)
   halves_are_no_more(pairs, query, tile.pairs[slot], cast, role_count)
   words_count_their_hits(tile.clues[slot], query, full_words)
-  unfold are_clues_to(tile.clues[slot], tile.allowances[slot], pairs.codes, cast)
   bits_add_up_to_bound(pairs.codes, cast, tile.clues[slot], query, 10_000)
-  cases tile.voters % 2 == 0
 }
 
 // Whether a slot holds the clues to a dish.
@@ -250,13 +237,7 @@ pub simd fn Tile.fill(edit self, book: Cookbook, pairs: Pairs, dishes: [Size], v
   (@size, @voters) = (dishes.size, voters)
   if voters % 2 == 0 {
     var indexes = [0; tile_size]
-    for slot, dish in dishes {
-      invariant every done in 0..slot {
-        indexes[done] == tiebreak_index(book.written_cast(dishes[done]))
-      }
-
-      indexes[slot] = tiebreak_index(book.cast(dish))
-    }
+    for slot, dish in dishes { indexes[slot] = tiebreak_index(book.cast(dish)) }
 
     draw_tiebreaks(book.heading.seed, indexes, edit @clues)
   }
@@ -272,7 +253,6 @@ pub simd fn Tile.fill(edit self, book: Cookbook, pairs: Pairs, dishes: [Size], v
     @pairs[slot] = pairs.positions(picks)
     spec cast = book.written_cast(dish)
     prove are_positions(@pairs[slot], book, pairs, dish)
-    proof positions_hold_pairs(@pairs[slot], book, pairs, dish)
     seats = pairs.seats(@pairs[slot], picks, voters, proof_only(cast))
     @allowances[slot] = pairs.find_clues(seats, voters, edit @clues[slot], proof_only(cast))
   }
@@ -307,11 +287,7 @@ inline fn Pairs.seats(
     taken += Int(pick > 0)
   }
 
-  spec seated = seats
   for seat in voters..role_count {
-    invariant every earlier in 0..voters { seats[earlier] == seated[earlier] }
-    invariant every spare in voters..seat { seats[spare] == @starts[spare % 2] }
-
     seats[seat] = if seat % 2 == 0 { zeros } else { ones }
   }
 
@@ -475,20 +451,10 @@ inline fn draw_tiebreaks(seed: Int, indexes: [Int; tile_size], edit clues: [Clue
       (a[s], b[s], c[s], d[s]) == generator(seed, indexes[s], row * row_words)
     }
 
-    invariant every s in 0..tile_size {
-      is_drawn_up_to(clues[s].harmless, seed, indexes[s], row * row_words)
-    }
-
     var drawn = [[u64(0); tile_size]; row_words]
     for w in 0..row_words {
       invariant every s in 0..tile_size {
         (a[s], b[s], c[s], d[s]) == generator(seed, indexes[s], row * row_words + w)
-      }
-
-      invariant every v in 0..w {
-        every s in 0..tile_size {
-          drawn[v][s] == random_word(seed, indexes[s], row * row_words + v)
-        }
       }
 
       for slot in 0..tile_size {
@@ -540,14 +506,6 @@ inline fn draw_tiebreaks(seed: Int, indexes: [Int; tile_size], edit clues: [Clue
       }
 
       for w in 0..row_words {
-        invariant every s in 0..slot {
-          is_drawn_up_to(clues[s].harmless, seed, indexes[s], row * row_words + row_words)
-        }
-
-        invariant every s in slot + 1..tile_size {
-          is_drawn_up_to(clues[s].harmless, seed, indexes[s], row * row_words)
-        }
-
         invariant is_drawn_up_to(clues[slot].harmless, seed, indexes[slot], row * row_words + w)
 
         clues[slot].harmless[row * row_words + w] = turned[slot][w]

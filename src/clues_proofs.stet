@@ -130,8 +130,6 @@ proof fn weighs_each_bit(
 
   prove (64 * w + k) / 64 == w and (64 * w + k) % 64 == k
 
-  unfold weighed(vectors, seats, has_seven, tiebreak, w)
-  unfold seat_lead(vectors, seats, has_seven, 64 * w + k)
   unfold seat_ayes(vectors, seats, 7, 64 * w + k) 8
   adders_weigh_votes(
     seat_word(vectors, seats, 0, w),
@@ -192,12 +190,7 @@ proof fn padding_has_no_ayes(vectors: [Vector], seats: Seats, n: Int, i: Int) {
   require 0 <= n <= role_count, 10_000 <= i < 64 * word_count
   claim seat_ayes(vectors, seats, n, i) == 0
 
-  if n > 0 {
-    padding_has_no_ayes(vectors, seats, n - 1, i)
-    word = seat_word(vectors, seats, n - 1, i / 64)
-    prove word == 0 or word <= last_word_mask and i % 64 >= 16
-    prove not has_bit(word, i % 64)
-  }
+  if n > 0 { padding_has_no_ayes(vectors, seats, n - 1, i) }
 }
 
 proof fn padding_is_unanimous(vectors: [Vector], seats: Seats, has_seven: Bool, n: Int) {
@@ -208,7 +201,6 @@ proof fn padding_is_unanimous(vectors: [Vector], seats: Seats, has_seven: Bool, 
   if n > 10_000 {
     padding_is_unanimous(vectors, seats, has_seven, n - 1)
     padding_has_no_ayes(vectors, seats, if has_seven { 7 } else { 6 }, n - 1)
-    unfold seat_lead(vectors, seats, has_seven, n - 1)
   }
 }
 
@@ -322,12 +314,7 @@ proof fn pairs_are_counted(
 
   claim seat_ayes(pairs.vectors, seats, filled(cast, n), i) == pairs.codes.ayes(cast, n, i)
 
-  if n > 0 {
-    pairs_are_counted(pairs, positions, seats, cast, n - 1, i)
-    if cast[n - 1] is some(id) {
-      prove pairs.vectors[positions[n - 1]].bit(i) == pairs.codes.pair_bit(n - 1, id, i)
-    }
-  }
+  if n > 0 { pairs_are_counted(pairs, positions, seats, cast, n - 1, i) }
 }
 
 // The odd spare seats vote aye, and the even ones no.
@@ -339,7 +326,6 @@ proof fn spare_seats_cancel(pairs: Pairs, seats: Seats, voters: Int, n: Int, i: 
 
   if n > voters {
     spare_seats_cancel(pairs, seats, voters, n - 1, i)
-    prove is_uniform(pairs.vectors[seats[n - 1]], n % 2 == 0)
     prove pairs.vectors[seats[n - 1]].bit(i) == (n % 2 == 0)
   }
 }

@@ -37,7 +37,7 @@ pub fn Codebook.is_for(self, heading: Heading) -> Bool {
     and @ingredients.size == heading.ingredients.size
 }
 
-// The rest of these spec functions are SPEC.md's vectors, a bit at a time. A pair is an XOR.
+// The spec functions from here on are SPEC.md's vectors, a bit at a time. A pair is an XOR.
 pub spec fn Codebook.pair_bit(self, role: Int, id: Int, i: Int) -> Bool {
   0 <= role < @roles.size
     and 0 <= id < @ingredients.size

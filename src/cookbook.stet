@@ -97,8 +97,6 @@ fn is_consistent(heading: Heading, cells: Numbers) -> Bool {
   largest = cells.column_maxima(cells_per_recipe)
   prove if is_well_formed(heading, cells) and cells.count() > 0 {
     every cell in 0..cells_per_recipe { fits_cell(heading, cell, largest[cell]) }
-  } by {
-    prove fits_cell(heading, stem_cell % cells_per_recipe, cells.item(stem_cell))
   }
 
   (cells.count() == 0 or largest[stem_cell] < heading.stems.size)
@@ -137,12 +135,6 @@ pub inline fn Cookbook.recipe(self, dish: Size) -> Recipe {
   claim dish < @size
   claim every role in 0..role_count {
     result.picks[role] == @pick(dish, role) and result.picks[role] <= @heading.shelves[role].size
-  }
-
-  prove every role in 0..role_count {
-    if dish < @size {
-      fits_cell(@heading, (dish * cells_per_recipe + role) % cells_per_recipe, @pick(dish, role))
-    }
   }
 
   Recipe.at(@cells, dish)

@@ -53,7 +53,6 @@ pub fn Vector.random(seed: Int, index: Int) -> Vector {
   spec first = 4 *% u64.wrap(index)
   prove rng.stand_in().0 == mixed(seed, first +% 1)
   prove rng.stand_in().1 == mixed(seed, first +% 2)
-  prove rng.stand_in().2 == mixed(seed, first +% 3)
   prove rng.stand_in().3 == mixed(seed, first +% 4)
   for w in 0..full_words {
     invariant rng.stand_in() == generator(seed, index, w)

@@ -45,9 +45,6 @@ fn are_sizes(width: Width, bytes: [u8]) -> Bool {
   if bytes.size % width != 0 { return false }
   if width < 8 { return true }
   for at in 0..bytes.size / 8 {
-    invariant every earlier in 0..at { stored(8, bytes, earlier) <= 1 << 56 }
-
-    prove bytes.load_le64(8 * at) == stored(8, bytes, at) by { loads_64(bytes, 8 * at) }
     if Size.of(bytes.load_le64(8 * at)) is none { return false }
   }
 
@@ -71,9 +68,6 @@ pub inline fn Numbers.run<n>(self, start: Size) -> [Size; n] {
   if @width == 1 {
     cells = @bytes[start..start + n]
     for i in 0..n { run[i] = cells[i] }
-    prove every i in 0..n { @item(start + i) == @bytes[start + i] } by {
-      one_byte_each(@bytes, start + i)
-    }
   } else {
     for i in 0..n { run[i] = @get(start + i) }
   }
@@ -85,7 +79,6 @@ pub fn Numbers.get(self, at: Size) -> Size {
   require at * @width < @bytes.size
   claim at < @count() and result == @item(at)
 
-  prove at < @count() and at * @width + @width <= @bytes.size by { cases @width }
   word = @bytes[at * @width..].load_le64_padded()
   proof low_bytes(word, @bytes[at * @width..], @width)
   Int(word & (~u64(0) >> (64 - 8 * @width)))
@@ -103,22 +96,15 @@ pub fn Numbers.column_maxima(self, n: Size) -> List<Size> {
     folded = block_maxima(@bytes, 32 * n)
     for at, byte in folded {
       invariant every i in 0..at { folded[i] <= maxima[i % n] }
-      invariant every column in 0..n { @has_in_column(maxima[column], column, n) }
 
       prove @has_in_column(byte, at % n, n) by { folding_keeps_columns(self, byte, at, n) }
       maxima[at % n] = max(maxima[at % n], byte)
     }
 
-    prove every at in 0..@count() { @item(at) <= maxima[at % n] } by { same_column(at, n) }
+    prove every at in 0..@count() { @item(at) <= maxima[at % n] }
   } else {
     for start in 0..@count() by n {
-      invariant every at in 0..min(start, @count()) { @item(at) <= maxima[at % n] }
-      invariant every column in 0..n { @has_in_column(maxima[column], column, n) }
-
       for column in 0..n {
-        invariant every at in 0..start + column { @item(at) <= maxima[at % n] }
-        invariant every other in 0..n { @has_in_column(maxima[other], other, n) }
-
         prove (start + column) % n == column
         maxima[column] = max(maxima[column], @get(start + column))
       }
@@ -136,29 +122,9 @@ simd fn block_maxima(bytes: [u8], block_size: Size) -> List<u8> {
 
   var maxima = List.filled(block_size, u8(0))
   for k in 0..bytes.size.ceil_div(block_size) {
-    invariant every i in 0..min(k * block_size, bytes.size) { bytes[i] <= maxima[i % block_size] }
-    invariant every at in 0..block_size { is_in_column(bytes, maxima[at], at, block_size) }
-
     block = bytes.chunk_up_to(k, block_size)
-    spec earlier = maxima
     edit part = maxima[..block.size]
     for at in 0..block.size { part[at] = max(part[at], block[at]) }
-    prove every at in 0..block_size {
-      maxima[at]
-        == if at < block.size { max(earlier[at], bytes[k * block_size + at]) } else { earlier[at] }
-    }
-
-    prove every i in k * block_size..k * block_size + block.size {
-      i % block_size == i - k * block_size
-    } by {
-      column_of(k, i - k * block_size, block_size)
-    }
-
-    prove every at in 0..block.size {
-      is_in_column(bytes, bytes[k * block_size + at], at, block_size)
-    } by {
-      column_of(k, at, block_size)
-    }
   }
 
   maxima
@@ -177,17 +143,13 @@ fn Numbers.set_wide(edit self, at: Size, number: Size) {
 
   while @width < 8 and number >> (8 * @width) != 0 {
     invariant @count() == (old self).count()
-    invariant every i in 0..@count() { @item(i) == (old self).item(i) }
 
     @widen()
   }
 
   spec earlier = @bytes
   @bytes.chunk(at, @width).copy_from(u64(number).le_bytes()[..@width])
-  prove stored(@width, @bytes, at) == number by {
-    narrowed(u64(number), @width)
-    unfold stored(@width, @bytes, at)
-  }
+  prove stored(@width, @bytes, at) == number by { narrowed(u64(number), @width) }
 
   prove every other in 0..@bytes.size / @width {
     other == at or stored(@width, @bytes, other) == stored(@width, earlier, other)
@@ -202,26 +164,17 @@ fn Numbers.widen(edit self) {
   claim every at in 0..@count() { @item(at) == (old self).item(at) }
 
   var wider = List.filled(@count() * (@width + 1), u8(0))
-  prove wider.size % (@width + 1) == 0 and wider.size / (@width + 1) == @count() by { cases @width }
   for at in 0..@count() {
-    invariant every i in 0..at { stored(@width + 1, wider, i) == @item(i) }
     invariant every i in at * (@width + 1)..wider.size { wider[i] == 0 }
 
     spec earlier = wider
     wider.chunk(at, @width + 1)[..@width].copy_from(@bytes.chunk(at, @width))
     prove every i in 0..at {
       stored(@width + 1, wider, i) == stored(@width + 1, earlier, i)
-    } by {
-      written_elsewhere(@width + 1, earlier, wider, at, i)
     }
 
     spec cell = @bytes[at * @width..at * @width + @width]
-    prove wider[at * (@width + 1)..at * (@width + 1) + @width + 1] == cell + [0]
-    prove stored(@width + 1, wider, at) == @item(at) by {
-      little_endian_push(cell, 0)
-      unfold stored(@width + 1, wider, at)
-      unfold stored(@width, @bytes, at)
-    }
+    prove stored(@width + 1, wider, at) == @item(at) by { little_endian_push(cell, 0) }
   }
 
   @bytes = wider
@@ -253,12 +206,5 @@ fn Numbers.extend_wide(edit self, run: [Size]) {
 
   start = @count()
   @bytes.grow_by(run.size * @width, 0)
-  proof zeros_added(@width, old @bytes, @bytes, run.size)
-  for i, number in run {
-    invariant @count() == start + run.size
-    invariant every at in 0..start { @item(at) == (old self).item(at) }
-    invariant every j in 0..i { @item(start + j) == run[j] }
-
-    @set_wide(start + i, number)
-  }
+  for i, number in run { @set_wide(start + i, number) }
 }

@@ -52,16 +52,6 @@ pub fn Oracle.analogy(self, ingredient: Size, source: Size, target: Size, count:
   rough_role = bind(@vector(source), @codes.ingredients[ingredient])
   prove every r in 0..role_count {
     differing_bits(rough_role, @codes.roles[r], 10_000) == @role_distances(source, ingredient)[r]
-  } by {
-    codebook.unbinding_measures_pair(
-      @codes,
-      @book.written_cast(source),
-      r,
-      ingredient,
-      rough_role,
-      @codes.roles[r],
-      10_000,
-    )
   }
 
   role = nearest(rough_role, @codes.roles, 1)[0]

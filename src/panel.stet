@@ -41,25 +41,12 @@ pub fn Panels.new(pairs: Pairs, halves: [List<Half>]) -> Panels {
   count = halves.size.ceil_div(panel_size)
   var rows = List<[Half; panel_size]>.filled(pairs.count() * count, [dimensions / 2; panel_size])
   for query, distances in halves {
-    invariant every q in 0..query {
-      every p in 0..halves[q].size { half_in(rows, count, p, q) == halves[q][p] }
-    }
-
     for pair, half in distances {
       invariant every q in 0..query {
         every p in 0..halves[q].size { half_in(rows, count, p, q) == halves[q][p] }
       }
 
       invariant every p in 0..pair { half_in(rows, count, p, query) == distances[p] }
-
-      prove every q in 0..=query {
-        every p in 0..halves[q].size {
-          p * count + q / panel_size != pair * count + query / panel_size
-            or p == pair and q / panel_size == query / panel_size
-        }
-      } by {
-        rows_are_apart(count, p, q / panel_size, pair, query / panel_size)
-      }
 
       rows[pair * count + query / panel_size][query % panel_size] = half
     }
@@ -100,11 +87,6 @@ pub inline fn Panels.each_sum(self, pairs: [Size; role_count], f: fn(Int, [u16; 
   }
 }
 
-proof fn rows_are_apart(count: Int, pair: Int, k: Int, other_pair: Int, other_k: Int) {
-  require 0 <= k < count, 0 <= other_k < count
-  claim pair * count + k != other_pair * count + other_k or pair == other_pair and k == other_k
-}
-
 proof fn sums_seven_rows(panels: Panels, pairs: [Size; role_count], k: Int, lane: Int) {
   require k >= 0, 0 <= lane < panel_size
   require every pair in pairs { pair * panels.count + k < panels.rows.size }
@@ -119,13 +101,4 @@ proof fn sums_seven_rows(panels: Panels, pairs: [Size; role_count], k: Int, lane
       + rows[pairs[4] * n + k][lane]
       + rows[pairs[5] * n + k][lane]
       + rows[pairs[6] * n + k][lane]
-
-  query = k * panel_size + lane
-  prove every role in 0..role_count {
-    panels.half(pairs[role], query) == rows[pairs[role] * n + k][lane]
-  } by {
-    unfold panels.half(pairs[role], query)
-  }
-
-  unfold panels.half_sum(query, pairs, role_count) 8
 }

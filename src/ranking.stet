@@ -48,7 +48,8 @@ pub spec fn is_fair_to(matches: [Match], index: Int, distance: Int) -> Bool {
     or every found in matches { found.beats(index, distance) }
 }
 
-// Whether the matches have the true distances, nearest first, and pass over no candidate.
+// Whether the matches have the true distances, nearest first, and pass over no candidate. It says
+// nothing of how many there are.
 pub spec fn is_ranking(matches: [Match], distances: [Int]) -> Bool {
   is_in_order(matches)
     and (every found in matches {

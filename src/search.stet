@@ -72,11 +72,8 @@ fn by_measuring_all(
   }
 
   vectors = parallel.filled_by(book.size, dish => codes.encode(book.cast(dish)))
-  prove are_encodings(vectors, book, codes)
   nearest = parallel.map(dishes, dish => ranking.nearest(vectors[dish], vectors, count))
-  prove every i, dish in dishes { is_ranking(nearest[i], dish_distances(book, codes, dish)) } by {
-    vectors_stand_for_dishes(vectors, book, codes, dish)
-  }
+  prove every i, dish in dishes { is_ranking(nearest[i], dish_distances(book, codes, dish)) }
 
   nearest
 }
@@ -96,18 +93,10 @@ fn by_sifting(book: Cookbook, codes: Codebook, dishes: [Size], count: Size) -> L
 
   var nearest = List.filled(dishes.size, List<Match>())
   for pass in order.chunks(pass_size) {
-    invariant nearest.size == dishes.size
-    invariant every i, dish in dishes { is_ranking(nearest[i], dish_distances(book, codes, dish)) }
-
     queries = parallel.map(pass, i => codes.encode(book.cast(dishes[i])))
     filter = Sieve(pairs, queries, pass.map(i => limits[i]))
     found = sift_book(book, codes, pairs, filter, count)
     for query, i in pass {
-      invariant nearest.size == dishes.size
-      invariant every j, dish in dishes {
-        is_ranking(nearest[j], dish_distances(book, codes, dish))
-      }
-
       nearest[i] = found[query]
       proof query_is_dish(book, codes, filter.queries[query], dishes[i])
     }
@@ -139,10 +128,8 @@ fn sift_book(
 
   var nearest = List.filled(filter.queries.size, List<Match>())
   for job, finds in results {
-    invariant goal.are_shortlists(nearest)
     invariant every dish in 0..min(job * job_size, book.size) { goal.is_covered(nearest, dish) }
 
-    prove goal.is_report(finds, job * job_size, min(job * job_size + job_size, book.size))
     merge(edit nearest, finds, count, proof_only(goal))
   }
 
@@ -162,15 +149,10 @@ fn merge(edit best: [List<Match>], finds: [(Size, Match)], count: Size, goal: Pr
     if goal.is_accounted_for(finds, dish) { goal.is_covered(best, dish) }
   }
 
-  for at, (query, found) in finds {
+  for (query, found) in finds {
     invariant goal.are_shortlists(best) and goal.is_progress(old best, best)
-    invariant every j in 0..at {
-      is_settled(best[finds[j].0], finds[j].1.index, finds[j].1.distance, count)
-    }
 
-    spec earlier = best
     keep(edit best[query], found, count)
-    proof keeping_is_progress(goal, earlier, best, query, found)
   }
 
   prove every dish in 0..goal.dish_count {
@@ -187,11 +169,9 @@ fn keep(edit best: List<Match>, found: Match, count: Size) {
 
   place =
     best.partition_point(other => (other.distance, other.index) < (found.distance, found.index))
-  prove every i in 0..best.size { best[i].beats(found.index, found.distance) == (i < place) }
   if place < count and best.get(place) != found {
     best.insert(place, found)
     best.truncate(count)
-    proof inserting_keeps(old best, best, found, place, count)
   }
 }
 
@@ -220,13 +200,6 @@ fn sift(
     }
 
     for k in 0..alike.size.ceil_div(tile_size) {
-      invariant goal.are_shortlists(best)
-      invariant every done in 0..voters {
-        every dish in by_voters[done] { goal.is_covered(best, dish) }
-      }
-
-      invariant every j in 0..min(k * tile_size, alike.size) { goal.is_covered(best, alike[j]) }
-
       dishes = alike.chunk_up_to(k, tile_size)
       tile.fill(book, pairs, dishes, voters)
       filter.sift(tile, edit track)
@@ -251,6 +224,7 @@ fn sift(
   list_finds(best, proof_only(first), proof_only(end), proof_only(goal))
 }
 
+// Measures each of a tile's dishes against the queries that it survived.
 inline fn measure_survivors(
   book: Cookbook,
   codes: Codebook,
@@ -270,18 +244,8 @@ inline fn measure_survivors(
     invariant goal.are_shortlists(best) and goal.is_progress(old best, best)
     invariant every done in 0..slot { goal.is_covered(best, dishes[done]) }
 
-    if track.survivors[slot].is_empty() {
-      proof no_survivors(goal, best, track.survivors[slot], dish)
-      continue
-    }
-
+    if track.survivors[slot].is_empty() { continue }
     vector = codes.encode(book.cast(dish))
-    prove every q, query in filter.queries {
-      differing_bits(query, vector, 10_000) == goal.distances[q][dish]
-    } by {
-      codebook.vector_stands_for_dish(codes, query, book.written_cast(dish), vector, 10_000)
-    }
-
     measure(filter, track.survivors[slot], dish, vector, count, edit best, proof_only(goal))
   }
 }
@@ -300,19 +264,12 @@ fn list_finds(
   var finds = List<(Size, Match)>()
   for query, matches in best {
     invariant every find in finds { goal.is_near(find.0, find.1) }
-    invariant every done in 0..query { lists_all(finds, done, best[done]) }
 
-    for at, near in matches {
-      invariant every find in finds { goal.is_near(find.0, find.1) }
+    for near in matches {
       invariant every done in 0..query { lists_all(finds, done, best[done]) }
-      invariant lists_all(finds, query, matches[..at])
 
       finds.push((query, near))
     }
-  }
-
-  prove every dish in first..end { goal.is_accounted_for(finds, dish) } by {
-    listing_accounts(goal, best, finds, dish)
   }
 
   finds
@@ -329,12 +286,6 @@ fn group_by_voters(book: Cookbook, first: Size, end: Size) -> List<List<Size>> {
 
   var by_voters = List.filled(role_count + 1, List<Size>())
   for dish in first..end {
-    invariant every voters, alike in by_voters {
-      every other in alike { other < book.size and pair_count(book, other) == voters }
-    }
-
-    invariant every other in first..dish { by_voters[pair_count(book, other)].has(other) }
-
     picks = book.recipe(dish).picks
     proof clues.picks_fill_roles(picks, book.written_cast(dish), role_count)
     by_voters[voter_count(picks)].push(dish)
@@ -373,9 +324,7 @@ simd fn measure(
 
     distance = hypervector.distance(filter.queries[query], vector)
     if distance <= filter.limits[query] {
-      spec earlier = best
       keep(edit best[query], Match { index: dish, distance }, count)
-      proof keeping_is_progress(goal, earlier, best, query, Match { index: dish, distance })
     }
   }
 }

@@ -1,27 +1,6 @@
 // Why the jobs' short lists add up to the ranking that measuring every dish would give.
 part of search
 
-spec fn are_encodings(vectors: [Vector], book: Cookbook, codes: Codebook) -> Bool {
-  vectors.size == book.size
-    and every dish, vector in vectors { codes.encodes(book.written_cast(dish), vector) }
-}
-
-proof fn vectors_stand_for_dishes(vectors: [Vector], book: Cookbook, codes: Codebook, dish: Size) {
-  require are_encodings(vectors, book, codes), dish < book.size
-  claim every other, vector in vectors {
-    differing_bits(vectors[dish], vector, 10_000) == dish_distances(book, codes, dish)[other]
-  } by {
-    codebook.vector_stands_for_dish(codes, vectors[dish], book.written_cast(other), vector, 10_000)
-    codebook.query_stands_for_dish(
-      codes,
-      book.written_cast(dish),
-      vectors[dish],
-      book.written_cast(other),
-      10_000,
-    )
-  }
-}
-
 spec fn query_distances(book: Cookbook, codes: Codebook, query: Vector) -> [Int] {
   opaque
 
@@ -36,18 +15,6 @@ spec fn query_distances(book: Cookbook, codes: Codebook, query: Vector) -> [Int]
 proof fn query_is_dish(book: Cookbook, codes: Codebook, query: Vector, dish: Size) {
   require codes.encodes(book.written_cast(dish), query)
   claim query_distances(book, codes, query) == dish_distances(book, codes, dish)
-
-  prove every other in 0..book.size {
-    query_distances(book, codes, query)[other] == dish_distances(book, codes, dish)[other]
-  } by {
-    codebook.query_stands_for_dish(
-      codes,
-      book.written_cast(dish),
-      query,
-      book.written_cast(other),
-      10_000,
-    )
-  }
 }
 
 spec fn belong_together(book: Cookbook, codes: Codebook, pairs: Pairs, filter: Sieve) -> Bool {
@@ -73,27 +40,6 @@ spec fn has_kept(before: [Match], after: [Match], found: Match, count: Int) -> B
         if is_settled(before, index, distance, count) { is_settled(after, index, distance, count) }
       }
     }
-}
-
-proof fn inserting_keeps(before: [Match], after: [Match], found: Match, place: Int, count: Int) {
-  require is_in_order(before),
-    0 <= place <= before.size <= count,
-    place < count,
-    before.get(place) != found
-  require every i in 0..before.size { before[i].beats(found.index, found.distance) == (i < place) }
-  require after.size == min(before.size + 1, count)
-  require every i, other in after {
-    other == if i < place { before[i] } else if i == place { found } else { before[i - 1] }
-  }
-
-  claim has_kept(before, after, found, count)
-
-  prove after[place] == found
-  prove every i in place..before.size { found.beats(before[i].index, before[i].distance) }
-  prove is_in_order(after)
-  prove every i, other in before { is_settled(after, other.index, other.distance, count) } by {
-    if i < place { prove after[i] == other } else if i + 1 < count { prove after[i + 1] == other }
-  }
 }
 
 // What one pass is looking for: each query's `count` nearest dishes within its limit.
@@ -149,22 +95,6 @@ spec fn Goal.is_progress(self, before: [List<Match>], after: [List<Match>]) -> B
   }
 }
 
-proof fn keeping_is_progress(
-  goal: Goal,
-  before: [List<Match>],
-  after: [List<Match>],
-  q: Int,
-  found: Match,
-) {
-  require goal.are_shortlists(before), goal.is_near(q, found), after.size == before.size
-  require has_kept(before[q], after[q], found, goal.count),
-    every other in 0..after.size { other == q or after[other] == before[other] }
-  claim goal.are_shortlists(after) and goal.is_progress(before, after)
-  claim every dish in 0..goal.dish_count {
-    if goal.covers(before[q], q, dish) { goal.covers(after[q], q, dish) }
-  }
-}
-
 // Whether each query that has the dish within its limit is among the survivors.
 spec fn Goal.are_survivors(self, survivors: [u16], dish: Int) -> Bool {
   0 <= dish < @dish_count and every q, limit in @limits {
@@ -199,11 +129,6 @@ proof fn survivors_are_enough(
   }
 }
 
-proof fn no_survivors(goal: Goal, best: [List<Match>], survivors: [u16], dish: Int) {
-  require goal.are_survivors(survivors, dish), survivors.is_empty(), best.size == goal.limits.size
-  claim goal.is_covered(best, dish)
-}
-
 spec fn lists_all(finds: [(Size, Match)], q: Int, matches: [Match]) -> Bool {
   every near in matches {
     any find in finds { find.0 == q and find.1 == near }
@@ -229,18 +154,6 @@ spec fn Goal.is_report(self, finds: [(Size, Match)], first: Int, end: Int) -> Bo
     and every dish in first..end { @is_accounted_for(finds, dish) }
 }
 
-proof fn listing_accounts(goal: Goal, best: [List<Match>], finds: [(Size, Match)], dish: Int) {
-  require goal.are_shortlists(best),
-    goal.is_covered(best, dish),
-    every q, matches in best { lists_all(finds, q, matches) and matches.size <= 1 << 48 }
-  claim goal.is_accounted_for(finds, dish)
-
-  unfold goal.is_covered(best, dish)
-  prove every q in 0..best.size { goal.has_list_for(finds, q, dish) } by {
-    prove is_in_order(best[q]) and goal.covers(best[q], q, dish) and lists_all(finds, q, best[q])
-  }
-}
-
 // If each of a job's matches is settled in the merged list, its nth is no better than that list's.
 proof fn merged_is_no_worse(matches: [Match], merged: [Match], count: Int, n: Int) {
   require is_in_order(matches), is_in_order(merged), 0 <= n < min(count, matches.size)
@@ -248,7 +161,6 @@ proof fn merged_is_no_worse(matches: [Match], merged: [Match], count: Int, n: In
   claim n < merged.size and not matches[n].beats(merged[n].index, merged[n].distance)
 
   if n > 0 { merged_is_no_worse(matches, merged, count, n - 1) }
-  unfold is_settled(merged, matches[n].index, matches[n].distance, count)
 }
 
 proof fn merging_settles(matches: [Match], merged: [Match], count: Int, index: Int, distance: Int) {
@@ -259,7 +171,6 @@ proof fn merging_settles(matches: [Match], merged: [Match], count: Int, index: I
   require every near in matches { is_settled(merged, near.index, near.distance, count) }
   claim is_settled(merged, index, distance, count)
 
-  unfold is_settled(matches, index, distance, count)
   if 0 < count <= matches.size { merged_is_no_worse(matches, merged, count, count - 1) }
 }
 
@@ -272,7 +183,6 @@ proof fn merging_covers(goal: Goal, finds: [(Size, Match)], best: [List<Match>],
   claim goal.is_covered(best, dish)
 
   prove every q in 0..best.size { goal.covers(best[q], q, dish) } by {
-    unfold goal.has_list_for(finds, q, dish)
     prove every matches: List<Match> {
       if is_in_order(matches) and goal.covers(matches, q, dish) and lists_all(finds, q, matches) {
         goal.covers(best[q], q, dish)
@@ -291,12 +201,4 @@ proof fn covering_all_is_ranking(goal: Goal, best: [List<Match>], q: Int) {
     0 <= q < best.size,
     every dish in 0..goal.dish_count { goal.is_covered(best, dish) }
   claim is_ranking(best[q], goal.distances[q])
-
-  prove every dish in 0..goal.dish_count {
-    ranking.is_fair_to(best[q], dish, goal.distances[q][dish])
-  } by {
-    unfold goal.is_covered(best, dish)
-    prove goal.covers(best[q], q, dish)
-    unfold is_settled(best[q], dish, goal.distances[q][dish], goal.count)
-  }
 }

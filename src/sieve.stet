@@ -75,14 +75,7 @@ fn Mesh.new(queries: [Vector], limits: [Distance]) -> Mesh {
   for lane, query in queries {
     invariant every done in 0..lane { has_column(columns, done, queries[done]) }
 
-    for i, word in query.words[full_words - column_count..full_words] {
-      invariant every done in 0..lane { has_column(columns, done, queries[done]) }
-      invariant every j in 0..i {
-        columns[j][lane] == query.words[full_words - column_count + j]
-      }
-
-      columns[i][lane] = word
-    }
+    for i, word in query.words[full_words - column_count..full_words] { columns[i][lane] = word }
   }
 
   Mesh { plans, columns }
@@ -186,15 +179,10 @@ pub simd fn Sieve.sift(self, tile: Tile, edit track: Track) {
     }
   }
 
-  for slot in 0..tile.size {
-    invariant every done in 0..slot { @is_unsifted(tile, done, track.levels[done], 0) }
-
-    @add_up_halves(tile.pairs[slot], edit track.levels[slot])
-  }
+  for slot in 0..tile.size { @add_up_halves(tile.pairs[slot], edit track.levels[slot]) }
 
   var shared_words = 0
   for k, mesh in @meshes {
-    invariant 0 <= shared_words <= full_words
     invariant every slot in 0..tile.size {
       @is_unsifted(tile, slot, track.levels[slot], k)
         and @has_runners(
@@ -228,7 +216,6 @@ pub simd fn Sieve.sift(self, tile: Tile, edit track: Track) {
       }
     } by {
       hits_only_rise(tile.clues[slot], @queries[q], end_row * row_words, full_words - shared_words)
-      prove is_running(track.running[slot][..@panels.count.round_up(2)], q)
       prove runners.has(q, track.levels[slot][q])
     }
 
@@ -247,15 +234,7 @@ inline fn Sieve.add_up_halves(self, pairs: [Size; role_count], edit levels: [u16
   }
 
   @panels.each_sum(pairs, (k, sums) => {
-    invariant every q in 0..k * panel_size { levels[q] == @panels.half_sum(q, pairs, role_count) }
-
-    for lane in 0..panel_size {
-      invariant every q in 0..k * panel_size + lane {
-        levels[q] == @panels.half_sum(q, pairs, role_count)
-      }
-
-      levels[k * panel_size + lane] = sums[lane]
-    }
+    for lane in 0..panel_size { levels[k * panel_size + lane] = sums[lane] }
   })
 }
 
@@ -290,16 +269,6 @@ inline fn Sieve.find_runners(
   plan = @meshes[k].plans[tile.voters]
   columns = @meshes[k].columns.last_items(plan.shared_words)
   for slot in 0..tile.size {
-    invariant every later in slot..tile.size {
-      track.levels[later] == (old track).levels[later]
-        and track.running[later] == (old track).running[later]
-    }
-
-    invariant every done in 0..slot {
-      @is_unsifted(tile, done, track.levels[done], k + 1)
-        and @has_runners(tile, done, track.levels[done], track.running[done], k + 1, words_left)
-    }
-
     hits = shared_hits(columns, tile.clues[slot])
     spec levels = track.levels[slot]
     spec running = track.running[slot]
@@ -310,7 +279,6 @@ inline fn Sieve.find_runners(
       }
     } by {
       prove @is_runner(tile, slot, levels, running, q, full_words - shared_words)
-      hits_only_rise(tile.clues[slot], @queries[q], words_left, full_words - shared_words)
     }
 
     prove every q in k * panel_size..min((k + 1) * panel_size, @queries.size) {
@@ -319,7 +287,6 @@ inline fn Sieve.find_runners(
       }
     } by {
       lane = q - k * panel_size
-      prove q / panel_size == k and q % panel_size == lane
       mesh_counts_last_hits(
         @meshes[k],
         lane,
@@ -329,9 +296,6 @@ inline fn Sieve.find_runners(
         tile.clues[slot],
         words_left,
       )
-      prove Int(levels[q]) + hits[lane] + tile.clues[slot].hits(@queries[q], words_left)
-        <= Int(tile.allowances[slot]) + plan.reaches[lane]
-        <= 65_535
     }
   }
 }
@@ -402,17 +366,7 @@ inline fn shared_hits(columns: [[u64; panel_size]], dish: Clues) -> [u16; panel_
 
   var hits = [u16(0); panel_size]
   for part in 0..panel_size / row_words {
-    invariant every done in 0..part * row_words {
-      hits[done] == counts[done / row_words][done % row_words]
-    }
-
-    for lane in 0..row_words {
-      invariant every done in 0..part * row_words + lane {
-        hits[done] == counts[done / row_words][done % row_words]
-      }
-
-      hits[part * row_words + lane] = u16.wrap(counts[part][lane])
-    }
+    for lane in 0..row_words { hits[part * row_words + lane] = u16.wrap(counts[part][lane]) }
   }
 
   hits
@@ -427,17 +381,7 @@ inline fn Runners.line_up(edit self, running: [u32], rooms: [u16; max_queries]) 
 
   var count = 0
   for k in 0..running.size / 2 {
-    invariant every q in 0..64 * k {
-      if is_running(running, q) { @lists(count, q, rooms[q]) }
-    }
-
     var left = u64(running[2 * k]) | u64(running[2 * k + 1]) << 32
-    prove every q in 64 * k..64 * k + 64 {
-      is_running(running, q) == has_bit(left, q - 64 * k)
-    } by {
-      two_panels(running, k, q)
-    }
-
     while left != 0 {
       invariant every q in 0..64 * k + 64 {
         if is_running(running, q) { has_bit(left, q - 64 * k) or @lists(count, q, rooms[q]) }
@@ -448,7 +392,6 @@ inline fn Runners.line_up(edit self, running: [u32], rooms: [u16; max_queries]) 
       @queries[count] = u16(query)
       @rooms[count] = rooms[query]
       proof one_more_runner(earlier, self, count)
-      proof lowest_bit_is_cleared(left, query - 64 * k)
       count += 1
       left &= left - 1
     }
@@ -475,8 +418,6 @@ inline fn Runners.race(edit self, queries: [Vector], dish: Clues, voters: Size, 
   }
 
   while @count > 0 and row + later_rows <= end_row {
-    invariant row <= end_row and @keeps_up(old self, queries, dish, row, end_row)
-
     @run<later_rows>(queries, dish, row, proof_only(end_row))
     row += later_rows
   }
@@ -507,8 +448,6 @@ inline fn Runners.run<rows>(
 
   var harmless = [[u64(0); row_words]; rows], telling = [[u64(0); row_words]; rows]
   for row in 0..rows {
-    invariant are_rows_of(harmless[..row], telling[..row], dish, start)
-
     for lane in 0..row_words {
       harmless[row][lane] = dish.harmless[(start + row) * row_words + lane]
       telling[row][lane] = dish.telling[(start + row) * row_words + lane]
@@ -536,7 +475,6 @@ inline fn Runners.run<rows>(
 
       query = queries[@queries[group * group_size + i]]
       counts = row_hits(query, harmless, telling, start, proof_only(dish))
-      prove counts.sum() == gains[i]
       pack(edit packed, counts, i)
     }
 
@@ -599,15 +537,13 @@ inline fn pack(edit packed: [u64; row_words], counts: [u64; row_words], i: Int) 
 
   for lane in 0..row_words {
     invariant packed.sum() == (old packed).sum() + in_quarter(counts[..lane].sum(), i)
-    invariant every l in 0..row_words {
-      packed[l] < quarter_weight(if l < lane { i + 1 } else { i })
-    }
 
     proof or_is_addition(packed[lane], counts[lane], i)
     packed[lane] |= counts[lane] <<% (16 * i)
   }
 }
 
+// Stores a group's hits, which are the four quarters of a word.
 inline fn Runners.store_hits(
   edit self,
   group: Size,
@@ -620,7 +556,6 @@ inline fn Runners.store_hits(
   claim every i in 0..group_size { @hit_count(group * group_size + i) == gains[i] }
 
   @hits.store_le64(8 * group, hits)
-  proof quarters_read_back(self, group, gains)
 }
 
 inline fn Runners.drop_the_beaten(edit self) {
@@ -628,18 +563,11 @@ inline fn Runners.drop_the_beaten(edit self) {
 
   var kept = 0
   for k in 0..@count.ceil_div(panel_size) {
-    invariant 0 <= kept <= k * panel_size and @is_unchanged_from(k * panel_size, old self)
     invariant every j in 0..min(k * panel_size, @count) { @carries_on(kept, old self, j) }
 
     first = k * panel_size
     has_room = masks.bitmask_x32(i => @hits.load_le16(2 * (first + i)) <= @rooms[first + i])
     var left = u64(has_room) & ((u64(1) << min(@count - first, panel_size)) - 1)
-    prove every i in 0..64 {
-      has_bit(left, i) == (i < min(@count - first, panel_size) and (old self).has_room(first + i))
-    } by {
-      first_bits(has_room, min(@count - first, panel_size), i)
-      if i < panel_size { loads_hit_count(self, first + i) }
-    }
 
     spec var next = first
     while left != 0 {
@@ -658,10 +586,7 @@ inline fn Runners.drop_the_beaten(edit self) {
       spec earlier = self
       @queries[kept] = @queries[at]
       @rooms[kept] = @rooms[at] - @hits.load_le16(2 * at)
-      proof loads_hit_count(self, at)
       proof one_more_runner(earlier, self, kept)
-      proof lowest_bit_is_cleared(left, at - first)
-      prove @carries_on(kept + 1, old self, at)
       spec next = at + 1
       kept += 1
       left &= left - 1

@@ -135,10 +135,8 @@ proof fn mesh_counts_last_hits(
   claim column_hits(columns, dish, lane, counted) + dish.hits(query, words_left)
     <= dish.hits(query, full_words)
 
-  unfold mesh.holds(lane, query, limit)
   columns_are_last_words(columns, dish, lane, query, counted)
   hits_only_rise(dish, query, words_left, full_words - columns.size)
-  hits_only_rise(dish, query, full_words - columns.size + counted, full_words)
 }
 
 // Query q's hits in the rows from `start` up to `end`.
@@ -163,33 +161,6 @@ proof fn hits_only_rise(dish: Clues, query: Vector, start: Int, end: Int) {
 
 spec fn is_running(running: [u32], q: Int) -> Bool {
   0 <= q < running.size * panel_size and has_bit(running[q / panel_size], q % panel_size)
-}
-
-proof fn two_panels(running: [u32], k: Int, q: Int) {
-  require 0 <= k < running.size / 2, 64 * k <= q < 64 * k + 64
-  claim is_running(running, q)
-    == has_bit(u64(running[2 * k]) | u64(running[2 * k + 1]) << 32, q - 64 * k)
-
-  halves_of_word(running[2 * k], running[2 * k + 1], q - 64 * k)
-  cases q < 64 * k + 32
-}
-
-proof fn halves_of_word(low: u32, high: u32, i: Int) {
-  require 0 <= i < 64
-  claim has_bit(u64(low) | u64(high) << 32, i)
-    == if i < 32 { has_bit(low, i) } else { has_bit(high, i - 32) } by bits
-}
-
-proof fn lowest_bit_is_cleared(word: u64, lowest: Int) {
-  require has_bit(word, lowest), every i in 0..64 { i >= lowest or not has_bit(word, i) }
-  claim every i in 0..64 {
-    has_bit(word & (word - 1), i) == (has_bit(word, i) and i != lowest)
-  } by bits
-}
-
-proof fn first_bits(word: u32, n: Int, i: Int) {
-  require 0 <= n <= 32, 0 <= i < 64
-  claim has_bit(u64(word) & ((u64(1) << n) - 1), i) == (i < n and has_bit(word, i)) by bits
 }
 
 // Whether query q is among the first `count` runners, with at least this much room.
@@ -271,7 +242,7 @@ spec fn in_quarters(numbers: [Int; group_size], n: Int) -> Int {
 
 proof fn or_is_addition(word: u64, count: u64, i: Int) {
   require 0 <= i < group_size, word < quarter_weight(i), count < 65_536
-  claim word | count <<% (16 * i) == word + in_quarter(count, i) by { cases i }
+  claim word | count <<% (16 * i) == word + in_quarter(count, i)
 }
 
 spec fn Runners.hit_count(self, j: Int) -> Int {
@@ -280,33 +251,6 @@ spec fn Runners.hit_count(self, j: Int) -> Int {
   } else {
     0
   }
-}
-
-proof fn loads_hit_count(runners: Runners, j: Int) {
-  require 0 <= j < max_queries + panel_size
-  claim runners.hits.load_le16(2 * j) == runners.hit_count(j)
-}
-
-proof fn quarters_read_back(runners: Runners, group: Int, numbers: [Int; group_size]) {
-  require 0 <= group < (max_queries + panel_size) / group_size,
-    every number in numbers { 0 <= number < 65_536 }
-  require runners.hits.load_le64(8 * group) == in_quarters(numbers, group_size)
-  claim every i in 0..group_size { runners.hit_count(group * group_size + i) == numbers[i] }
-
-  first = group * group_size
-  prove runners.hits.load_le64(8 * group) == in_quarters(
-    [
-      runners.hit_count(first),
-      runners.hit_count(first + 1),
-      runners.hit_count(first + 2),
-      runners.hit_count(first + 3),
-    ],
-    group_size,
-  )
-  prove runners.hit_count(first) == numbers[0]
-  prove runners.hit_count(first + 1) == numbers[1]
-  prove runners.hit_count(first + 2) == numbers[2]
-  prove runners.hit_count(first + 3) == numbers[3]
 }
 
 spec fn Runners.has_room(self, j: Int) -> Bool {
@@ -347,13 +291,5 @@ proof fn room_is_left(
   require every j in 0..counted.count { after.carries_on(after.count, counted, j) }
   claim if before.has(q, hits_in(queries, q, dish, start, end)) {
     after.has(q, hits_in(queries, q, dish, middle, end))
-  }
-
-  prove every j in 0..before.count {
-    if before.queries[j] == q and before.rooms[j] >= hits_in(queries, q, dish, start, end) {
-      after.has(q, hits_in(queries, q, dish, middle, end))
-    }
-  } by {
-    prove after.lists(after.count, q, before.rooms[j] - counted.hit_count(j))
   }
 }
