@@ -41,7 +41,7 @@ pub type Reply = answer(Text) | refusal(Unanswerable)
 type Research { dishes: Map<Text, Lookup>, similar: Map<Size, List<Match>> }
 
 fn Research.new(sage: Oracle, questions: [Question?]) -> Research {
-  claim every dish, found in result.similar { sage.are_likest(found, dish, similar_shown) }
+  claim every dish, found in result.similar { sage.are_likest(found, dish, 5) }
 
   var names = List<Str>(), liked = Set<Size>()
   for asked in questions {

@@ -18,8 +18,8 @@ pub data Match { index: Size, distance: Distance }
 // How far the match stands above chance. It's rounded down to a tenth, so that a doubtful match is
 // never shown as reaching the bar.
 pub fn Match.sigmas(self) -> F64 {
-  claim -0.081 <= result - F64(5000 - @distance) / 50.0 <= 0.001
-  claim if @is_doubtful() { result < 5.901 } else { result >= 6.0 }
+  claim -0.08 - 1e-9 <= result - F64(5000 - @distance) / 50.0 <= 1e-9
+  claim if @is_doubtful() { result <= 5.9 } else { result >= 6.0 }
 
   F64((10 * (chance_distance - @distance)).floor_div(sigma)) / 10.0
 }
