@@ -14,6 +14,12 @@ test "a question may be written loosely" {
   expect parse("what is in apple pie") == :recipe("apple pie")
 }
 
+test "a question may be pasted from a page, or trail off" {
+  line =
+    each("what is in\u{a0}dal", "what is in dal\u{202f}?", "what is in dal…", "what is in dal;")
+  expect parse(line) == :recipe("dal")
+}
+
 test "anything else isn't a question" {
   line = each(
     "",
