@@ -16,7 +16,7 @@
 - Every cookbook opens with the 18 dishes in src/classics.txt, or as many as fit. The rest are invented, each with its own name, a base, a star and two to five other roles.
 - No dish uses an ingredient twice. Two dishes may have the same recipe, and are then 0 bits apart.
 - Dishes are alike only as far as they have the same ingredient in the same role.
-- Capitals, spacing, "a", "an", "the" and closing punctuation don't matter in a question. Names must otherwise be exact, and a near miss gets a suggestion.
+- Capitals, spacing (no-break spaces too), "a", "an" or "the" before a name, and closing punctuation (`? ! . , ; : …`) don't matter in a question. Names must otherwise be exact, and a near miss gets a suggestion.
 - Naming a dish that doesn't use the ingredient, or asking about one that lacks the role, gets a doubtful guess. That counts as an answer, so the exit code is 0.
 - A question that can't be answered is reported on standard error, and later ones are still answered. Blank lines are skipped.
 - A margin is rounded down to a tenth of a sigma, so a doubtful match never shows as 6.0σ.

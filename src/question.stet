@@ -1,4 +1,5 @@
 // Reads a cook's question. Capitals, spacing, articles and closing punctuation don't matter.
+import unicode
 
 pub type Question =
   | analogy(ingredient: Text, source: Text?, target: Text)
@@ -34,11 +35,9 @@ pub fn parse(line: Str) -> Question? {
 
 fn normalize(line: Str) -> Text {
   plain = line.lower_ascii().replace("’", "'")
-  spaced = plain.words().list().join(" ")
-  spaced.trim_chars(closing_marks)
+  spaced = unicode.words(plain).join(" ")
+  unicode.trim_where(spaced, c => c is ' ' | '?' | '!' | '.' | ',' | ';' | ':' | '…')
 }
-
-const closing_marks = ascii_set("?!. ")
 
 // Drops the article from "a trifle".
 fn bare(name: Str) -> Text {
