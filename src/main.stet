@@ -65,6 +65,9 @@ fn main() -> u8 {
 }
 
 fn run(command: Command) -> Outcome {
+  // No other way of printing lets main report lost output and choose the exit code.
+  claim never uses Stdout except [io.write_stdout]
+
   match command {
     :ask(words, source) => {
       sage = Oracle(open_book(source))
