@@ -97,12 +97,14 @@ fn invent(path: Path, invention: Invention) -> Outcome {
   })
 
   recipes = book.size.with_noun("recipe", "recipes")
-  Console.print("Saved {recipes} made from {book.heading.ingredients.size} ingredients.")
+  io.write_stdout("Saved {recipes} made from {book.heading.ingredients.size} ingredients.\n")
   :done
 }
 
 fn list(book: Cookbook) -> Outcome {
-  for dish in 0..book.size { Console.print(book.describe(dish)) }
+  var output = ""
+  for dish in 0..book.size { print(edit output, "{book.describe(dish)}\n") }
+  flush(edit output)
   :done
 }
 
@@ -111,10 +113,7 @@ fn ask(sage: Oracle, lines: [Text], prefix: fn(Size) -> Text) -> Outcome {
   var output = "", outcome = Outcome.done
   answer.reply_to_each(sage, lines, (i, reply) => {
     match reply {
-      :answer(text) => {
-        output.add(text)
-        if output.size >= output_buffer_bytes { flush(edit output) }
-      }
+      :answer(text) => print(edit output, text)
       :refusal(reason) => {
         flush(edit output)
         io.print_error("{prefix(i)}{reason.text()}")
@@ -125,6 +124,12 @@ fn ask(sage: Oracle, lines: [Text], prefix: fn(Size) -> Text) -> Outcome {
 
   flush(edit output)
   outcome
+}
+
+// Adds to the output, and writes it once there's enough.
+fn print(edit output: Text, text: Str) {
+  output.add(text)
+  if output.size >= output_buffer_bytes { flush(edit output) }
 }
 
 fn flush(edit output: Text) {
