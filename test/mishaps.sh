@@ -12,3 +12,15 @@ for command in 'ask what is in dal' 'list' 'list --book book' 'invent other --re
   test "$code" -eq 2
   grep -qx 'oracle: "standard output": the disk is full' err
 done
+
+# A huge file that isn't a cookbook is refused at its start, so its writer never gets to finish.
+code=0
+{ head -c 100000000 /dev/zero && touch finished; } 2> /dev/null \
+  | "$PROGRAM" list --book /dev/stdin 2> err || code=$?
+test "$code" -eq 2
+grep -q "this isn't a cookbook" err
+test ! -e finished
+
+# A cookbook still opens if its first few bytes come by themselves.
+"$PROGRAM" list --book book > recipes
+{ head -c 3 book; sleep 0.2; tail -c +4 book; } | "$PROGRAM" list --book /dev/stdin | cmp - recipes
