@@ -15,7 +15,7 @@ import ./cookbook { Cookbook, Heading }
 import ./longhand { Longhand }
 import ./numbers { Numbers, Width }
 
-const signature = "COOKBOOK"
+pub const signature = "COOKBOOK"
 const checksum_at = signature.size
 const header_size = checksum_at + 4
 
@@ -59,6 +59,13 @@ pub fn preamble(book: Cookbook) -> List<u8> {
   file
 }
 
+// Needs only a file's first `signature.size` bytes.
+pub fn check_signature(start: [u8]) fails Unreadable {
+  claim succeeds == start.starts_with(signature)
+
+  if not start.starts_with(signature) { fail :foreign }
+}
+
 // The file's memory goes on to hold the recipes.
 pub fn decode(take file: List<u8>) -> Cookbook fails Unreadable {
   claim every book: Cookbook {
@@ -67,7 +74,7 @@ pub fn decode(take file: List<u8>) -> Cookbook fails Unreadable {
 
   claim if not is_intact(file) { fails }
 
-  if not file.starts_with(signature) { fail :foreign }
+  check_signature(file)
   checksum = file.le32(checksum_at) else fail :damaged
   if crc.crc32(0, file[header_size..]) != checksum { fail :damaged }
 

@@ -68,6 +68,10 @@ fn run(command: Command) -> Outcome {
   // No other way of printing lets main report lost output and choose the exit code.
   claim never uses Stdout except [io.write_stdout]
 
+  // The wrong file may be of any size, so none is read whole until it's seen to start as a cookbook.
+  claim never uses files except [io.save_with, io.reader, io.Reader.fill, io.Reader.read_all, io.stdin, io.Reader.read_line]
+  claim before io.Reader.read_all(_, _) { book_file.check_signature returned _ }
+
   match command {
     :ask(words, source) => {
       sage = Oracle(open_book(source))
