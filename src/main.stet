@@ -68,9 +68,8 @@ fn run(command: Command) -> Outcome {
   // No other way of printing lets main report lost output and choose the exit code.
   claim never uses Stdout except [io.write_stdout]
 
-  // The wrong file may be of any size, so none is read whole until it's seen to start as a cookbook.
-  claim never uses files except [io.save_with, io.reader, io.Reader.fill, io.Reader.read_all, io.stdin, io.Reader.read_line]
-  claim before io.Reader.read_all(_, _) { book_file.check_signature returned _ }
+  // Apart from standard input, files are read only by `read_book`.
+  claim never uses files except [read_book, io.save_with, io.stdin, read_batch]
 
   match command {
     :ask(words, source) => {
@@ -84,8 +83,20 @@ fn run(command: Command) -> Outcome {
 
 fn open_book(source: Source) -> Cookbook {
   file = source.book else return kitchen.invent(house_seed, house_recipes)
-  saved = io.read(file.path())
-  book_file.decode(saved) catch reason { fail BadBook { file: file.text(), reason } }
+  read_book(file.path()) catch book_file.Unreadable(reason) {
+    fail BadBook { file: file.text(), reason }
+  }
+}
+
+fn read_book(path: Path) -> Cookbook {
+  // The wrong file may be of any size, so none is read whole until its signature is checked.
+  claim before io.Reader.read_all(_, _) { book_file.check_signature returned _ }
+  claim never uses files except [io.reader, io.Reader.fill, io.Reader.read_all]
+
+  var input = io.reader(path)
+  _ = input.fill(book_file.signature.size)
+  book_file.check_signature(input.buffered())
+  book_file.decode(input.read_all())
 }
 
 fn invent(path: Path, invention: Invention) -> Outcome {
