@@ -25,6 +25,7 @@ pub data Analogy { role: Match, stand_ins: List<Match> }
 
 // An ingredient is no surer than the role that led to it, so it's judged by the weaker of the two.
 pub fn Analogy.weakest_step(self, stand_in: Match) -> Match {
+  claim result.distance == max(@role.distance, stand_in.distance)
   claim result.is_doubtful() == (@role.is_doubtful() or stand_in.is_doubtful())
 
   if @role.distance > stand_in.distance { @role } else { stand_in }
