@@ -129,5 +129,6 @@ pub inline fn tiebreak_index(cast: Cast) -> Int {
   -1 - Int(hash >> 1)
 }
 
-// No role or ingredient has a tiebreak's index.
+// No role or ingredient has a tiebreak's index. That doesn't prove that their vectors differ, since
+// indexes that are a multiple of 2^62 apart give the same one.
 pub proof fn tiebreaks_are_apart(cast: Cast) { claim tiebreak_index(cast) < 0 }
