@@ -1,7 +1,10 @@
 # Notes
 
 ## Open questions
-- SPEC.md says that the oracle unbinds basil from "a dish that uses it", but basil is the garnish of one dish and the base of another. The oracle takes the first dish in the book that uses it, and says which. It takes the dish that was asked about only if no other will do. A cook who means another dish can name it.
+- SPEC.md says that the oracle unbinds basil from "a dish that uses it", but basil is the garnish of one dish and the base of another. The oracle takes the first dish in the book that uses it, and says which. It takes the dish that was asked about only if no other will do. A cook who means another dish can name it. Should it prefer a dish in which basil has a role that the other dish has too? Today "What plays basil's part in pesto?" gets a doubtful guess, since pesto has no garnish, and for margherita pizza the answer is a confident "pizza dough", from pesto. Any other rule would change some answers from saved cookbooks.
+- Should `invent` refuse to replace a file that isn't a cookbook? Today it replaces any file, without asking.
+- Should there be a limit on `--recipes`? Today 333 million take 11 GB, and a number that's too large for the machine ends with 102, or is killed by the system, before the file is touched.
+- Should a closed standard error end the program too? Today it carries on so that no answer is lost, and so `yes x | oracle ask 2>&1 | head` never ends.
 
 ## Rules that must always hold
 1. The fast distance between two vectors is the one I'd get by comparing their ten thousand bits one at a time.
@@ -15,8 +18,8 @@
 ## Other rules
 - Every cookbook opens with the 18 dishes in src/classics.txt, or as many as fit. The rest are invented, each with its own name, a base, a star and two to five other roles.
 - No dish uses an ingredient twice. Two dishes may have the same recipe, and are then 0 bits apart.
-- Dishes are alike only as far as they have the same ingredient in the same role.
-- Capitals, spacing (no-break spaces too), "a", "an" or "the" before a name, and closing punctuation (`? ! . , ; : …`) don't matter in a question. Names must otherwise be exact, and a near miss gets a suggestion.
+- Dishes are alike mainly by having the same ingredient in the same role. The vote also gives some credit for ingredients that trade roles: the same five, all in each other's roles, stand about 14σ above chance.
+- Capitals, spacing (no-break spaces too), "a", "an" or "the" before a name, and closing punctuation (`? ! . , ; : …`) don't matter in a question. Names must otherwise be exact, and a near miss gets a suggestion. That's up to two letters added, dropped or changed, or one if four or fewer were typed, so "dla" gets none.
 - Naming a dish that doesn't use the ingredient, or asking about one that lacks the role, gets a doubtful guess. That counts as an answer, so the exit code is 0.
 - A question that can't be answered is reported on standard error, and later ones are still answered. Blank lines are skipped.
 - A margin is rounded down to a tenth of a sigma, so a doubtful match never shows as 6.0σ.
@@ -24,4 +27,4 @@
 - A file from the first release still opens, but that release can't read the files that are saved now.
 - Questions that arrive together are answered together, in order. No answer depends on what else is asked, and none waits more than a moment for further questions.
 - `invent` replaces the file that it's given. Only memory limits the number of recipes, and a number that no machine could hold (over 28 trillion) is refused with 2.
-- A closed output pipe ends the program quietly, with 141.
+- Writing to a standard output whose reader has gone ends the program quietly, with 141. If `invent` can't print its closing line, the cookbook has still been saved.

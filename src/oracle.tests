@@ -68,6 +68,12 @@ test "dishes that share more come first, and one that shares nothing is doubtful
   expect found.map(other => other.is_doubtful()) == [false, false, false, true]
 }
 
+// A vote also leans toward the XOR of all five pairs, which is the same whoever plays which role.
+test "the same five ingredients in other roles still make dishes somewhat alike" (seed: Int) {
+  oracle = oracle_of(seed, [[0, 1, 2, 3, 4], [1, 2, 3, 4, 0]])
+  expect not oracle.similar([0], 1)[0][0].is_doubtful()
+}
+
 test "tied votes don't make unrelated dishes alike" (seed: Int) {
   oracle = oracle_of(seed, [[0, 1, 2, 3], [4, 5, 6, 7], [8, 9, 10, 11, 12, 13]])
   expect oracle.similar([each(0..3)], 1)[0][0].is_doubtful()
