@@ -65,6 +65,20 @@ test "a file that isn't a whole cookbook is refused" with scenarios {
   })
 }
 
+test "invent spares a file of text" with scenarios {
+  (text, reason) = each(
+    ("Trifle: soak the sponge overnight.\n", "this isn't a cookbook"),
+    ("COOKBOOK IDEAS\nTrifle: soak the sponge overnight.\n", "this cookbook is damaged"),
+  )
+
+  scenarios.run(main, autostart: false, () => {
+    write_file("notes.txt", text)
+    expect run_command("invent notes.txt --recipes 20")
+      == CommandResult { exit_code: 2, stderr: "oracle: notes.txt: {reason}\n" }
+    expect scenarios.read_file("notes.txt") == text
+  })
+}
+
 test "at a terminal, each question is answered as it's typed" with scenarios {
   with_book(() => {
     session = start_command("ask -b book", has_terminal: true)
