@@ -1,8 +1,13 @@
 // These tests run the real main on a simulated machine.
+import bytes
+import crc
+import file_details
+import sim
 import server/scenarios {
   CommandResult, becomes_true, check_all_or_nothing, check_concurrent, read_file_bytes, run_command,
   start_command, write_file,
 }
+import ./plain_kitchen
 
 // Starts with a cookbook of 30 recipes in the file "book".
 fn with_book(scene: fn()) {
@@ -76,6 +81,97 @@ test "invent spares a file of text" with scenarios {
     expect run_command("invent notes.txt --recipes 20")
       == CommandResult { exit_code: 2, stderr: "oracle: notes.txt: {reason}\n" }
     expect scenarios.read_file("notes.txt") == text
+  })
+}
+
+// What may be in the file that invent is given.
+type Contents =
+  | empty
+  | cookbook
+  | noise(u8, List<u8>)
+  | noise_after_signature(List<u8>)
+  | noise_after_checksum(List<u8>)
+  | cut_short(at: u16)
+  | flipped(at: u16, bit: u8)
+  | extended(u8)
+
+fn with_header(body: [u8]) -> List<u8> { concat(["COOKBOOK", crc.crc32(0, body).le_bytes(), body]) }
+
+fn Contents.made_from(self, take saved: List<u8>) -> List<u8> {
+  match self {
+    :empty => []
+    :cookbook => saved
+    :noise(first, rest) => concat([[first], rest])
+    :noise_after_signature(rest) => concat(["COOKBOOK", rest])
+    :noise_after_checksum(rest) => with_header(rest)
+    :cut_short(at) => copy saved[..1 + at % (saved.size - 1)]
+    :flipped(at, bit) => {
+      saved[at % saved.size] ^= u8(1) << (bit % 8)
+      saved
+    }
+    :extended(last) => saved + [last]
+  }
+}
+
+fn all_files() -> Map<Text, List<u8>> { scenarios.main_host().edit_disk(disk => copy disk.files) }
+
+test "invent replaces an empty file or a cookbook, and refuses any other as --book does" (
+  contents: Contents,
+  is_first_format: Bool,
+  is_linked: Bool,
+  is_unreadable: Bool,
+) with scenarios {
+  book = kitchen.invent(7, 2)
+  saved = if is_first_format {
+    with_header(bytes.encode(plain_kitchen.invent(7, 2)))
+  } else {
+    book_file.preamble(book) + book.cells.bytes
+  }
+
+  scenarios.run(main, autostart: false, () => {
+    expect run_command("invent fresh -n 3").exit_code == 0
+    write_file("file", contents.made_from(saved))
+    file_details.make_symlink("file", "link")
+    if is_unreadable { file_details.chmod("file", 0o200) }
+
+    name: Str = if is_linked { "link" } else { "file" }
+    complaint = run_command("list --book {name}").stderr
+    var expected = all_files()
+    ended = run_command("invent {name} -n 3")
+    if contents is :empty | :cookbook and not is_unreadable {
+      expect ended == CommandResult { stdout: "Saved 3 recipes made from 16 ingredients.\n" }
+      expected["file"] = read_file_bytes("fresh") else panic("it was just saved")
+    } else {
+      expect ended == CommandResult { exit_code: 2, stderr: complaint }
+    }
+
+    expect all_files() == expected
+  })
+}
+
+test "invent spares text that's put in the file before the save begins" with scenarios {
+  name = each("book", "new")
+  with_book(() => {
+    at_first = all_files()
+    operation = each(1..=60)
+    (ended, was_in_time) = sim.pause_at_file_operation(
+      operation,
+      1m,
+      () => run_command("invent {name} -n 3"),
+      _ => {
+        // A save begins by making a hidden file, once the cookbook has been invented.
+        is_before_save = all_files() == at_first
+        write_file(name, "buy milk")
+        is_before_save
+      },
+    )
+
+    if operation == 1 { expect was_in_time == true }
+    if operation == 60 { expect was_in_time is none }  // So no operation was left out.
+    if was_in_time == true {
+      expect ended.exit_code == 2 and scenarios.read_file(name) == "buy milk"
+      expect all_files().all((other, _) => other == "book" or other == name)
+    }
   })
 }
 
