@@ -69,7 +69,7 @@ fn run(command: Command) -> Outcome {
   claim never uses Stdout except [io.write_stdout]
 
   // Apart from standard input, files are read only by `read_book`.
-  claim never uses files except [read_book, io.save_with, io.stdin, read_batch]
+  claim never uses files except [read_book, invent, io.stdin, read_batch]
 
   match command {
     :ask(words, source) => {
@@ -77,38 +77,58 @@ fn run(command: Command) -> Outcome {
       if words.is_empty() { converse(sage) } else { ask(sage, [words.join(" ")], _ => "oracle: ") }
     }
     :list(source) => list(open_book(source))
-    :invent(file, invention) => invent(file.path(), invention)
+    :invent(file, invention) => invent(file, invention)
   }
 }
 
 fn open_book(source: Source) -> Cookbook {
   file = source.book else return kitchen.invent(house_seed, house_recipes)
-  read_book(file.path()) catch book_file.Unreadable(reason) {
-    fail BadBook { file: file.text(), reason }
-  }
+  read_book(file) else fail BadBook { file: file.text(), reason: :foreign }
 }
 
-fn read_book(path: Path) -> Cookbook {
+// Returns none if the file is empty.
+fn read_book(file: cli.File) -> Cookbook? {
   // The wrong file may be of any size, so none is read whole until its signature is checked.
   claim before io.Reader.read_all(_, _) { book_file.check_signature returned _ }
   claim never uses files except [io.reader, io.Reader.fill, io.Reader.read_all]
 
-  var input = io.reader(path)
-  _ = input.fill(book_file.signature.size)
-  book_file.check_signature(input.buffered())
-  book_file.decode(input.read_all())
+  var input = io.reader(file.path())
+  if input.fill(book_file.signature.size) == 0 { return none }
+
+  {
+    book_file.check_signature(input.buffered())
+    book_file.decode(input.read_all())
+  } catch book_file.Unreadable(reason) {
+    fail BadBook { file: file.text(), reason }
+  }
 }
 
-fn invent(path: Path, invention: Invention) -> Outcome {
+// Fails if the name leads to a file that's neither empty nor a cookbook that opens. A folder, a
+// pipe or a device isn't opened, since reading one could wait forever, and no save replaces one.
+fn check_replaceable(file: cli.File) {
+  claim never uses files except [io.stat, read_book]
+
+  if io.stat(file.path())?.kind is some(:file) { _ = read_book(file) }
+}
+
+fn invent(file: cli.File, invention: Invention) -> Outcome {
+  // Nothing is written until the file has passed its check.
+  claim before io.save_with(_, _, _) { check_replaceable returned _ }
+  claim never uses files except [check_replaceable, io.save_with]
+
   if invention.recipes > kitchen.max_recipes {
     Log.line("oracle: that many recipes can't fit in memory")
     return :failed
   }
 
+  check_replaceable(file)
   book = kitchen.invent(invention.seed, invention.recipes)
-  io.save_with(path, add => {
+  io.save_with(file.path(), add => {
     add(book_file.preamble(book))
     add(book.cells.bytes)
+
+    // A large book takes a while, and something else may have written the file meanwhile.
+    check_replaceable(file)
   })
 
   recipes = book.size.with_noun("recipe", "recipes")

@@ -24,3 +24,22 @@ test ! -e finished
 # A cookbook still opens if its first few bytes come by themselves.
 "$PROGRAM" list --book book > recipes
 { head -c 3 book; sleep 0.2; tail -c +4 book; } | "$PROGRAM" list --book /dev/stdin | cmp - recipes
+
+# invent refuses a folder, a pipe or a device without waiting on it, and /dev/null drops the book.
+mkdir folder
+mkfifo pipe
+ln -s pipe link
+for name in folder pipe link /dev/zero; do
+  code=0
+  timeout 20 "$PROGRAM" invent "$name" --recipes 2 > out 2> err || code=$?
+  echo "invent $name: $code"
+  test "$code" -eq 2
+  test ! -s out
+  grep -Eq "it's a (folder|pipe)" err
+done
+"$PROGRAM" invent /dev/null --recipes 2 > /dev/null
+
+# A link that leads nowhere yet gets a new file.
+ln -s later early
+"$PROGRAM" invent early --recipes 30 > /dev/null
+cmp later book
