@@ -218,7 +218,7 @@ fn Larder.draw_rows_in_jobs(
 const dishes_per_job = 4096
 
 // No list can hold the cells of more than this, however much memory there is.
-pub const max_recipes = Size.max_items() / cells_per_recipe
+const max_recipes = Size.max_items() / cells_per_recipe
 
 // The same seed always gives the same dishes, in the same order.
 pub fn invent(seed: Int, recipe_count: Size) -> Cookbook {

@@ -12,6 +12,9 @@ import ./oracle { Oracle }
 const house_seed = 1
 const house_recipes = 50_000
 
+// This only limits `invent`. A saved cookbook may be larger.
+const max_recipes = 10_000_000
+
 // Questions that arrive together are answered together, up to about this many bytes of them,
 // or as many as come in this time.
 const batch_bytes = 1 << 20
@@ -34,7 +37,7 @@ data Invention {
   seed: Int = house_seed,                // chooses the dishes and the vectors
 }
 
-type RecipeCount = Int where it >= 1
+type RecipeCount = Int where 1 <= it <= max_recipes
 
 Command is cli.Cli
 Source is cli.Cli { book as "-b --book FILE" }
@@ -50,7 +53,7 @@ table Outcome | exit_code: u8 {
 }
 
 fn main() -> u8 {
-  command = cli.read<Command>("oracle") catch e { return cli.report(e) }
+  command = cli.read<Command>("oracle") catch e { return cli.report(with_limit_named(e)) }
   outcome = run(command) catch e {
     match e {
       BadBook(bad) => Log.line("oracle: {bad.file}: {bad.reason.message}")
@@ -62,6 +65,12 @@ fn main() -> u8 {
   }
 
   outcome.exit_code
+}
+
+// Of a number that's too large for an Int, the library would only say that it's out of range.
+fn with_limit_named(take error: cli.Error) -> cli.Error {
+  if error.reason is not :invalid or error.name.unquoted() != "--recipes" { return error }
+  cli.invalid("oracle", "--recipes must be 1 to {max_recipes}")
 }
 
 fn run(command: Command) -> Outcome {
@@ -115,11 +124,6 @@ fn invent(file: cli.File, invention: Invention) -> Outcome {
   // Nothing is written until the file has passed its check.
   claim before io.save_with(_, _, _) { check_replaceable returned _ }
   claim never uses files except [check_replaceable, io.save_with]
-
-  if invention.recipes > kitchen.max_recipes {
-    Log.line("oracle: that many recipes can't fit in memory")
-    return :failed
-  }
 
   check_replaceable(file)
   book = kitchen.invent(invention.seed, invention.recipes)

@@ -50,11 +50,23 @@ test "each command, and each exit code" with scenarios {
     }
 
     expect run_command("invent empty -n 0").exit_code == 2
-    expect run_command("invent huge -n 92337203685477580")
-      == CommandResult { exit_code: 2, stderr: "oracle: that many recipes can't fit in memory\n" }
-    expect run_command("invent --help").stdout.contains("how many recipes it has (at least 1)")
+    expect run_command("invent --help").stdout.contains("how many recipes it has (1 to 10000000)")
     expect run_command("ask -b missing")
       == CommandResult { exit_code: 2, stderr: "oracle: \"missing\": no such file or folder\n" }
+  })
+}
+
+test "more than ten million recipes are refused, and no file is touched" with scenarios {
+  count = each("10000001", "92337203685477580", "1000000000000000000000000000000000000000000")
+  with_book(() => {
+    at_first = all_files()
+    expect run_command("invent {each("book", "big.book")} {each("--recipes", "-n")} {count}")
+      == CommandResult {
+        exit_code: 2,
+        stderr: "oracle: --recipes must be 1 to 10000000 (see --help)\n",
+      }
+
+    expect all_files() == at_first
   })
 }
 

@@ -1,0 +1,11 @@
+#!/bin/sh
+# Invents as many recipes as are allowed, and opens a cookbook that has more.
+set -eu
+
+"$PROGRAM" invent book --recipes 10000000 | grep -q '^Saved 10,000,000 recipes'
+
+# Repeats the last recipe. gzip's last eight bytes begin with the CRC-32 that a cookbook needs.
+{ tail -c +13 book; tail -c 10 book; } > body
+{ printf COOKBOOK; gzip -1 < body | tail -c 8 | head -c 4; cat body; } > book
+"$PROGRAM" ask --book book "What plays basil's part in a trifle?" > out
+grep -q 'is played by almonds' out
