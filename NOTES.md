@@ -2,7 +2,6 @@
 
 ## Open questions
 - SPEC.md says that the oracle unbinds basil from "a dish that uses it", but basil is the garnish of one dish and the base of another. The oracle takes the first dish in the book that uses it, and says which. It takes the dish that was asked about only if no other will do. A cook who means another dish can name it. Should it prefer a dish in which basil has a role that the other dish has too? Today "What plays basil's part in pesto?" gets a doubtful guess, since pesto has no garnish, and for margherita pizza the answer is a confident "pizza dough", from pesto. Any other rule would change some answers from saved cookbooks.
-- Should a closed standard error end the program too? Today it carries on so that no answer is lost, and so `yes x | oracle ask 2>&1 | head` never ends.
 
 ## Rules that must always hold
 1. The fast distance between two vectors is the one I'd get by comparing their ten thousand bits one at a time.
@@ -30,3 +29,4 @@
 - `invent` checks the file before it starts, and again near the end of the save. What another program writes there between that last check and the end of the save can still be lost.
 - A `--recipes` over 10,000,000 is refused at once with 2, by a message that names the option and the limit, and no file is touched.
 - Writing to a standard output whose reader has gone ends the program quietly, with 141. If `invent` can't print its closing line, the cookbook has still been saved.
+- A closed standard error doesn't end the program. It carries on so that no answer is lost, and so `yes x | oracle ask 2>&1 | head` never ends.

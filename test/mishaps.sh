@@ -43,3 +43,8 @@ done
 ln -s later early
 "$PROGRAM" invent early --recipes 30 > /dev/null
 cmp later book
+
+# No answer is lost when standard error's reader has gone. No pipe holds this many complaints.
+{ yes x | head -n 10000; echo 'what is in dal'; } > questions
+"$PROGRAM" ask --book book < questions 2>&1 > out | true
+grep '^dal:' recipes | cmp - out
