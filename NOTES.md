@@ -1,7 +1,7 @@
 # Notes
 
 ## Open questions
-- SPEC.md says that the oracle unbinds basil from "a dish that uses it", but basil is the garnish of one dish and the base of another. The oracle takes the first dish in the book that uses it, and says which. It takes the dish that was asked about only if no other will do. A cook who means another dish can name it. Should it prefer a dish in which basil has a role that the other dish has too? Today "What plays basil's part in pesto?" gets a doubtful guess, since pesto has no garnish, and for margherita pizza the answer is a confident "pizza dough", from pesto. Any other rule would change some answers from saved cookbooks.
+None.
 
 ## Rules that must always hold
 1. The fast distance between two vectors is the one I'd get by comparing their ten thousand bits one at a time.
@@ -12,12 +12,19 @@
 6. A saved cookbook gives me the same answers when it's reloaded, and a damaged one is refused.
 7. Fifty thousand recipes and a few hundred questions take seconds at most.
 8. `invent` never changes a file that holds anything but a cookbook that opens.
+9. "What plays X's part in D?" gets just the answer that I'd get by naming the dish that the steps below choose.
+10. Recipes, vectors and the bytes of a saved cookbook stay as they are.
 
 ## Other rules
 - Every cookbook opens with the 18 dishes in src/classics.txt, or as many as fit. The rest are invented, each with its own name, a base, a star and two to five other roles.
 - No dish uses an ingredient twice. Two dishes may have the same recipe, and are then 0 bits apart.
 - Dishes are alike mainly by having the same ingredient in the same role. The vote also gives some credit for ingredients that trade roles: the same five, all in each other's roles, stand about 14σ above chance.
 - Capitals, spacing (no-break spaces too), "a", "an" or "the" before a name, and closing punctuation (`? ! . , ; : …`) don't matter in a question. Names must otherwise be exact, and a near miss gets a suggestion. That's up to two letters added, dropped or changed, or one if four or fewer were typed, so "dla" gets none.
+- When an analogy names no dish to start from, the written recipes choose one. The role and the answer still come from the vectors.
+  1. If the dish that's asked about uses the ingredient, start from that dish.
+  2. Otherwise count the dishes that use the ingredient in each role. Of the roles that it plays, consider those that the dish asked about has. If it has none of them, consider them all, and the answer is a doubtful guess.
+  3. Take the role with the highest count. Of equal ones, take the one whose first dish with the ingredient in that role comes earliest.
+  4. Start from the first dish that uses the ingredient in that role.
 - Naming a dish that doesn't use the ingredient, or asking about one that lacks the role, gets a doubtful guess. That counts as an answer, so the exit code is 0.
 - A question that can't be answered is reported on standard error, and later ones are still answered. Blank lines are skipped.
 - A margin is rounded down to a tenth of a sigma, so a doubtful match never shows as 6.0σ.
