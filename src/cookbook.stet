@@ -140,6 +140,13 @@ pub inline fn Cookbook.recipe(self, dish: Size) -> Recipe {
   Recipe.at(@cells, dish)
 }
 
+// Reads one pick, without the rest of its recipe.
+pub inline fn Cookbook.pick_for(self, dish: Size, role: Size) -> Size {
+  require role < role_count
+
+  @cells.run<1>(dish * cells_per_recipe + role)[0]
+}
+
 pub fn Cookbook.ingredient(self, id: Size) -> Str { @heading.ingredients[id] }
 
 pub inline fn Cookbook.cast(self, dish: Size) -> Cast {
@@ -198,7 +205,7 @@ pub spec fn Cookbook.is_made_with(self, dish: Int, ingredient: Size) -> Bool {
   any role in 0..role_count { @part(dish, role) == ingredient }
 }
 
-fn Cookbook.has(self, dish: Size, ingredient: Size) -> Bool {
+pub fn Cookbook.has(self, dish: Size, ingredient: Size) -> Bool {
   claim dish < @size and result == @is_made_with(dish, ingredient)
 
   @cast(dish).any(part => part == ingredient)
