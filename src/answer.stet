@@ -1,6 +1,7 @@
 // Puts questions to the oracle, and words its replies.
 import parallel
 import printf
+import ./census { Census }
 import ./cookbook { Cookbook, Role }
 import ./dish_finder { Lookup }
 import ./oracle { Oracle }
@@ -38,7 +39,8 @@ pub fn example_lines() -> Text { question.examples.map(example => "  {example}")
 pub type Reply = answer(Text) | refusal(Unanswerable)
 
 // What has to be looked for all through the book. That's done once for all the questions in hand.
-type Research { dishes: Map<Text, Lookup>, similar: Map<Size, List<Match>> }
+// There's a census only if some analogy names no dish to start from.
+type Research { dishes: Map<Text, Lookup>, similar: Map<Size, List<Match>>, census: Census? }
 
 fn Research.new(sage: Oracle, questions: [Question?]) -> Research {
   claim every dish, found in result.similar { sage.are_likest(found, dish, 5) }
@@ -61,7 +63,8 @@ fn Research.new(sage: Oracle, questions: [Question?]) -> Research {
   liked_dishes = liked.keys()
   for i, found in sage.similar(liked_dishes, similar_shown) { similar[liked_dishes[i]] = found }
 
-  Research { dishes, similar }
+  needs_census = questions.any(asked => asked is some(:analogy(_, none, _)))
+  Research { dishes, similar, census: if needs_census { Census(sage.book) } else { none } }
 }
 
 fn Research.dish(self, name: Str) -> Size fails Unanswerable {
@@ -93,7 +96,8 @@ fn answer(sage: Oracle, research: Research, asked: Question?) -> Text fails Unan
       source = if source_name is some(name) {
         research.dish(name)
       } else {
-        sage.book.dish_using(ingredient, avoiding: target) else fail :unused(ingredient_name)
+        census = research.census else panic("it was taken for this question")
+        census.starting_dish(sage.book, ingredient, target) else fail :unused(ingredient_name)
       }
 
       analogy_reply(sage, ingredient, source, target)

@@ -41,9 +41,165 @@ test "naming the dish chooses among an ingredient's roles" {
   expect ask("basil is to ratatouille as what is to trifle").contains("played by vanilla")
 }
 
-test "a dish is only compared with itself if no other uses the ingredient" {
-  expect ask("what plays basil's part in margherita pizza").contains("role of basil in pesto:")
+test "a dish that uses the ingredient is compared with itself" {
+  expect ask("what plays basil's part in margherita pizza")
+    .contains("role of basil in margherita pizza:")
   expect ask("what plays sherry's part in trifle").contains("role of sherry in trifle:")
+}
+
+test "an analogy starts from the ingredient's commonest role" {
+  sage = Oracle(kitchen.invent(1, 50_000))
+  expect reply(sage, "What plays parmesan's part in trifle?") == """
+    In trifle, the part of parmesan is played by almonds, 31.4σ above chance.
+      The role of parmesan in caesar salad:
+         31.4σ  3429 bits apart  garnish
+      The garnish in trifle:
+         33.2σ  3340 bits apart  almonds
+          2.4σ  4877 bits apart  apple (doubtful)
+          2.0σ  4897 bits apart  cardamom (doubtful)
+
+    """
+
+  expect reply(sage, "What plays walnuts's part in pesto?") == """
+    In pesto, the part of walnuts is played by pine nuts, 32.3σ above chance.
+      The role of walnuts in courgette omelette:
+         32.4σ  3377 bits apart  crunch
+      The crunch in pesto:
+         32.3σ  3385 bits apart  pine nuts
+          3.1σ  4844 bits apart  peanuts (doubtful)
+          2.4σ  4876 bits apart  coconut (doubtful)
+
+    """
+
+  expect reply(sage, "What plays basil's part in trifle?") == """
+    In trifle, the part of basil is played by almonds, 33.2σ above chance.
+      The role of basil in margherita pizza:
+         37.7σ  3115 bits apart  garnish
+      The garnish in trifle:
+         33.2σ  3340 bits apart  almonds
+          2.4σ  4877 bits apart  apple (doubtful)
+          2.0σ  4897 bits apart  cardamom (doubtful)
+
+    """
+}
+
+test "an ingredient plays its own part in a dish that has it" {
+  sage = Oracle(kitchen.invent(1, 50_000))
+  expect reply(sage, "What plays basil's part in pesto?") == """
+    In pesto, the part of basil is played by basil, 33.0σ above chance.
+      The role of basil in pesto:
+         33.0σ  3348 bits apart  base
+      The base in pesto:
+         33.0σ  3348 bits apart  basil
+          2.8σ  4859 bits apart  breadcrumbs (doubtful)
+          2.2σ  4886 bits apart  rose (doubtful)
+
+    """
+
+  expect reply(sage, "What plays basil's part in margherita pizza?") == """
+    In margherita pizza, the part of basil is played by basil, 37.7σ above chance.
+      The role of basil in margherita pizza:
+         37.7σ  3115 bits apart  garnish
+      The garnish in margherita pizza:
+         37.7σ  3115 bits apart  basil
+          3.1σ  4842 bits apart  beef (doubtful)
+          2.3σ  4885 bits apart  anise (doubtful)
+
+    """
+
+  expect reply(sage, "What plays lemon's part in baklava?") == """
+    In baklava, the part of lemon is played by lemon, 31.5σ above chance.
+      The role of lemon in baklava:
+         31.5σ  3425 bits apart  tang
+      The tang in baklava:
+         31.5σ  3425 bits apart  lemon
+          2.6σ  4870 bits apart  feta (doubtful)
+          2.2σ  4889 bits apart  date (doubtful)
+
+    """
+}
+
+test "a role that the dish has comes before a commoner one" {
+  sage = Oracle(kitchen.invent(1, 50_000))
+  expect reply(sage, "What plays basil's part in apple pie?") == """
+    In apple pie, the part of basil is played by cinnamon, 37.2σ above chance.
+      The role of basil in ratatouille:
+         38.2σ  3087 bits apart  seasoning
+      The seasoning in apple pie:
+         37.2σ  3136 bits apart  cinnamon
+          4.2σ  4788 bits apart  honeycomb (doubtful)
+          2.6σ  4866 bits apart  cauliflower (doubtful)
+
+    """
+
+  expect reply(sage, "What plays almonds's part in carbonara?") == """
+    In carbonara, the part of almonds is played by parmesan, 33.2σ above chance.
+      The role of almonds in trifle:
+         33.2σ  3340 bits apart  garnish
+      The garnish in carbonara:
+         39.9σ  3001 bits apart  parmesan
+          3.2σ  4839 bits apart  almonds (doubtful)
+          2.4σ  4876 bits apart  ganache (doubtful)
+
+    """
+
+  expect reply(sage, "What plays almonds's part in apple pie?") == """
+    Doubtful: I find no clear crunch in apple pie. My guess is lemon, 2.9σ above chance.
+      The role of almonds in peach pancakes:
+         31.3σ  3433 bits apart  crunch
+      The crunch in apple pie:
+          2.9σ  4851 bits apart  lemon (doubtful)
+          2.9σ  4852 bits apart  bread (doubtful)
+          2.5σ  4871 bits apart  sausage (doubtful)
+
+    """
+}
+
+test "of equally common roles, the one that's played first is taken" {
+  sage = Oracle(kitchen.invent(7, 18))
+  expect reply(sage, "What plays basil's part in dal?") == """
+    In dal, the part of basil is played by coriander, 33.0σ above chance.
+      The role of basil in margherita pizza:
+         38.0σ  3097 bits apart  garnish
+      The garnish in dal:
+         33.0σ  3348 bits apart  coriander
+          2.5σ  4872 bits apart  kirsch (doubtful)
+          2.4σ  4880 bits apart  vanilla (doubtful)
+
+    """
+
+  expect reply(sage, "What plays parmesan's part in trifle?") == """
+    In trifle, the part of parmesan is played by almonds, 31.2σ above chance.
+      The role of parmesan in caesar salad:
+         31.5σ  3425 bits apart  garnish
+      The garnish in trifle:
+         31.2σ  3439 bits apart  almonds
+          2.6σ  4866 bits apart  tartare sauce (doubtful)
+          2.2σ  4888 bits apart  cocoa (doubtful)
+
+    """
+
+  expect reply(sage, "What plays cream's part in trifle?") == """
+    In trifle, the part of cream is played by sponge, 31.2σ above chance.
+      The role of cream in eton mess:
+         37.9σ  3105 bits apart  base
+      The base in trifle:
+         31.2σ  3437 bits apart  sponge
+          2.3σ  4885 bits apart  curry powder (doubtful)
+          2.0σ  4900 bits apart  tomato sauce (doubtful)
+
+    """
+
+  expect reply(sage, "What plays basil's part in fish and chips?") == """
+    In fish and chips, the part of basil is played by potato, 30.6σ above chance.
+      The role of basil in pesto:
+         32.3σ  3385 bits apart  base
+      The base in fish and chips:
+         30.6σ  3466 bits apart  potato
+          2.0σ  4899 bits apart  tomato sauce (doubtful)
+          2.0σ  4900 bits apart  chilli (doubtful)
+
+    """
 }
 
 test "a role that the dish lacks gets a doubtful answer" {

@@ -210,20 +210,3 @@ pub fn Cookbook.has(self, dish: Size, ingredient: Size) -> Bool {
 
   @cast(dish).any(part => part == ingredient)
 }
-
-// Returns the first dish that uses an ingredient. That's only `avoiding` if no other does, since
-// comparing a dish with itself tells a cook nothing.
-pub fn Cookbook.dish_using(self, ingredient: Size, avoiding: Size) -> Size? {
-  claim if result is some(found) { found < @size and @is_made_with(found, ingredient) }
-  claim every dish in 0..@size {
-    if @is_made_with(dish, ingredient) {
-      result is some(found) and (dish == avoiding or found != avoiding and found <= dish)
-    }
-  }
-
-  for dish in 0..@size {
-    if dish != avoiding and @has(dish, ingredient) { return dish }
-  }
-
-  if @has(avoiding, ingredient) { avoiding } else { none }
-}

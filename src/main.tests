@@ -193,7 +193,7 @@ test "at a terminal, each question is answered as it's typed" with scenarios {
     expect becomes_true(1s, () => session.stdout().ends_with("> "))
     expect session.stdout().starts_with("I know 30 dishes.")
     session.type_text("What plays basil's part in a trifle?\r")
-    expect becomes_true(1s, () => session.stdout().contains("played by almonds"))
+    expect becomes_true(1s, () => session.stdout().contains("played by vanilla"))
     session.close_input()
     expect session.wait_for_exit(1s) == 0
   })
