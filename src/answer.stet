@@ -44,6 +44,7 @@ type Research { dishes: Map<Text, Lookup>, similar: Map<Size, List<Match>>, cens
 
 fn Research.new(sage: Oracle, questions: [Question?]) -> Research {
   claim every dish, found in result.similar { sage.are_likest(found, dish, 5) }
+  claim if result.census is some(census) { census.is_of(sage.book) }
 
   var names = List<Str>(), liked = Set<Size>()
   for asked in questions {

@@ -143,6 +143,7 @@ pub inline fn Cookbook.recipe(self, dish: Size) -> Recipe {
 // Reads one pick, without the rest of its recipe.
 pub inline fn Cookbook.pick_for(self, dish: Size, role: Size) -> Size {
   require role < role_count
+  claim result == @pick(dish, role)
 
   @cells.run<1>(dish * cells_per_recipe + role)[0]
 }
