@@ -88,6 +88,7 @@ fn count_role(book: Cookbook, role: Size) -> List<Usage> {
 
   var usages = List.filled(spare + 1, Usage { count: 0, first: 0 })
   for dish in 0..book.size {
+    // Each usage is right for the dishes so far.
     invariant every id in 0..spare { usages[id].is_of(book, id, role, dish) }
 
     edit usage = usages[places[book.pick_for(dish, role)]]
