@@ -1,7 +1,8 @@
 # Notes
 
 ## Open questions
-None.
+- Should `invent` spare a book whose dishes came from `add`, but are just those that it would make, such as a copy of the house cookbook? It goes by the dishes alone, so it replaces one. The same seed and size bring them all back.
+- Should `add`'s three counts have commas? It prints "Added 50000, replaced 0, unchanged 0. The cookbook has 50,000 recipes.", with the book's size as `invent` writes it.
 
 ## Rules that must always hold
 1. The fast distance between two vectors is the one I'd get by comparing their ten thousand bits one at a time.
@@ -11,15 +12,19 @@ None.
 5. Every answer says how far it stands above chance, and one that rests on a weak match at any step is called doubtful.
 6. A saved cookbook gives me the same answers when it's reloaded, and a damaged one is refused.
 7. Fifty thousand recipes and a few hundred questions take seconds at most.
-8. `invent` never changes a file that holds anything but a cookbook that opens.
+8. `invent` never changes a file that holds anything but a cookbook that opens, and nor does `add`.
 9. "What plays X's part in D?" gets just the answer that I'd get by naming the dish that the steps below choose.
 10. Recipes, vectors and the bytes of a saved cookbook stay as they are.
+11. `add` saves all of my recipes or none, and every dish that it doesn't replace keeps its name, place, recipe and vector.
+12. Every recipe that's accepted is listed as I gave it, once tidied, and every form of question can name it and its ingredients.
+13. Nothing but `--replace` ever loses a recipe of my own, even in a crash or when several runs meet on one file.
 
 ## Other rules
-- Every cookbook opens with the 18 dishes in src/classics.txt, or as many as fit. The rest are invented, each with its own name, a base, a star and two to five other roles.
+- Every invented cookbook opens with the 18 dishes in src/classics.txt, or as many as fit. The rest are invented, each with its own name, a base, a star and two to five other roles.
 - No dish uses an ingredient twice. Two dishes may have the same recipe, and are then 0 bits apart.
 - Dishes are alike mainly by having the same ingredient in the same role. The vote also gives some credit for ingredients that trade roles: the same five, all in each other's roles, stand about 14σ above chance.
 - Capitals, spacing (no-break spaces too), "a", "an" or "the" before a name, and closing punctuation (`? ! . , ; : …`) don't matter in a question. Names must otherwise be exact, and a near miss gets a suggestion. That's up to two letters added, dropped or changed, or one if four or fewer were typed, so "dla" gets none.
+- In recipes and questions, àáâãäåçèéêëìíîïñòóôõöùúûüýÿ and their capitals count as plain letters, and ’ as an apostrophe. Other letters, an accent that's a character of its own, and the opening quote ‘ don't.
 - When an analogy names no dish to start from, the written recipes choose one. The role and the answer still come from the vectors.
   1. If the dish that's asked about uses the ingredient, start from that dish.
   2. Otherwise count the dishes that use the ingredient in each role. Of the roles that it plays, consider those that the dish asked about has. If it has none of them, consider them all, and the answer is a doubtful guess.
@@ -31,9 +36,15 @@ None.
 - A saved cookbook holds the seed and the recipes, and its vectors are worked out again on loading. So the way that vectors follow from a seed must never change.
 - A file from the first release still opens, but that release can't read the files that are saved now.
 - Questions that arrive together are answered together, in order. No answer depends on what else is asked, and none waits more than a moment for further questions.
-- `invent` makes a new file, or replaces an empty one or a cookbook that opens, in either format. It refuses any other with 2, in the words that `--book` would use, and leaves nothing beside it. That includes a file that it can't read, even an empty one. A link is judged by the file that it leads to.
-- `invent` refuses a folder, a pipe or a device without waiting, except that /dev/null takes the cookbook and drops it.
-- `invent` checks the file before it starts, and again near the end of the save. What another program writes there between that last check and the end of the save can still be lost.
+- `invent` makes a new file, or replaces an empty one or a cookbook, in either format, whose dishes have just the names, order and recipes that it makes for that book's seed and size. Unused ingredients don't count. It refuses any other cookbook with 2, saying that it has "your own recipes".
+- `invent` and `add` refuse a file that isn't empty and doesn't open with 2, in the words that `--book` would use, and leave nothing beside it. That includes a file that they can't read, even an empty one. A link is judged by the file that it leads to.
+- Both refuse a folder, a pipe or a device without waiting, except that /dev/null takes `invent`'s cookbook and drops it.
+- Runs of `invent` and `add` on one file take turns. Each checks the file before it starts, and again near the end of the save. What another program writes there between that last check and the end of the save can still be lost.
 - A `--recipes` over 10,000,000 is refused at once with 2, by a message that names the option and the limit, and no file is touched.
-- Writing to a standard output whose reader has gone ends the program quietly, with 141. If `invent` can't print its closing line, the cookbook has still been saved.
+- Writing to a standard output whose reader has gone ends the program quietly, with 141. If `invent` or `add` can't print what it did, the cookbook has still been saved.
 - A closed standard error doesn't end the program. It carries on so that no answer is lost, and so `yes x | oracle ask 2>&1 | head` never ends.
+- `add` checks its file before it reads any recipes, so a bad file gets 2 whatever the input. It takes its turn only once the input has ended.
+- In a recipe, spaces around the colon, commas and brackets don't matter, nor do those before a `#`. Closing punctuation does, so a full stop or a comma after the last part makes the line bad.
+- The words of a name are what its spaces separate, so "what's cooking" and "somewhat tart" are allowed. An article alone isn't a name.
+- A bad line gets one reason. A second line for a dish is bad even if the first was bad too, so long as the dish's name could be read.
+- A file from the first release is saved in today's format once `add` changes it.
