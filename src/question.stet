@@ -1,12 +1,14 @@
-// Reads a cook's question. Capitals, spacing, articles and closing punctuation don't matter.
+// Reads a cook's question. Capitals, accents, spacing, articles and closing punctuation don't
+// matter.
 import unicode
+import ./wording { bare }
 
 pub type Question =
   | analogy(ingredient: Text, source: Text?, target: Text)
   | similar(dish: Text)
   | recipe(dish: Text)
 
-// One question of each form, about dishes that every cookbook of two recipes or more has.
+// One question of each form, about dishes that every invented cookbook of two recipes or more has.
 pub const examples: List<Text> = [
   "What plays basil's part in a trifle?",
   "Custard is to trifle as what is to margherita pizza?",
@@ -34,12 +36,5 @@ pub fn parse(line: Str) -> Question? {
 }
 
 fn normalize(line: Str) -> Text {
-  plain = line.lower_ascii().replace("’", "'")
-  spaced = unicode.words(plain).join(" ")
-  unicode.trim_where(spaced, c => c is ' ' | '?' | '!' | '.' | ',' | ';' | ':' | '…')
-}
-
-// Drops the article from "a trifle".
-fn bare(name: Str) -> Text {
-  if name.cut(' ') is ("a" | "an" | "the", some(rest)) { rest } else { name }
+  unicode.trim_where(wording.tidy(line), c => c is ' ' | '?' | '!' | '.' | ',' | ';' | ':' | '…')
 }

@@ -22,6 +22,11 @@ test "a question may be pasted from a page, or trail off" {
   expect parse(line) == :recipe("dal")
 }
 
+test "accents don't matter in a question" {
+  expect parse("Jalapeño is to Crème Brûlée as what is to CRÈME BRÛLÉE?")
+    == :analogy("jalapeno", "creme brulee", "creme brulee")
+}
+
 // Every character that Unicode calls white space.
 const spaces = " \t\n\u{b}\u{c}\r\u{85}\u{a0}\u{1680}\u{2000}\u{2001}\u{2002}\u{2003}\u{2004}"
   + "\u{2005}\u{2006}\u{2007}\u{2008}\u{2009}\u{200a}\u{2028}\u{2029}\u{202f}\u{205f}\u{3000}"
