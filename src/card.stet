@@ -1,6 +1,6 @@
 // A recipe as a cook writes it, on one line: "nan's trifle: sponge (base), peach (star)".
 import printf
-import ./cookbook { Name, Role, role_count }
+import ./cookbook { Cookbook, Name, Role, role_count }
 import ./wording
 
 const max_name_size = 200
@@ -9,8 +9,25 @@ const name_chars = ascii_set("abcdefghijklmnopqrstuvwxyz0123456789 '-.&")
 // A question is taken apart at these, so it couldn't name anything that had them.
 const question_words: List<Text> = ["what", "is to", "part in"]
 
-// `parts` has, for each role in order, the ingredient that plays it.
-pub data Card { name: Name, parts: [Name?; role_count] }
+// For each role in order, the ingredient that plays it.
+pub type Parts = [Name?; role_count]
+
+pub data Card { name: Name, parts: Parts }
+
+// Whether a dish has just this card's ingredients, in the same roles.
+pub fn Card.is_recipe_of(self, book: Cookbook, dish: Size) -> Bool {
+  for role, part in book.cast(dish) {
+    is_same = if part is some(id) {
+      @parts[role] == book.heading.ingredients[id]
+    } else {
+      @parts[role] is none
+    }
+
+    if not is_same { return false }
+  }
+
+  true
+}
 
 pub type Flaw =
   | no_colon
@@ -49,19 +66,17 @@ pub Flaw is Shown {
 
 fn quoted(text: Str) -> Text { "\"{printf.replace_control_chars(text)}\"" }
 
-// Takes a tidied line. A dish may have a good name even if the rest of its line is bad.
-pub fn dish_name(line: Str) -> Name fails Flaw {
-  (name, some(_)) = line.cut(':') else fail :no_colon
-  parse_name(name)
+// Takes a tidied line, and returns the dish's name and the rest, for `parse_parts`. A line counts
+// as being for its dish even if the rest is bad.
+pub fn parse_dish(line: Str) -> (Name, Str) fails Flaw {
+  (name, some(rest)) = line.cut(':') else fail :no_colon
+  (parse_name(name), rest)
 }
 
-// Takes a tidied line.
-pub fn parse(line: Str) -> Card fails Flaw {
-  (written_name, some(rest)) = line.cut(':') else fail :no_colon
-  name = parse_name(written_name)
+pub fn parse_parts(rest: Str) -> Parts fails Flaw {
   if rest.is_empty() { fail :too_few_parts }
 
-  var parts: [Name?; role_count] = [none; role_count]
+  var parts: Parts = [none; role_count]
   for part in rest.split(',') {
     (ingredient, role) = parse_part(part.trim())
     if parts[Int(role)] is not none { fail :role_twice(role) }
@@ -70,7 +85,7 @@ pub fn parse(line: Str) -> Card fails Flaw {
   }
 
   if parts.count(part => part is not none) < 2 { fail :too_few_parts }
-  Card { name, parts }
+  parts
 }
 
 fn parse_part(part: Str) -> (Name, Role) fails Flaw {

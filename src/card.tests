@@ -1,6 +1,10 @@
 import ./question
 
-fn read_line(line: Str) -> Card fails Flaw { parse(wording.tidy(line)) }
+fn read_line(line: Str) -> Card fails Flaw {
+  tidied = wording.tidy(line)
+  (name, rest) = parse_dish(tidied)
+  Card { name, parts: parse_parts(rest) }
+}
 
 test "a recipe may be written loosely, and in any order" {
   line = each(

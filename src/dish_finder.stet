@@ -56,8 +56,8 @@ fn DishFinder.scan<T: Owned + Copy>(
     .flatten()
 }
 
-// Returns what's known of each of the names.
-pub fn DishFinder.look_up(self, book: Cookbook, names: [Str]) -> Map<Text, Lookup> {
+// Returns the first dish with each of the names, and guesses at none of those that are missing.
+pub fn DishFinder.look_up_exactly(self, book: Cookbook, names: [Str]) -> Map<Text, Lookup> {
   var lookups = Map<Text, Lookup>()
   if names.is_empty() { return lookups }
   for name in names { lookups[name] = :missing(none) }
@@ -75,7 +75,12 @@ pub fn DishFinder.look_up(self, book: Cookbook, names: [Str]) -> Map<Text, Looku
   })
 
   for (name, dish) in reverse found { lookups[name] = :found(dish) }
+  lookups
+}
 
+// Returns what's known of each of the names.
+pub fn DishFinder.look_up(self, book: Cookbook, names: [Str]) -> Map<Text, Lookup> {
+  var lookups = @look_up_exactly(book, names)
   missing = lookups.keys().filter(name => lookups.get(name) is some(:missing(_)))
   for i, meant in @guess_at(book, missing) { lookups[missing[i]] = :missing(meant) }
   lookups

@@ -1,4 +1,5 @@
 // Guesses which name a mistyped one was meant to be.
+import parallel
 
 // Returns the first of the names that are fewest slips away, if any is close. That's within one
 // slip for a short name, and two for a longer one.
@@ -12,6 +13,16 @@ pub fn likely_meant(typed: Str, names: [Str]) -> Str? {
   }
 
   best
+}
+
+// Does the same for many typed names, each of which rules out most of the others by their tallies.
+pub fn likely_meant_by_each(typed: [Str], names: [Str]) -> List<Text?> {
+  tallies = names.map(name => tally(name))
+  parallel.map(typed, name => likely_meant_by_tally(name, names, tallies))
+}
+
+fn likely_meant_by_tally(typed: Str, names: [Str], tallies: [u64]) -> Text? {
+  likely_meant(typed, within_two_slips(tally(typed), tallies).map(at => names[at]))
 }
 
 // Counts the fewest bytes that must be added, dropped or changed to turn one text into the other.
@@ -82,6 +93,15 @@ test "tallies never rule out a text that's two slips away" (text: List<u8>, ends
   before = ends[..2].filter_map(byte => byte)
   after = ends[2..].filter_map(byte => byte)
   expect may_be_near(tally(text + before), tally(text + after))
+}
+
+test "many names get the guesses that each would alone" (spellings: List<List<u8>>) {
+  words = spellings.map(letters => letters.first_items(6).map(k => "abq1 "[k % 5]).utf8_lossy())
+  typed = words[..words.size / 2].map(word => word[..])
+  names = words[words.size / 2..].map(word => word[..])
+  for i, guess in likely_meant_by_each(typed, names) {
+    expect guess == likely_meant(typed[i], names)
+  }
 }
 
 expect slips("kitten", "sitting", 3) == 3 and slips("kitten", "sitting", 2) is none

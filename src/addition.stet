@@ -1,0 +1,137 @@
+// Adds a cook's lines to a cookbook, all of them or none, and words the report.
+import ./card { Card, Flaw }
+import ./cookbook { Cookbook, Name }
+import ./dish_finder { DishFinder }
+import ./revision { Change }
+import ./typos
+import ./wording
+
+pub type Fault = miswritten(Flaw) | repeated(dish: Name) | different(dish: Name)
+
+pub data BadLine { line_number: Size, fault: Fault }
+
+pub BadLine is Shown {
+  fn text(self) -> Text {
+    reason = match @fault {
+      :miswritten(flaw) => flaw.text()
+      :repeated(dish) => "You've already given a recipe for {dish}."
+      :different(dish) =>
+        "The cookbook has a different recipe for {dish}. --replace would change it."
+    }
+
+    "line {@line_number}: {reason}"
+  }
+}
+
+pub type Refusal = no_recipes | bad_lines(List<BadLine>)
+
+data Entry { line_number: Size, card: Card }
+
+// What a cook has written, as far as it can be judged without the cookbook.
+pub type Submission { entries: List<Entry>, bad_lines: List<BadLine> }
+
+pub fn Submission.new(lines: [Text]) -> Submission {
+  var entries = List<Entry>(), bad_lines = List<BadLine>(), dishes = Set<Text>()
+  for i, written in lines {
+    line_number = i + 1
+    line = wording.tidy(written)
+    if line.is_empty() or line.starts_with("#") { continue }
+    recipe = read_card(line, edit dishes) catch fault {
+      bad_lines.push(BadLine { line_number, fault })
+      continue
+    }
+
+    entries.push(Entry { line_number, card: recipe })
+  }
+
+  Submission { entries, bad_lines }
+}
+
+// `dishes` has the names on earlier lines, good or bad.
+fn read_card(line: Str, edit dishes: Set<Text>) -> Card fails Fault {
+  (name, rest) = card.parse_dish(line) catch flaw { fail :miswritten(flaw) }
+  if dishes.has(name) { fail :repeated(name) }
+  dishes.add(name)
+  parts = card.parse_parts(rest) catch flaw { fail :miswritten(flaw) }
+  Card { name, parts }
+}
+
+data NewIngredient { name: Text, close_to: Text? }
+
+pub type Report {
+  new_ingredients: List<NewIngredient>,
+  added: Int,
+  replaced: Int,
+  unchanged: Int,
+  size: Size,
+}
+
+pub fn Report.has_changes(self) -> Bool { @added > 0 or @replaced > 0 }
+
+// Every line ends with a newline.
+pub Report is Shown {
+  fn text(self) -> Text {
+    var text = ""
+    for ingredient in @new_ingredients {
+      hint = if ingredient.close_to is some(known) { " (close to {known})" } else { "" }
+      text.add("New ingredient: {ingredient.name}{hint}\n")
+    }
+
+    text.add("Added {@added}, replaced {@replaced}, unchanged {@unchanged}. ")
+    text.add("The cookbook has {@size.with_noun("recipe", "recipes")}.\n")
+    text
+  }
+}
+
+// Returns the cookbook as it becomes.
+pub fn Submission.add_to(self, take book: Cookbook, may_replace: Bool) -> (Cookbook, Report)
+    fails Refusal {
+  changes = @changes_to(book, may_replace)
+  old_size = book.size
+  known_count = book.heading.ingredients.size
+  revised = revision.revise(book, changes)
+  added = revised.size - old_size
+  report = Report {
+    new_ingredients: new_ingredients(revised, known_count),
+    added,
+    replaced: changes.size - added,
+    unchanged: @entries.size - changes.size,
+    size: revised.size,
+  }
+
+  (revised, report)
+}
+
+// Returns a change for each recipe that the book doesn't have already, in the order of the lines.
+fn Submission.changes_to(self, book: Cookbook, may_replace: Bool) -> List<Change> fails Refusal {
+  places = DishFinder(book).look_up_exactly(book, @entries.map(entry => entry.card.name[..]))
+  var changes = List<Change>(), bad_lines = copy @bad_lines, end = book.size
+  for entry in @entries {
+    if places.get(entry.card.name) is some(:found(dish)) {
+      if entry.card.is_recipe_of(book, dish) { continue }
+      if may_replace {
+        changes.push(Change { dish, card: entry.card })
+      } else {
+        bad_lines.push(BadLine {
+          line_number: entry.line_number,
+          fault: :different(entry.card.name),
+        })
+      }
+    } else {
+      changes.push(Change { dish: end, card: entry.card })
+      end += 1
+    }
+  }
+
+  if not bad_lines.is_empty() { fail :bad_lines(bad_lines.sorted_by(bad => bad.line_number)) }
+  if @entries.is_empty() { fail :no_recipes }
+  changes
+}
+
+// A new ingredient is compared only with the first `known_count`, which the book had before.
+fn new_ingredients(book: Cookbook, known_count: Size) -> List<NewIngredient> {
+  names = book.heading.ingredients.map(name => name[..])
+  fresh = names[known_count..]
+  guesses = typos.likely_meant_by_each(fresh, names[..known_count])
+  List.filled_by(fresh.size, i => NewIngredient { name: fresh[i], close_to: guesses[i] })
+}
