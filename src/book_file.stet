@@ -48,14 +48,14 @@ spec fn is_file_of(file: [u8], book: Cookbook) -> Bool {
     })
 }
 
-// Returns all that comes before `book.cells.bytes` in the file, so that those needn't be copied.
-pub fn preamble(book: Cookbook) -> List<u8> {
-  claim is_file_of(result + book.cells.bytes, book)
+pub fn encode(book: Cookbook) -> List<u8> {
+  claim is_file_of(result, book)
 
   layout = bytes.encode(Layout { heading: book.heading, cell_width: book.cells.width })
   var file = copy signature.bytes
   file.put_le32(crc.crc32(crc.crc32(0, layout), book.cells.bytes))
   file.extend(layout)
+  file.extend(book.cells.bytes)
   file
 }
 
@@ -89,7 +89,7 @@ pub fn decode(take file: List<u8>) -> Cookbook fails Unreadable {
 
 // A saved cookbook reads back as it was.
 pub proof fn reads_back(book: Cookbook, file: List<u8>) {
-  claim if preamble(book) returns head and file == head + book.cells.bytes {
+  claim if encode(book) returns written and file == written {
     not (decode(file) fails) and if decode(file) returns reloaded { reloaded == book }
   }
 }

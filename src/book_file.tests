@@ -4,8 +4,6 @@ import ./kitchen
 import ./oracle { Oracle }
 import ./plain_kitchen
 
-fn encode(book: Cookbook) -> List<u8> { preamble(book) + book.cells.bytes }
-
 test "a cookbook reads back as it was saved" (seed: Int, count: u8) {
   book = kitchen.invent(seed, count)
   expect decode(encode(book)) == book

@@ -22,6 +22,17 @@ pub type Picks = [Size; role_count]
 // What the recipes refer to. `seed` chooses the vectors that stand for the roles and ingredients.
 pub data Heading { seed: Int, ingredients: List<Name>, shelves: Shelves, stems: List<Name> }
 
+// Whether this heading only adds to an earlier one, so that any recipe means what it did there.
+pub fn Heading.extends(self, earlier: Heading) -> Bool {
+  @seed == earlier.seed
+    and @ingredients.first_items(earlier.ingredients.size) == earlier.ingredients
+    and @stems.first_items(earlier.stems.size) == earlier.stems
+    and Role.all.all(role => {
+      shelf = earlier.shelves[Int(role)]
+      @shelves[Int(role)].first_items(shelf.size) == shelf
+    })
+}
+
 // The name "plum and ginger crumble with mint no. 2" has the stem "crumble" and the number 2. It
 // mentions the ingredients in the first three of `mentioned_roles`. A number under 2 isn't shown.
 pub data Recipe { picks: Picks, stem: Size, mentions: Size, number: Size }
@@ -200,6 +211,20 @@ pub fn Cookbook.describe(self, dish: Size) -> Text {
   }
 
   line
+}
+
+// Whether the two books are listed alike, however each stores its dishes.
+pub fn Cookbook.has_same_dishes(self, other: Cookbook) -> Bool {
+  if @size != other.size { return false }
+
+  // Comparing cells is far quicker than spelling dishes out.
+  can_compare_cells = @heading.extends(other.heading)
+  for dish in 0..@size {
+    if can_compare_cells and @recipe(dish) == other.recipe(dish) { continue }
+    if @describe(dish) != other.describe(dish) { return false }
+  }
+
+  true
 }
 
 pub spec fn Cookbook.is_made_with(self, dish: Int, ingredient: Size) -> Bool {

@@ -248,3 +248,8 @@ pub fn invent(seed: Int, recipe_count: Size) -> Cookbook {
   named = naming.name_dishes(heading, rows, Kind.all.size)
   Cookbook.of(heading, named) else panic("every pick was put on its shelf")
 }
+
+// Whether a book's dishes are just those that are invented for its seed and size.
+pub fn is_invented(book: Cookbook) -> Bool {
+  book.has_same_dishes(invent(book.heading.seed, book.size))
+}

@@ -44,6 +44,7 @@ Source is cli.Cli { book as "-b --book FILE" }
 Invention is cli.Cli { recipes as "-n --recipes N", seed as "-s --seed N" }
 
 type BadBook { file: Text, reason: book_file.Unreadable }
+type OwnRecipes { file: Text }
 
 table Outcome | exit_code: u8 {
   done        | 0
@@ -57,6 +58,8 @@ fn main() -> u8 {
   outcome = run(command) catch e {
     match e {
       BadBook(bad) => Log.line("oracle: {bad.file}: {bad.reason.message}")
+      OwnRecipes(own) =>
+        Log.line("oracle: {own.file}: this cookbook has your own recipes, so it's been kept")
       io.Error { reason: :closed, .. } => return Outcome.cut_off.exit_code
       io.Error(error) => Log.line("oracle: {error}")
     }
@@ -104,17 +107,21 @@ fn read_book(file: cli.File) -> Cookbook? {
   var input = io.reader(file.path())
   if input.fill(book_file.signature.size) == 0 { return none }
 
-  {
-    book_file.check_signature(input.buffered())
-    book_file.decode(input.read_all())
-  } catch book_file.Unreadable(reason) {
+  book_file.check_signature(input.buffered()) catch reason {
     fail BadBook { file: file.text(), reason }
   }
+
+  decode_book(file, input.read_all())
+}
+
+fn decode_book(file: cli.File, take contents: List<u8>) -> Cookbook? {
+  if contents.is_empty() { return none }
+  book_file.decode(contents) catch reason { fail BadBook { file: file.text(), reason } }
 }
 
 // Fails if the name leads to a file that's neither empty nor a cookbook that opens. A folder, a
 // pipe or a device isn't opened, since reading one could wait forever, and no save replaces one.
-fn check_replaceable(file: cli.File) {
+fn check_opens(file: cli.File) {
   claim never uses files except [io.stat, read_book]
 
   if io.stat(file.path())?.kind is some(:file) { _ = read_book(file) }
@@ -122,23 +129,39 @@ fn check_replaceable(file: cli.File) {
 
 fn invent(file: cli.File, invention: Invention) -> Outcome {
   // Nothing is written until the file has passed its check.
-  claim before io.save_with(_, _, _) { check_replaceable returned _ }
-  claim never uses files except [check_replaceable, io.save_with]
+  claim before io.update(_, _, _, _) { check_opens returned _ }
+  claim before io.save_with(_, _, _) { check_opens returned _ and is_special returned true }
+  claim never uses files except [check_opens, is_special, io.update, io.save_with]
 
-  check_replaceable(file)
-  book = kitchen.invent(invention.seed, invention.recipes)
-  io.save_with(file.path(), add => {
-    add(book_file.preamble(book))
-    add(book.cells.bytes)
+  check_opens(file)
+  var ingredient_count = 0
+  if is_special(file) {
+    // This refuses all but /dev/null, which would only drop the bytes.
+    io.save_with(file.path(), _ => {})
+    ingredient_count = kitchen.invent(invention.seed, invention.recipes).heading.ingredients.size
+  } else {
+    // Other runs wait from here until the save, so none can add a recipe after the check.
+    io.update(file.path(), saved => {
+      check_invented(file, saved else [])
+      book = kitchen.invent(invention.seed, invention.recipes)
+      ingredient_count = book.heading.ingredients.size
+      book_file.encode(book)
+    })
+  }
 
-    // A large book takes a while, and something else may have written the file meanwhile.
-    check_replaceable(file)
-  })
-
-  recipes = book.size.with_noun("recipe", "recipes")
-  io.write_stdout("Saved {recipes} made from {book.heading.ingredients.size} ingredients.\n")
+  recipes = invention.recipes.with_noun("recipe", "recipes")
+  io.write_stdout("Saved {recipes} made from {ingredient_count} ingredients.\n")
   :done
 }
+
+// Fails unless the contents are empty, or a cookbook with no recipe of the cook's own.
+fn check_invented(file: cli.File, contents: [u8]) {
+  book = decode_book(file, contents) else return
+  if not kitchen.is_invented(book) { fail OwnRecipes { file: file.text() } }
+}
+
+// Whether the name leads to a folder, a pipe or a device.
+fn is_special(file: cli.File) -> Bool { io.stat(file.path())?.kind is not (none | some(:file)) }
 
 fn list(book: Cookbook) -> Outcome {
   var output = ""

@@ -7,6 +7,7 @@ import server/scenarios {
   CommandResult, becomes_true, check_all_or_nothing, check_concurrent, read_file_bytes, run_command,
   start_command, write_file,
 }
+import ./addition
 import ./plain_kitchen
 
 // Starts with a cookbook of 30 recipes in the file "book".
@@ -137,7 +138,7 @@ test "invent replaces an empty file or a cookbook, and refuses any other as --bo
   saved = if is_first_format {
     with_header(bytes.encode(plain_kitchen.invent(7, 2)))
   } else {
-    book_file.preamble(book) + book.cells.bytes
+    book_file.encode(book)
   }
 
   scenarios.run(main, autostart: false, () => {
@@ -158,6 +159,51 @@ test "invent replaces an empty file or a cookbook, and refuses any other as --bo
     }
 
     expect all_files() == expected
+  })
+}
+
+fn with_lines(book: Cookbook, lines: [Text]) -> Cookbook {
+  addition.Submission(lines).add_to(book, true).0
+}
+
+const own_recipes_kept = CommandResult {
+  exit_code: 2,
+  stderr: "oracle: book: this cookbook has your own recipes, so it's been kept\n",
+}
+
+test "invent spares a cookbook that differs in any way from the one that it would make"
+    with scenarios {
+  book = kitchen.invent(1, 20)
+  lines = List.filled_by(20, dish => book.describe(dish))
+  blank = kitchen.invent(1, 0)
+  saved = book_file.encode(
+    each(
+      with_lines(book, ["toast: bread (base), ham (star)"]),
+      with_lines(book, ["{book.name(19)}: bread (base), ham (star)"]),
+      with_lines(blank, lines[..19] + ["my {lines[19]}"]),
+      with_lines(blank, lines[..18] + [lines[19], lines[18]]),
+      with_lines(blank, lines.map(line => line.replace("sherry", "port"))),
+      with_lines(kitchen.invent(2, 0), lines),
+    )
+  )
+
+  with_book(() => {
+    write_file("book", saved)
+    at_first = all_files()
+    expect run_command("invent book -n 20") == own_recipes_kept and all_files() == at_first
+  })
+}
+
+test "invent replaces its own dishes, however they came to be in the file" with scenarios {
+  book = kitchen.invent(1, 20)
+  lines = List.filled_by(20, dish => book.describe(dish))
+  changed = with_lines(book, ["{book.name(19)}: bread (base), tripe (star)"])
+  saved =
+    book_file.encode(with_lines(each(kitchen.invent(1, 0), kitchen.invent(1, 19), changed), lines))
+  with_book(() => {
+    write_file("book", saved)
+    expect run_command("invent book -n 3").exit_code == 0
+    expect read_file_bytes("book") == book_file.encode(kitchen.invent(1, 3))
   })
 }
 
