@@ -47,7 +47,7 @@ test "a new ingredient is only close to one that was known before" {
 
 test "a cookbook's listing makes a copy of it, with the same vectors" (count: u8) {
   book = kitchen.invent(1, 1 + count % 60)
-  (copied, _) = Submission(listing(book)).add_to(kitchen.invent(1, 0), false)
+  (copied, _) = Submission(listing(book)).add_to(Cookbook.blank(1), false)
   expect listing(copied) == listing(book) and copied.heading.ingredients == book.heading.ingredients
 }
 

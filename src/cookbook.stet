@@ -99,6 +99,11 @@ pub fn Cookbook.of(take heading: Heading, take cells: Numbers) -> Cookbook? {
   Cookbook { heading, cells, size }
 }
 
+pub fn Cookbook.blank(seed: Int) -> Cookbook {
+  heading = Heading { seed, ingredients: [], shelves: [[]; role_count], stems: [] }
+  Cookbook { heading, cells: Numbers.new(), size: 0 }
+}
+
 fn is_consistent(heading: Heading, cells: Numbers) -> Bool {
   claim result == is_well_formed(heading, cells)
 

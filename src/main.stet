@@ -2,6 +2,7 @@
 import cli
 import io
 import tasks
+import ./addition { Refusal, Submission }
 import ./answer
 import ./book_file
 import ./cookbook { Cookbook }
@@ -27,6 +28,7 @@ type Command =
   | ask(question: List<Text>, Source)  // answer a question, or else each line of standard input
   | list(Source)                       // print every recipe
   | invent(file: cli.File, Invention)  // invent a cookbook and save it
+  | add(file: cli.File, Adding)        // add the recipes on standard input to a cookbook
 
 data Source {
   book: cli.File?,  // a saved cookbook to use in place of the house one
@@ -37,11 +39,16 @@ data Invention {
   seed: Int = house_seed,                // chooses the dishes and the vectors
 }
 
+data Adding {
+  replace: Bool,  // let a dish that's in the cookbook take a different recipe
+}
+
 type RecipeCount = Int where 1 <= it <= max_recipes
 
 Command is cli.Cli
 Source is cli.Cli { book as "-b --book FILE" }
 Invention is cli.Cli { recipes as "-n --recipes N", seed as "-s --seed N" }
+Adding is cli.Cli
 
 type BadBook { file: Text, reason: book_file.Unreadable }
 type OwnRecipes { file: Text }
@@ -49,6 +56,7 @@ type OwnRecipes { file: Text }
 table Outcome | exit_code: u8 {
   done        | 0
   unanswered  | 1
+  refused     | 1
   failed      | 2
   cut_off     | 141  // The reader has gone, as after `| head`.
 }
@@ -80,8 +88,8 @@ fn run(command: Command) -> Outcome {
   // No other way of printing lets main report lost output and choose the exit code.
   claim never uses Stdout except [io.write_stdout]
 
-  // Apart from standard input, files are read only by `read_book`.
-  claim never uses files except [read_book, invent, io.stdin, read_batch]
+  // Apart from standard input, `ask` and `list` read files only by `read_book`.
+  claim never uses files except [read_book, invent, add, io.stdin, read_batch]
 
   match command {
     :ask(words, source) => {
@@ -90,6 +98,9 @@ fn run(command: Command) -> Outcome {
     }
     :list(source) => list(open_book(source))
     :invent(file, invention) => invent(file, invention)
+    :add(file, adding) => add(file, adding.replace) catch Refusal(refusal) {
+      report_refusal(refusal)
+    }
   }
 }
 
@@ -162,6 +173,46 @@ fn check_invented(file: cli.File, contents: [u8]) {
 
 // Whether the name leads to a folder, a pipe or a device.
 fn is_special(file: cli.File) -> Bool { io.stat(file.path())?.kind is not (none | some(:file)) }
+
+fn add(file: cli.File, may_replace: Bool) -> Outcome {
+  // All the recipes go in one save, once the file has passed its check.
+  claim before io.update(_, _, _, _) { check_opens returned _ }
+  claim io.update.calls.size <= 1
+  claim never uses files except [check_opens, io.each_stdin_line, io.update]
+
+  // No recipe is reported as added until it's been saved.
+  claim before io.write_stdout(_) { io.update returned _ }
+
+  check_opens(file)
+
+  // The input is read first, so that a cook who's still typing keeps no other run waiting.
+  var lines = List<Text>()
+  io.each_stdin_line(line => lines.push(line.utf8_lossy()))
+  submission = Submission(lines)
+
+  var output = ""
+  io.update(file.path(), saved => {
+    contents = saved else []
+    book = decode_book(file, contents) else Cookbook.blank(house_seed)
+    (revised, report) = submission.add_to(book, may_replace)
+    output = report.text()
+
+    // If it's given back the same bytes, `update` doesn't write the file.
+    if report.has_changes() { book_file.encode(revised) } else { contents }
+  })
+
+  io.write_stdout(output)
+  :done
+}
+
+fn report_refusal(refusal: Refusal) -> Outcome {
+  match refusal {
+    :no_recipes => io.print_error("oracle: There are no recipes to add.")
+    :bad_lines(lines) => for line in lines { io.print_error("oracle: {line.text()}") }
+  }
+
+  :refused
+}
 
 fn list(book: Cookbook) -> Outcome {
   var output = ""

@@ -156,6 +156,9 @@ test "invent replaces an empty file or a cookbook, and refuses any other as --bo
       expected["file"] = read_file_bytes("fresh") else panic("it was just saved")
     } else {
       expect ended == CommandResult { exit_code: 2, stderr: complaint }
+
+      // So does add, even if its input is bad too.
+      for input in [toast, "toast"] { expect run_command("add {name}", input) == ended }
     }
 
     expect all_files() == expected
@@ -166,16 +169,18 @@ fn with_lines(book: Cookbook, lines: [Text]) -> Cookbook {
   addition.Submission(lines).add_to(book, true).0
 }
 
-const own_recipes_kept = CommandResult {
-  exit_code: 2,
-  stderr: "oracle: book: this cookbook has your own recipes, so it's been kept\n",
+fn own_recipes_kept(file: Str) -> CommandResult {
+  CommandResult {
+    exit_code: 2,
+    stderr: "oracle: {file}: this cookbook has your own recipes, so it's been kept\n",
+  }
 }
 
 test "invent spares a cookbook that differs in any way from the one that it would make"
     with scenarios {
   book = kitchen.invent(1, 20)
   lines = List.filled_by(20, dish => book.describe(dish))
-  blank = kitchen.invent(1, 0)
+  blank = Cookbook.blank(1)
   saved = book_file.encode(
     each(
       with_lines(book, ["toast: bread (base), ham (star)"]),
@@ -183,14 +188,14 @@ test "invent spares a cookbook that differs in any way from the one that it woul
       with_lines(blank, lines[..19] + ["my {lines[19]}"]),
       with_lines(blank, lines[..18] + [lines[19], lines[18]]),
       with_lines(blank, lines.map(line => line.replace("sherry", "port"))),
-      with_lines(kitchen.invent(2, 0), lines),
+      with_lines(Cookbook.blank(2), lines),
     )
   )
 
   with_book(() => {
     write_file("book", saved)
     at_first = all_files()
-    expect run_command("invent book -n 20") == own_recipes_kept and all_files() == at_first
+    expect run_command("invent book -n 20") == own_recipes_kept("book") and all_files() == at_first
   })
 }
 
@@ -199,7 +204,7 @@ test "invent replaces its own dishes, however they came to be in the file" with 
   lines = List.filled_by(20, dish => book.describe(dish))
   changed = with_lines(book, ["{book.name(19)}: bread (base), tripe (star)"])
   saved =
-    book_file.encode(with_lines(each(kitchen.invent(1, 0), kitchen.invent(1, 19), changed), lines))
+    book_file.encode(with_lines(each(Cookbook.blank(1), kitchen.invent(1, 19), changed), lines))
   with_book(() => {
     write_file("book", saved)
     expect run_command("invent book -n 3").exit_code == 0
@@ -272,5 +277,219 @@ test "whole lines from a pipe are answered while it waits for the rest of anothe
     expect becomes_true(1s, () => session.stdout().contains("trifle: sponge"))
     session.close_input()
     expect session.wait_for_exit(1s) == 1 and session.stderr().contains("oracle: line 6: ")
+  })
+}
+
+// Runs a command that must succeed with no complaint.
+fn output_of(command: Str, input: Str = "") -> Text {
+  ended = run_command(command, input)
+  expect ended.exit_code == 0 and ended.stderr == ""
+  ended.stdout
+}
+
+test "a cook adds recipes, mends a slip and asks about them" with scenarios {
+  scenarios.run(main, autostart: false, () => {
+    expect output_of("invent my.book --recipes 20 --seed 7")
+      == "Saved 20 recipes made from 89 ingredients.\n"
+    recipes = """
+      # From Nan's tin
+      Nan’s  Trifle: Custard (sauce), sponge (BASE), raspbery (star), sherry (tang), amaretti (garnish)
+
+      The Crème Brûlée: burnt sugar (crunch), double cream (base), egg yolk (star), vanilla (seasoning)
+      carbonara: bacon (star), pasta (base), egg yolk (sauce), black pepper (seasoning), parmesan (garnish)
+      """
+
+    expect output_of("add my.book", recipes) == """
+      New ingredient: raspbery (close to raspberry)
+      New ingredient: amaretti
+      New ingredient: double cream
+      New ingredient: burnt sugar
+      Added 2, replaced 0, unchanged 1. The cookbook has 22 recipes.
+
+      """
+
+    questions = """
+      What is in nan's trifle?
+      What plays basil's part in Nan's trifle?
+      Meringue is to eton mess as what is to CRÈME BRÛLÉE?
+      What is like a trifle?
+      """
+
+    expect output_of("ask --book my.book", questions) == """
+      nan's trifle: sponge (base), raspbery (star), custard (sauce), sherry (tang), amaretti (garnish)
+      In nan's trifle, the part of basil is played by amaretti, 38.0σ above chance.
+        The role of basil in margherita pizza:
+           38.0σ  3097 bits apart  garnish
+        The garnish in nan's trifle:
+           38.3σ  3081 bits apart  amaretti
+            2.2σ  4888 bits apart  avocado (doubtful)
+            2.1σ  4892 bits apart  pizza dough (doubtful)
+      In creme brulee, the part of meringue is played by burnt sugar, 36.4σ above chance.
+        The role of meringue in eton mess:
+           37.5σ  3122 bits apart  crunch
+        The crunch in creme brulee:
+           36.4σ  3176 bits apart  burnt sugar
+            3.0σ  4846 bits apart  oregano (doubtful)
+            2.1σ  4891 bits apart  potato (doubtful)
+      The dish most like trifle is nan's trifle, 35.7σ above chance.
+           35.7σ  3212 bits apart  nan's trifle
+           11.8σ  4408 bits apart  tiramisu
+           11.3σ  4435 bits apart  creme brulee
+           10.8σ  4457 bits apart  apple pie
+           10.1σ  4491 bits apart  eton mess
+
+      """
+
+    mended = """
+      buttered crumpet: crumpet (base), butter (sauce)
+
+      nan's trifle: sponge (base), raspberry (star), custard (sauce), sherry (tang), amaretti (garnish)
+      """
+
+    expect run_command("add my.book", mended) == CommandResult {
+      exit_code: 1,
+      stderr: "oracle: line 3: The cookbook has a different recipe for nan's trifle. "
+        + "--replace would change it.\n",
+    }
+
+    replacements = """
+      buttered crumpet: crumpet (base), butter (sauce)
+      nan's trifle: sponge (base), raspberry (star), custard (sauce), sherry (tang), amaretti (garnish)
+      asparagus omelette: rice (base), quince (star), honey (sauce)
+      """
+
+    expect output_of("add my.book --replace", replacements) == """
+      New ingredient: crumpet
+      New ingredient: quince
+      Added 1, replaced 2, unchanged 0. The cookbook has 23 recipes.
+
+      """
+
+    expect run_command("invent my.book --recipes 20 --seed 7") == own_recipes_kept("my.book")
+    later_questions = """
+      What is in asparagus omelette?
+      What is like a trifle?
+      What plays custard's part in a buttered crumpet?
+      What plays raspbery's part in pesto?
+      What plays quince's part in nan's trifle?
+      """
+
+    asked = run_command("ask --book my.book", later_questions)
+    expect asked.exit_code == 1
+    expect asked.stderr == "oracle: line 4: No dish in the cookbook uses raspbery.\n"
+    expect asked.stdout == """
+      asparagus omelette: rice (base), quince (star), honey (sauce)
+      The dish most like trifle is nan's trifle, 52.1σ above chance.
+           52.1σ  2395 bits apart  nan's trifle
+           11.8σ  4408 bits apart  tiramisu
+           11.3σ  4435 bits apart  creme brulee
+           10.8σ  4457 bits apart  apple pie
+           10.1σ  4491 bits apart  eton mess
+      In buttered crumpet, the part of custard is played by butter, 30.8σ above chance.
+        The role of custard in trifle:
+           30.8σ  3460 bits apart  sauce
+        The sauce in buttered crumpet:
+           50.0σ  2500 bits apart  butter
+            2.7σ  4863 bits apart  lentils (doubtful)
+            2.3σ  4884 bits apart  amaretti (doubtful)
+      In nan's trifle, the part of quince is played by raspberry, 38.0σ above chance.
+        The role of quince in asparagus omelette:
+           49.9σ  2505 bits apart  star
+        The star in nan's trifle:
+           38.0σ  3098 bits apart  raspberry
+            2.0σ  4898 bits apart  filo (doubtful)
+            1.8σ  4908 bits apart  shortcrust (doubtful)
+
+      """
+  })
+}
+
+const toast = "toast: bread (base), ham (star)"
+const tea = "tea: water (base), milk (sauce)"
+
+test "a missing or empty file becomes a cookbook of just my recipes, with seed 1" with scenarios {
+  scenarios.run(main, autostart: false, () => {
+    if each(true, false) { write_file("new.book", "") }
+    recipe = "Mac & Cheese: jalapeño (garnish), cheddar (star), macaroni (base)\n"
+    expect output_of("add new.book", recipe) == """
+      New ingredient: macaroni
+      New ingredient: cheddar
+      New ingredient: jalapeno
+      Added 1, replaced 0, unchanged 0. The cookbook has 1 recipe.
+
+      """
+
+    saved = read_file_bytes("new.book") else panic("it was just saved")
+    expect book_file.decode(saved).heading.seed == 1
+  })
+}
+
+test "input that's refused changes no file, and makes none" with scenarios {
+  (input, stderr) = each<(List<u8>, Text)>([
+    (concat(["\n# soon\n"]), "oracle: There are no recipes to add.\n"),
+    (
+      concat(["\u{feff}{toast}\r\n#", [0xff], "\r\ntea: water (base)\r\n", [0xe9], "{tea}"]),
+      "oracle: line 3: A recipe needs at least two parts.\n"
+        + "oracle: line 4: The name \"\u{fffd}tea\" can only have a-z, digits, spaces and ' - . &.\n",
+    ),
+  ])
+
+  with_book(() => {
+    at_first = all_files()
+    expect run_command("add {each("book", "new")}", input) == CommandResult { exit_code: 1, stderr }
+    expect all_files() == at_first
+  })
+}
+
+test "a file is written only if something changes, even in the first format" with scenarios {
+  with_book(() => {
+    recipes = output_of("list -b book")
+    if each(true, false) {
+      write_file("book", with_header(bytes.encode(plain_kitchen.invent(7, 30))))
+    }
+
+    at_first = (all_files(), io.stat("book")?.modified)
+    _ = tasks.sleep(5s)
+    expect output_of("add book --replace", recipes)
+      == "Added 0, replaced 0, unchanged 30. The cookbook has 30 recipes.\n"
+    expect (all_files(), io.stat("book")?.modified) == at_first
+
+    _ = output_of("add book", toast)
+    expect output_of("list -b book") == "{recipes}{toast}\n"
+  })
+}
+
+test "whatever fails during an add, all of the recipes are saved or none" with scenarios {
+  name = each("book", "new")
+  input = "{toast}\ndal: rice (base), ham (star)"
+  with_book(() => check_all_or_nothing("add {name} --replace", input, reads: ["list -b {name}"]))
+}
+
+test "an add that meets another run loses no recipe" with scenarios {
+  set_time_limit(120s)
+  (first, second) = each(
+    ("add book", "add book"),
+    ("add book", "add link"),
+    ("add new", "add new"),
+    ("add book", "invent book -n 3"),
+    ("invent link -n 3", "add book"),
+    ("invent new -n 3", "add new"),
+  )
+
+  with_book(() => {
+    file_details.make_symlink("book", "link")
+    check_concurrent(first, second, first_input: toast, second_input: tea)
+  })
+}
+
+test "a cook who's still typing keeps no other run waiting" with scenarios {
+  with_book(() => {
+    session = start_command("add book")
+    session.type_text("{toast}\n")
+    _ = tasks.sleep(1s)
+    _ = output_of("add book", tea)
+    session.close_input()
+    expect session.wait_for_exit(1m) == 0
+    expect output_of("list -b book").ends_with("{tea}\n{toast}\n")
   })
 }
