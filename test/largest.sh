@@ -9,3 +9,9 @@ set -eu
 { printf COOKBOOK; gzip -1 < body | tail -c 8 | head -c 4; cat body; } > book
 "$PROGRAM" ask --book book "What plays basil's part in a trifle?" > out
 grep -q 'is played by almonds' out
+
+# A recipe can be added even to that, and invent then spares it.
+echo 'toast: bread (base), tripe (star)' > recipe
+"$PROGRAM" add book < recipe | grep -q 'The cookbook has 10,000,002 recipes'
+"$PROGRAM" invent book 2>&1 | grep -q 'your own recipes'
+"$PROGRAM" ask --book book "What is in toast?" | cmp - recipe

@@ -39,6 +39,22 @@ for name in folder pipe link /dev/zero; do
 done
 "$PROGRAM" invent /dev/null --recipes 2 > /dev/null
 
+# add refuses them all, since /dev/null would lose the recipes.
+for name in folder pipe link /dev/zero /dev/null; do
+  code=0
+  timeout 20 "$PROGRAM" add "$name" < recipes > out 2> err || code=$?
+  echo "add $name: $code"
+  test "$code" -eq 2
+  test ! -s out
+done
+
+# If add's report is lost, it says so, and the recipes have still been saved.
+code=0
+"$PROGRAM" add unreported < recipes > /dev/full 2> err || code=$?
+test "$code" -eq 2
+grep -qx 'oracle: "standard output": the disk is full' err
+"$PROGRAM" list --book unreported | cmp - recipes
+
 # A link that leads nowhere yet gets a new file.
 ln -s later early
 "$PROGRAM" invent early --recipes 30 > /dev/null
