@@ -30,6 +30,15 @@ fn likely_meant_by_tally(typed: Str, names: [Str], tallies: [u64]) -> Text? {
 fn slips(a: [u8], b: [u8], allowed: Int) -> Int? {
   if (a.size - b.size).abs() > allowed { return none }
 
+  // What they share at either end needs no slips, and may be most of two long names.
+  shorter = min(a.size, b.size)
+  var start = 0, end = 0
+  while start < shorter and a[start] == b[start] { start += 1 }
+  while start + end < shorter and a[a.size - 1 - end] == b[b.size - 1 - end] { end += 1 }
+  slips_by_table(a[start..a.size - end], b[start..b.size - end], allowed)
+}
+
+fn slips_by_table(a: [u8], b: [u8], allowed: Int) -> Int? {
   // costs[j] is the count for the part of `a` that's been read and the first j bytes of `b`.
   var costs = List.filled_by(b.size + 1, j => j)
   for byte in a {
@@ -93,6 +102,12 @@ test "tallies never rule out a text that's two slips away" (text: List<u8>, ends
   before = ends[..2].filter_map(byte => byte)
   after = ends[2..].filter_map(byte => byte)
   expect may_be_near(tally(text + before), tally(text + after))
+}
+
+test "leaving out shared ends changes no count" (first: List<Bool>, second: List<Bool>) {
+  a = first.first_items(6).map(bit => u8(bit))
+  b = second.first_items(6).map(bit => u8(bit))
+  for allowed in -1..=3 { expect slips(a, b, allowed) == slips_by_table(a, b, allowed) }
 }
 
 test "many names get the guesses that each would alone" (spellings: List<List<u8>>) {
