@@ -1,7 +1,7 @@
 // Adds a cook's lines to a cookbook, all of them or none, and words the report.
 import ./card { Card, Flaw }
 import ./cookbook { Cookbook, Name }
-import ./dish_finder { DishFinder }
+import ./dish_finder { DishFinder, Lookup }
 import ./revision { Change }
 import ./typos
 import ./wording
@@ -29,10 +29,20 @@ data Entry { line_number: Size, card: Card }
 
 // What a cook has written, as far as it can be judged without the cookbook.
 pub type Submission { entries: List<Entry>, bad_lines: List<BadLine> }
+  claim are_for_different_dishes(@entries)
+
+spec fn are_for_different_dishes(entries: [Entry]) -> Bool {
+  every i, entry in entries {
+    every j in 0..i { entries[j].card.name != entry.card.name }
+  }
+}
 
 pub fn Submission.new(lines: [Text]) -> Submission {
   var entries = List<Entry>(), bad_lines = List<BadLine>(), dishes = Set<Text>()
   for i, written in lines {
+    invariant every entry in entries { dishes.has(entry.card.name) }
+    invariant are_for_different_dishes(entries)
+
     line_number = i + 1
     line = wording.tidy(written)
     if line.is_empty() or line.starts_with("#") { continue }
@@ -49,6 +59,11 @@ pub fn Submission.new(lines: [Text]) -> Submission {
 
 // `dishes` has the names on earlier lines, good or bad.
 fn read_card(line: Str, edit dishes: Set<Text>) -> Card fails Fault {
+  claim every name in old dishes { dishes.has(name) }
+  claim if succeeds {
+    dishes.has(result.name) and not (old dishes).has(result.name)
+  }
+
   (name, rest) = card.parse_dish(line) catch flaw { fail :miswritten(flaw) }
   if dishes.has(name) { fail :repeated(name) }
   dishes.add(name)
@@ -86,6 +101,28 @@ pub Report is Shown {
 // Returns the cookbook as it becomes.
 pub fn Submission.add_to(self, take book: Cookbook, may_replace: Bool) -> (Cookbook, Report)
     fails Refusal {
+  claim if succeeds { result.0.heading.grew_from(book.heading) }
+
+  // Nothing but --replace loses a recipe, and then only that of a dish that a line names.
+  claim if succeeds {
+    every dish in 0..book.size {
+      result.0.keeps(book, dish)
+        or may_replace and any entry in @entries { entry.card.name == book.name(dish) }
+    }
+  }
+
+  // No recipe is left out: it's written in, or it was there already and is kept.
+  claim if succeeds {
+    @bad_lines.is_empty() and every entry in @entries {
+      any dish: Size {
+        revision.has_card(result.0.heading, result.0.cells, dish, entry.card)
+          or result.0.keeps(book, dish)
+            and entry.card.name == book.name(dish)
+            and entry.card.has_parts_of(book, dish)
+      }
+    }
+  }
+
   changes = @changes_to(book, may_replace)
   old_size = book.size
   known_count = book.heading.ingredients.size
@@ -102,11 +139,52 @@ pub fn Submission.add_to(self, take book: Cookbook, may_replace: Bool) -> (Cookb
   (revised, report)
 }
 
+spec fn are_to_different_dishes(changes: [Change]) -> Bool {
+  every i, change in changes {
+    every j in 0..i { changes[j].dish != change.dish }
+  }
+}
+
 // Returns a change for each recipe that the book doesn't have already, in the order of the lines.
 fn Submission.changes_to(self, book: Cookbook, may_replace: Bool) -> List<Change> fails Refusal {
+  claim if succeeds { @bad_lines.is_empty() and are_to_different_dishes(result) }
+  claim if succeeds {
+    every change in result {
+      change.dish >= book.size
+        or may_replace and any entry in @entries { entry.card.name == book.name(change.dish) }
+    }
+  }
+
+  claim if succeeds {
+    every entry in @entries {
+      (any change in result { change.card == entry.card }) or any dish in 0..book.size {
+        entry.card.name == book.name(dish)
+          and entry.card.has_parts_of(book, dish)
+          and every change in result { change.dish != dish }
+      }
+    }
+  }
+
   places = DishFinder(book).look_up_exactly(book, @entries.map(entry => entry.card.name[..]))
   var changes = List<Change>(), bad_lines = copy @bad_lines, end = book.size
-  for entry in @entries {
+  for i, entry in @entries {
+    invariant end >= book.size
+      and bad_lines.size >= @bad_lines.size
+      and are_to_different_dishes(changes)
+    invariant every change in changes {
+      book.size <= change.dish < end
+        or may_replace and any j in 0..i {
+          places.get(@entries[j].card.name) == Lookup.found(change.dish)
+            and not @entries[j].card.has_parts_of(book, change.dish)
+        }
+    }
+
+    invariant not bad_lines.is_empty() or every j in 0..i {
+      (any change in changes { change.card == @entries[j].card })
+        or places.get(@entries[j].card.name) is some(:found(dish))
+          and @entries[j].card.has_parts_of(book, dish)
+    }
+
     if places.get(entry.card.name) is some(:found(dish)) {
       if entry.card.is_recipe_of(book, dish) { continue }
       if may_replace {

@@ -15,15 +15,15 @@ pub type Parts = [Name?; role_count]
 pub data Card { name: Name, parts: Parts }
 
 // Whether a dish has just this card's ingredients, in the same roles.
-pub fn Card.is_recipe_of(self, book: Cookbook, dish: Size) -> Bool {
-  for role, part in book.cast(dish) {
-    is_same = if part is some(id) {
-      @parts[role] == book.heading.ingredients[id]
-    } else {
-      @parts[role] is none
-    }
+pub spec fn Card.has_parts_of(self, book: Cookbook, dish: Int) -> Bool {
+  every role in 0..role_count { @parts[role] == book.part_name(dish, role) }
+}
 
-    if not is_same { return false }
+pub fn Card.is_recipe_of(self, book: Cookbook, dish: Size) -> Bool {
+  claim result == @has_parts_of(book, dish)
+
+  for role, part in book.parts(dish) {
+    if @parts[role] != part { return false }
   }
 
   true

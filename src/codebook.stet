@@ -132,3 +132,12 @@ pub inline fn tiebreak_index(cast: Cast) -> Int {
 // No role or ingredient has a tiebreak's index. That doesn't prove that their vectors differ, since
 // indexes that are a multiple of 2^62 apart give the same one.
 pub proof fn tiebreaks_are_apart(cast: Cast) { claim tiebreak_index(cast) < 0 }
+
+// New ingredients change no bit of a dish that doesn't use them.
+pub proof fn new_ingredients_change_no_dish(codes: Codebook, later: Codebook, cast: Cast, i: Int) {
+  require later.seed == codes.seed,
+    later.ingredients.size >= codes.ingredients.size,
+    0 <= i < 10_000
+  require every part in cast { part is not some(id) or id < codes.ingredients.size }
+  claim later.dish_bit(cast, i) == codes.dish_bit(cast, i)
+}

@@ -22,8 +22,21 @@ pub type Picks = [Size; role_count]
 // What the recipes refer to. `seed` chooses the vectors that stand for the roles and ingredients.
 pub data Heading { seed: Int, ingredients: List<Name>, shelves: Shelves, stems: List<Name> }
 
+pub spec fn begins_with<T: Exact + Equal>(items: [T], start: [T]) -> Bool {
+  start.size <= items.size and every at in 0..start.size { items[at] == start[at] }
+}
+
 // Whether this heading only adds to an earlier one, so that any recipe means what it did there.
-pub fn Heading.extends(self, earlier: Heading) -> Bool {
+pub spec fn Heading.grew_from(self, earlier: Heading) -> Bool {
+  @seed == earlier.seed
+    and begins_with(@ingredients, earlier.ingredients)
+    and begins_with(@stems, earlier.stems)
+    and every role in 0..role_count { begins_with(@shelves[role], earlier.shelves[role]) }
+}
+
+fn Heading.extends(self, earlier: Heading) -> Bool {
+  claim if result { @grew_from(earlier) }
+
   @seed == earlier.seed
     and @ingredients.first_items(earlier.ingredients.size) == earlier.ingredients
     and @stems.first_items(earlier.stems.size) == earlier.stems
@@ -60,6 +73,10 @@ pub inline fn Recipe.at(cells: Numbers, dish: Size) -> Recipe {
   claim every role in 0..role_count {
     result.picks[role] == cells.item(dish * cells_per_recipe + role)
   }
+
+  claim result.stem == cell_of(cells, dish, stem_cell)
+    and result.mentions == cell_of(cells, dish, mentions_cell)
+    and result.number == cell_of(cells, dish, number_cell)
 
   row = cells.run<cells_per_recipe>(dish * cells_per_recipe)
   var picks: Picks = [0; role_count]
@@ -181,27 +198,57 @@ pub inline fn Cookbook.cast(self, dish: Size) -> Cast {
   cast
 }
 
+pub spec fn Cookbook.part_name(self, dish: Int, role: Int) -> Str? {
+  require 0 <= role < role_count
+
+  id = try @part(dish, role)
+  if id < @heading.ingredients.size { @heading.ingredients[id] } else { none }
+}
+
+// For each role in order, the name of the ingredient that plays it.
+pub fn Cookbook.parts(self, dish: Size) -> [Str?; role_count] {
+  claim dish < @size and every role in 0..role_count { result[role] == @part_name(dish, role) }
+
+  var parts: [Str?; role_count] = [none; role_count]
+  for role, part in @cast(dish) {
+    invariant every r in 0..role_count {
+      parts[r] == if r < role { @part_name(dish, r) } else { none }
+    }
+
+    if part is some(id) { parts[role] = @ingredient(id) }
+  }
+
+  parts
+}
+
 pub fn Cookbook.name(self, dish: Size) -> Text {
+  claim dish < @size
+
   recipe = @recipe(dish)
-  cast = @cast(dish)
-  mentioned = mentioned_roles[..recipe.mentions]
+  spell_name(@heading.stems[recipe.stem], @parts(dish), recipe.mentions, recipe.number)
+}
+
+fn spell_name(stem: Str, parts: [Str?; role_count], mentions: Size, number: Size) -> Text {
+  claim if mentions == 0 and number == 1 { result == stem }
+
+  mentioned = mentioned_roles[..mentions]
 
   var name = ""
   for place, role in mentioned.first_items(roles_before_stem) {
-    id = cast[Int(role)] else continue
-    name.add("{if place == 0 { "" } else { "and " }}{@ingredient(id)} ")
+    ingredient = parts[Int(role)] else continue
+    name.add("{if place == 0 { "" } else { "and " }}{ingredient} ")
   }
 
-  name.add(@heading.stems[recipe.stem])
+  name.add(stem)
 
   var joiner: Str = "with"
   for place in roles_before_stem..mentioned.size {
-    id = cast[Int(mentioned[place])] else continue
-    name.add(" {joiner} {@ingredient(id)}")
+    ingredient = parts[Int(mentioned[place])] else continue
+    name.add(" {joiner} {ingredient}")
     joiner = "and"
   }
 
-  if recipe.number > 1 { name.add(" no. {recipe.number}") }
+  if number > 1 { name.add(" no. {number}") }
   name
 }
 
@@ -218,15 +265,60 @@ pub fn Cookbook.describe(self, dish: Size) -> Text {
   line
 }
 
+// Whether a dish is stored just as it was in an earlier book.
+pub spec fn Cookbook.keeps(self, earlier: Cookbook, dish: Int) -> Bool {
+  0 <= dish < earlier.size <= @size
+    and @heading.grew_from(earlier.heading)
+    and is_same_row(@cells, earlier.cells, dish)
+}
+
+pub spec fn cell_of(cells: Numbers, dish: Int, cell: Int) -> Int {
+  cells.item(dish * cells_per_recipe + cell)
+}
+
+pub spec fn is_same_row(a: Numbers, b: Numbers, dish: Int) -> Bool {
+  every cell in 0..cells_per_recipe { cell_of(a, dish, cell) == cell_of(b, dish, cell) }
+}
+
+pub proof fn kept_dish_has_its_cast(book: Cookbook, earlier: Cookbook, dish: Size) {
+  require book.keeps(earlier, dish)
+  claim book.written_cast(dish) == earlier.written_cast(dish)
+}
+
+pub proof fn kept_dish_has_its_name(book: Cookbook, earlier: Cookbook, dish: Size) {
+  require book.keeps(earlier, dish)
+  claim every role in 0..role_count { book.part_name(dish, role) == earlier.part_name(dish, role) }
+  claim if book.name(dish) returns now and earlier.name(dish) returns was { now == was }
+
+  kept_dish_has_its_cast(book, earlier, dish)
+}
+
 // Whether the two books are listed alike, however each stores its dishes.
 pub fn Cookbook.has_same_dishes(self, other: Cookbook) -> Bool {
+  claim if result { @size == other.size }
+  claim if result {
+    every dish in 0..@size {
+      every role in 0..role_count { @part_name(dish, role) == other.part_name(dish, role) }
+    }
+  }
+
+  claim if result {
+    every dish in 0..@size {
+      if @name(dish) returns mine and other.name(dish) returns theirs { mine == theirs }
+    }
+  }
+
   if @size != other.size { return false }
 
   // Comparing cells is far quicker than spelling dishes out.
   can_compare_cells = @heading.extends(other.heading)
   for dish in 0..@size {
-    if can_compare_cells and @recipe(dish) == other.recipe(dish) { continue }
-    if @describe(dish) != other.describe(dish) { return false }
+    if can_compare_cells and @recipe(dish) == other.recipe(dish) {
+      proof kept_dish_has_its_name(self, other, dish)
+      continue
+    }
+
+    if @name(dish) != other.name(dish) or @parts(dish) != other.parts(dish) { return false }
   }
 
   true

@@ -58,23 +58,25 @@ fn DishFinder.scan<T: Owned + Copy>(
 
 // Returns the first dish with each of the names, and guesses at none of those that are missing.
 pub fn DishFinder.look_up_exactly(self, book: Cookbook, names: [Str]) -> Map<Text, Lookup> {
+  claim every name, lookup in result {
+    if lookup is :found(dish) { dish < book.size and book.name(dish) == name }
+  }
+
   var lookups = Map<Text, Lookup>()
   if names.is_empty() { return lookups }
   for name in names { lookups[name] = :missing(none) }
 
   wanted = TallySet.of(names)
   found = @scan(book, (first, tallies) => {
-    var exact = List<(Text, Size)>()
+    var exact = List<Size>()
     for i, dish_tally in tallies {
-      if not wanted.has(dish_tally) { continue }
-      name = book.name(first + i)
-      if lookups.has(name) { exact.push((name, first + i)) }
+      if wanted.has(dish_tally) and lookups.has(book.name(first + i)) { exact.push(first + i) }
     }
 
     exact
   })
 
-  for (name, dish) in reverse found { lookups[name] = :found(dish) }
+  for dish in reverse found { lookups[book.name(dish)] = :found(dish) }
   lookups
 }
 

@@ -144,6 +144,9 @@ fn invent(file: cli.File, invention: Invention) -> Outcome {
   claim before io.save_with(_, _, _) { check_opens returned _ and is_special returned true }
   claim never uses files except [check_opens, is_special, io.update, io.save_with]
 
+  // No bytes are made for the file until what it holds has been checked for the cook's own recipes.
+  claim before book_file.encode(_) { last check_invented returned _ }
+
   check_opens(file)
   var ingredient_count = 0
   if is_special(file) {
