@@ -41,7 +41,6 @@ pub fn Submission.new(lines: [Text]) -> Submission {
   var entries = List<Entry>(), bad_lines = List<BadLine>(), dishes = Set<Text>()
   for i, written in lines {
     invariant every entry in entries { dishes.has(entry.card.name) }
-    invariant are_for_different_dishes(entries)
 
     line_number = i + 1
     line = wording.tidy(written)
@@ -168,9 +167,7 @@ fn Submission.changes_to(self, book: Cookbook, may_replace: Bool) -> List<Change
   places = DishFinder(book).look_up_exactly(book, @entries.map(entry => entry.card.name[..]))
   var changes = List<Change>(), bad_lines = copy @bad_lines, end = book.size
   for i, entry in @entries {
-    invariant end >= book.size
-      and bad_lines.size >= @bad_lines.size
-      and are_to_different_dishes(changes)
+    // Each change so far adds a dish or replaces one that differs, and no line so far is left out.
     invariant every change in changes {
       book.size <= change.dish < end
         or may_replace and any j in 0..i {

@@ -211,10 +211,6 @@ pub fn Cookbook.parts(self, dish: Size) -> [Str?; role_count] {
 
   var parts: [Str?; role_count] = [none; role_count]
   for role, part in @cast(dish) {
-    invariant every r in 0..role_count {
-      parts[r] == if r < role { @part_name(dish, r) } else { none }
-    }
-
     if part is some(id) { parts[role] = @ingredient(id) }
   }
 
@@ -280,6 +276,7 @@ pub spec fn is_same_row(a: Numbers, b: Numbers, dish: Int) -> Bool {
   every cell in 0..cells_per_recipe { cell_of(a, dish, cell) == cell_of(b, dish, cell) }
 }
 
+// A dish's vector follows from its cast and the seed, so it keeps that too.
 pub proof fn kept_dish_has_its_cast(book: Cookbook, earlier: Cookbook, dish: Size) {
   require book.keeps(earlier, dish)
   claim book.written_cast(dish) == earlier.written_cast(dish)

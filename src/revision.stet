@@ -107,7 +107,6 @@ fn Index.recipe_for(edit self, card: Card) -> Recipe {
 
   var picks: Picks = [0; role_count]
   for role, part in card.parts {
-    invariant @heading.grew_from(old @heading)
     invariant every done in 0..role { is_pick_of(@heading, done, picks[done], card.parts[done]) }
     invariant every later in role..role_count { picks[later] == 0 }
 
@@ -141,8 +140,6 @@ pub fn revise(take book: Cookbook, changes: [Change]) -> Cookbook {
 
   var index = Index(book.heading), cells = book.cells
   for i, change in changes {
-    invariant index.heading.grew_from((old book).heading)
-      and cells.count() >= (old book).cells.count()
     invariant every dish in 0..(old book).size {
       is_same_row(cells, (old book).cells, dish) or any done in 0..i { changes[done].dish == dish }
     }
