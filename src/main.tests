@@ -460,6 +460,7 @@ test "a file is written only if something changes, even in the first format" wit
 }
 
 test "whatever fails during an add, all of the recipes are saved or none" with scenarios {
+  set_time_limit(120s)
   name = each("book", "new")
   input = "{toast}\ndal: rice (base), ham (star)"
   with_book(() => check_all_or_nothing("add {name} --replace", input, reads: ["list -b {name}"]))

@@ -10,7 +10,7 @@ set -eu
 "$PROGRAM" ask --book book "What plays basil's part in a trifle?" > out
 grep -q 'is played by almonds' out
 
-# A recipe can be added even to that, and invent then spares it.
+# add, and invent's check for my own recipes, work even at that size.
 echo 'toast: bread (base), tripe (star)' > recipe
 "$PROGRAM" add book < recipe | grep -q 'The cookbook has 10,000,002 recipes'
 "$PROGRAM" invent book 2>&1 | grep -q 'your own recipes'

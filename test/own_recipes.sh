@@ -33,10 +33,11 @@ awk 'function below(n) { state = state * 48271 % 2147483647; return state % n }
     }
   }' > own
 
+# This takes half a second, but 12 in a plain `stet test`'s slower build beside the other scripts.
 started=$(date +%s)
 "$PROGRAM" add book < own > out
 "$PROGRAM" ask --book book < own_questions > answers
-test $(($(date +%s) - started)) -le 10
+test $(($(date +%s) - started)) -le 30
 
 test "$(grep -c '^New ingredient: food [0-9]*$' out)" -eq 2000
 grep -qx 'Added 50000, replaced 0, unchanged 0. The cookbook has 50,000 recipes.' out
