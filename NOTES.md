@@ -1,8 +1,8 @@
 # Notes
 
 ## Open questions
-- Should `invent` spare a book whose dishes came from `add`, but are just those that it would make, such as a copy of the house cookbook? It goes by the dishes alone, so it replaces one. The same seed and size bring them all back.
-- Should `add`'s three counts have commas? It prints "Added 50000, replaced 0, unchanged 0. The cookbook has 50,000 recipes.", with the book's size as `invent` writes it.
+- What should `rename` do when an invented dish would take another dish's name, as "prawn omelette" would if I'd added a "shrimp omelette"? Questions could then reach only one of the two, against rules 12 and 14, so it refuses with 1 and gives the name. It could number one of them instead.
+- Should `rename` refuse a NEW so long that an invented dish's name goes over 200 characters? It doesn't, since `add` accepts that NEW. The dish is listed and questions can name it, but a line for `add` can't.
 
 ## Rules that must always hold
 1. The fast distance between two vectors is the one I'd get by comparing their ten thousand bits one at a time.
@@ -12,12 +12,14 @@
 5. Every answer says how far it stands above chance, and one that rests on a weak match at any step is called doubtful.
 6. A saved cookbook gives me the same answers when it's reloaded, and a damaged one is refused.
 7. Fifty thousand recipes and a few hundred questions take seconds at most.
-8. `invent` never changes a file that holds anything but a cookbook that opens, and nor does `add`.
+8. `invent` never changes a file that holds anything but a cookbook that opens, and nor do `add` and `rename`.
 9. "What plays X's part in D?" gets just the answer that I'd get by naming the dish that the steps below choose.
 10. Recipes, vectors and the bytes of a saved cookbook stay as they are.
 11. `add` saves all of my recipes or none, and every dish that it doesn't replace keeps its name, place, recipe and vector.
-12. Every recipe that's accepted is listed as I gave it, once tidied, and every form of question can name it and its ingredients.
+12. Every recipe that's accepted is listed as I gave it, once tidied and with any ingredient that I've since renamed under its new name, and every form of question can name it and its ingredients.
 13. Nothing but `--replace` ever loses a recipe of my own, even in a crash or when several runs meet on one file.
+14. A rename changes only words: every distance and ranking is as it was.
+15. A rename that's refused leaves the file as it was.
 
 ## Other rules
 - Every invented cookbook opens with the 18 dishes in src/classics.txt, or as many as fit. The rest are invented, each with its own name, a base, a star and two to five other roles.
@@ -36,15 +38,19 @@
 - A saved cookbook holds the seed and the recipes, and its vectors are worked out again on loading. So the way that vectors follow from a seed must never change.
 - A file from the first release still opens, but that release can't read the files that are saved now.
 - Questions that arrive together are answered together, in order. No answer depends on what else is asked, and none waits more than a moment for further questions.
-- `invent` makes a new file, or replaces an empty one or a cookbook, in either format, whose dishes have just the names, order and recipes that it makes for that book's seed and size. Unused ingredients don't count. It refuses any other cookbook with 2, saying that it has "your own recipes".
-- `invent` and `add` refuse a file that isn't empty and doesn't open with 2, in the words that `--book` would use, and leave nothing beside it. That includes a file that they can't read, even an empty one. A link is judged by the file that it leads to.
-- Both refuse a folder, a pipe or a device without waiting, except that /dev/null takes `invent`'s cookbook and drops it.
-- Runs of `invent` and `add` on one file take turns. Each checks the file before it starts, and again near the end of the save. What another program writes there between that last check and the end of the save can still be lost.
+- `invent` makes a new file, or replaces an empty one or a cookbook, in either format, whose dishes have just the names, order and recipes that it makes for that book's seed and size. It goes by the dishes alone, so unused ingredients don't count, and nor does how the dishes got there: a copy that `add` made is replaced, and so is a book whose renames were undone. It refuses any other cookbook with 2, saying that it has "your own recipes".
+- `invent`, `add` and `rename` refuse a file that isn't empty and doesn't open with 2, in the words that `--book` would use, and leave nothing beside it. That includes a file that they can't read, even an empty one. A link is judged by the file that it leads to.
+- All three refuse a folder, a pipe or a device without waiting, except that /dev/null takes `invent`'s cookbook and drops it.
+- Runs of `invent`, `add` and `rename` on one file take turns. Each checks the file before it starts, and again near the end of the save. What another program writes there between that last check and the end of the save can still be lost.
 - A `--recipes` over 10,000,000 is refused at once with 2, by a message that names the option and the limit, and no file is touched.
-- Writing to a standard output whose reader has gone ends the program quietly, with 141. If `invent` or `add` can't print what it did, the cookbook has still been saved.
+- Writing to a standard output whose reader has gone ends the program quietly, with 141. If `invent`, `add` or `rename` can't print what it did, the cookbook has still been saved.
 - A closed standard error doesn't end the program. It carries on so that no answer is lost, and so `yes x | oracle ask 2>&1 | head` never ends.
 - `add` checks its file before it reads any recipes, so a bad file gets 2 whatever the input. It takes its turn only once the input has ended.
 - In a recipe, spaces around the colon, commas and brackets don't matter, nor do those before a `#`. Closing punctuation does, so a full stop or a comma after the last part makes the line bad.
 - The words of a name are what its spaces separate, so "what's cooking" and "somewhat tart" are allowed. An article alone isn't a name.
 - A bad line gets one reason. A second line for a dish is bad even if the first was bad too, so long as the dish's name could be read.
-- A file from the first release is saved in today's format once `add` changes it.
+- A file from the first release is saved in today's format once `add` or `rename` changes it.
+- `add`'s three counts have commas, as in "Added 50,000", and so does `rename`'s.
+- `rename` tidies OLD and NEW as names in a recipe, so closing punctuation counts. It counts the dishes that use the ingredient, which may be none.
+- Invented dishes that are named after a renamed ingredient follow it, even one that `add` has counted as unchanged. The classics, dishes that were added or replaced, and those from a file of the first release keep their names. No other ingredient changes.
+- `rename` refuses a file that's missing or empty with 2, and a bad file gets 2 whatever the names. Otherwise it gives the first of these reasons that applies, with 1: OLD isn't known, `add` wouldn't accept NEW, NEW is known already (even if it's unused, or is OLD), or two dishes would come to have the same name.
