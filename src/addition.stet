@@ -91,7 +91,8 @@ pub Report is Shown {
       text.add("New ingredient: {ingredient.name}{hint}\n")
     }
 
-    text.add("Added {@added}, replaced {@replaced}, unchanged {@unchanged}. ")
+    text.add("Added {@added.with_commas()}, replaced {@replaced.with_commas()}, ")
+    text.add("unchanged {@unchanged.with_commas()}. ")
     text.add("The cookbook has {@size.with_noun("recipe", "recipes")}.\n")
     text
   }

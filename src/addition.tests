@@ -45,6 +45,19 @@ test "a new ingredient is only close to one that was known before" {
     """
 }
 
+test "the report's counts have commas" {
+  report = Report {
+    new_ingredients: [],
+    added: 50_000,
+    replaced: 1204,
+    unchanged: 1000,
+    size: 52_204,
+  }
+
+  expect report.text()
+    == "Added 50,000, replaced 1,204, unchanged 1,000. The cookbook has 52,204 recipes.\n"
+}
+
 test "a cookbook's listing makes a copy of it, with the same vectors" (count: u8) {
   book = kitchen.invent(1, 1 + count % 60)
   (copied, _) = Submission(listing(book)).add_to(Cookbook.blank(1), false)

@@ -40,14 +40,14 @@ started=$(date +%s)
 test $(($(date +%s) - started)) -le 30
 
 test "$(grep -c '^New ingredient: food [0-9]*$' out)" -eq 2000
-grep -qx 'Added 50000, replaced 0, unchanged 0. The cookbook has 50,000 recipes.' out
+grep -qx 'Added 50,000, replaced 0, unchanged 0. The cookbook has 50,000 recipes.' out
 "$PROGRAM" list --book book | cmp - own
 test "$(grep -c '^The dish most like' answers)" -eq 200
 test "$(grep -c '^In .* the part of \(.*\) is played by \1,' answers)" -eq 200
 
 # With nothing to change, the file isn't replaced.
 ln book same
-"$PROGRAM" add book < own | grep -q '^Added 0, replaced 0, unchanged 50000'
+"$PROGRAM" add book < own | grep -q '^Added 0, replaced 0, unchanged 50,000'
 test book -ef same
 
 # Whichever way these runs meet, every add succeeds and no invent undoes one.
