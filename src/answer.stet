@@ -111,7 +111,7 @@ fn answer(sage: Oracle, research: Research, asked: Question?) -> Text fails Unan
   }
 }
 
-fn find_ingredient(book: Cookbook, name: Str) -> Size fails Unanswerable {
+pub fn find_ingredient(book: Cookbook, name: Str) -> Size fails Unanswerable {
   known = book.heading.ingredients
   known.find_where(other => other == name)
     else fail :unknown(:ingredient, name, typos.likely_meant(name, known.map(other => other[..])))

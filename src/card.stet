@@ -95,7 +95,7 @@ fn parse_part(part: Str) -> (Name, Role) fails Flaw {
   (parse_name(ingredient), role)
 }
 
-fn parse_name(written: Str) -> Name fails Flaw {
+pub fn parse_name(written: Str) -> Name fails Flaw {
   name = wording.bare(written.trim())
   if name.is_empty() { fail :no_name }
   if name_flaw(name) is some(flaw) { fail :bad_name(name, flaw) }

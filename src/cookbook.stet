@@ -183,6 +183,12 @@ pub inline fn Cookbook.pick_for(self, dish: Size, role: Size) -> Size {
 
 pub fn Cookbook.ingredient(self, id: Size) -> Str { @heading.ingredients[id] }
 
+pub fn Cookbook.with_ingredient_called(self, id: Size, name: Name) -> Cookbook {
+  var heading = copy @heading
+  heading.ingredients[id] = name
+  Cookbook { heading, cells: @cells, size: @size }
+}
+
 pub inline fn Cookbook.cast(self, dish: Size) -> Cast {
   claim dish < @size and result == @written_cast(dish)
 

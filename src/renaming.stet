@@ -1,0 +1,48 @@
+// Gives an ingredient another name, and words the report. Its vector follows from its position, and
+// an invented dish's name is spelt from its recipe, so only one word of the heading has to change.
+import ./answer { Unanswerable }
+import ./card { Flaw }
+import ./cookbook { Cookbook, Name }
+import ./wording
+
+pub type Objection = unknown(Unanswerable) | miswritten(Flaw) | known_already(ingredient: Name)
+
+pub Objection is Shown {
+  fn text(self) -> Text {
+    match self {
+      :unknown(reason) => reason.text()
+      :miswritten(flaw) => flaw.text()
+      :known_already(name) => "The cookbook already has an ingredient called {name}."
+    }
+  }
+}
+
+// `uses` is the number of dishes that use the ingredient.
+pub type Report { old_name: Text, new_name: Name, uses: Size }
+
+pub Report is Shown {
+  fn text(self) -> Text {
+    "Renamed {@old_name} to {@new_name} in {@uses.with_noun("recipe", "recipes")}."
+  }
+}
+
+// Takes the names as the cook typed them, and returns the cookbook as it becomes.
+pub fn rename(book: Cookbook, typed_old: Str, typed_new: Str) -> (Cookbook, Report)
+    fails Objection {
+  old_name = wording.bare(wording.tidy(typed_old))
+  id = answer.find_ingredient(book, old_name) catch reason { fail :unknown(reason) }
+  new_name = card.parse_name(wording.tidy(typed_new)) catch flaw { fail :miswritten(flaw) }
+  if book.heading.ingredients.has(new_name) { fail :known_already(new_name) }
+
+  renamed = book.with_ingredient_called(id, new_name)
+  (renamed, Report { old_name, new_name, uses: dishes_with(book, id).size })
+}
+
+fn dishes_with(book: Cookbook, id: Size) -> List<Size> {
+  var dishes = List<Size>()
+  for dish in 0..book.size {
+    if book.has(dish, id) { dishes.push(dish) }
+  }
+
+  dishes
+}
