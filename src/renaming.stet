@@ -1,11 +1,16 @@
 // Gives an ingredient another name, and words the report. Its vector follows from its position, and
 // an invented dish's name is spelt from its recipe, so only one word of the heading has to change.
+import parallel
 import ./answer { Unanswerable }
 import ./card { Flaw }
 import ./cookbook { Cookbook, Name }
 import ./wording
 
-pub type Objection = unknown(Unanswerable) | miswritten(Flaw) | known_already(ingredient: Name)
+pub type Objection =
+  | unknown(Unanswerable)
+  | miswritten(Flaw)
+  | known_already(ingredient: Name)
+  | clash(dish: Text)
 
 pub Objection is Shown {
   fn text(self) -> Text {
@@ -13,6 +18,7 @@ pub Objection is Shown {
       :unknown(reason) => reason.text()
       :miswritten(flaw) => flaw.text()
       :known_already(name) => "The cookbook already has an ingredient called {name}."
+      :clash(name) => "That would leave two dishes called {name}."
     }
   }
 }
@@ -35,7 +41,9 @@ pub fn rename(book: Cookbook, typed_old: Str, typed_new: Str) -> (Cookbook, Repo
   if book.heading.ingredients.has(new_name) { fail :known_already(new_name) }
 
   renamed = book.with_ingredient_called(id, new_name)
-  (renamed, Report { old_name, new_name, uses: dishes_with(book, id).size })
+  users = dishes_with(book, id)
+  check_no_clash(book, renamed, users)
+  (renamed, Report { old_name, new_name, uses: users.size })
 }
 
 fn dishes_with(book: Cookbook, id: Size) -> List<Size> {
@@ -45,4 +53,21 @@ fn dishes_with(book: Cookbook, id: Size) -> List<Size> {
   }
 
   dishes
+}
+
+// Fails if two dishes that had different names now have the same one, since a question would only
+// ever find the first. No dish but the `users` of the ingredient can have a new name.
+fn check_no_clash(book: Cookbook, renamed: Cookbook, users: [Size]) fails Objection {
+  var followers = Map<Text, Size>()
+  for dish in users {
+    name = renamed.name(dish)
+    if name != book.name(dish) { followers[name] = dish }
+  }
+
+  parallel.each_index(book.size, dish => {
+    name = renamed.name(dish)
+    if followers.get(name) is some(other) and book.name(other) != book.name(dish) {
+      fail Objection.clash(name)
+    }
+  })
 }

@@ -1,7 +1,10 @@
 import ./addition { Submission }
+import ./cookbook { Heading, Picks, Recipe }
 import ./kitchen
+import ./numbers { Numbers }
 import ./oracle { Oracle }
 import ./plain_kitchen
+import ./question
 
 fn names_in(book: Cookbook) -> List<Text> { List.filled_by(book.size, dish => book.name(dish)) }
 
@@ -119,4 +122,82 @@ test "every distance and ranking is as it was" (seed: Int, which: u8, source: u8
   expect after.analogy(id, source % 40, target % 40, 20)
     == before.analogy(id, source % 40, target % 40, 20)
   expect after.similar([target % 40], 5) == before.similar([target % 40], 5)
+}
+
+test "an invented dish can't take the name of one of mine, whichever comes first" {
+  invented = kitchen.invent(7, 60)
+  later = with_lines(invented, ["shrimp omelette: egg (base), ham (star)"])
+  expect outcome(later, "prawn", "shrimp") == "That would leave two dishes called shrimp omelette."
+
+  // This one only has its name because it was replaced while its star was called shrimp.
+  book = crumbles([[0, 2, 0, 0, 0, 0, 0], [0, 1, 0, 0, 0, 0, 0]], [1, 1])
+  earlier = with_lines(rename(book, "fig", "shrimp").0, ["shrimp crumble: oats (base), ham (star)"])
+  expect rename(rename(earlier, "shrimp", "fig").0, "plum", "shrimp") fails :clash("shrimp crumble")
+}
+
+test "nor can it take a classic's" {
+  book = kitchen.invent(7, 60)
+  expect rename(book, "mushroom", "caesar") fails :clash("caesar salad")
+}
+
+const stock: List<Name> = ["plum", "fig", "mint"]
+
+// Returns a book of invented crumbles, in which any of the foods can play any role.
+fn crumbles(dishes: [Picks], mentions: [Size]) -> Cookbook {
+  var cells = Numbers.new()
+  for dish, picks in dishes {
+    cells.extend(Recipe { picks, stem: 0, mentions: mentions[dish], number: 1 }.cells())
+  }
+
+  heading = Heading { seed: 1, ingredients: stock, shelves: [[0, 1, 2]; 7], stems: ["crumble"] }
+  Cookbook.of(heading, cells) else panic("the picks are in range")
+}
+
+test "nor another invented dish's, unless that one's name moves on too" {
+  book = crumbles([[0, 1, 0, 0, 0, 0, 0], [0, 1, 0, 3, 0, 0, 0], [0, 2, 0, 0, 0, 0, 0]], [1, 2, 1])
+  expect rename(book, "fig", "plum and mint") fails :clash("plum and mint crumble")
+  expect names_in(rename(book, "plum", "plum and mint").0)
+    == ["plum and mint crumble", "plum and mint and mint crumble", "fig crumble"]
+}
+
+test "two dishes that both follow can't come to one name" {
+  book = crumbles([[0, 1, 0, 0, 0, 2, 3], [0, 1, 0, 0, 0, 3, 2]], [4, 4])
+  expect rename(book, "fig", "mint and mint") fails :clash(
+    "plum crumble with mint and mint and mint"
+  )
+}
+
+test "a rename is refused just when there would be fewer different names" (
+  dishes: List<([u8; 2], Bool)>,
+  first: u8,
+  second: u8,
+) {
+  picks: List<Picks> = dishes.map(((drawn, _)) => [0, 1 + drawn[0] % 3, 0, drawn[1] % 4, 0, 0, 0])
+  book = crumbles(picks, dishes.map(((_, is_long)) => Size(1 + Int(is_long))))
+  new_name = "{stock[first % 3]} and {stock[second % 3]}"
+  names = names_in(book)
+  expected = names.map(name => followed(name, "fig", new_name))
+
+  // Some of these books begin with twins, which no rename is blamed for.
+  if Set.of(expected).size < Set.of(names).size {
+    expect rename(book, "fig", new_name) fails :clash(_)
+  } else {
+    expect names_in(rename(book, "fig", new_name).0) == expected
+  }
+}
+
+// These are the words that could run together with a question's own, or with a dish's.
+const awkward: List<Text> = ["a", "as", "what's", "is", "to", "part", "in", "like", "plays", "x's"]
+
+test "every form of question can name a dish that has followed" {
+  book = crumbles([[0, 2, 0, 0, 0, 0, 0], [0, 1, 0, 2, 0, 0, 0], [0, 1, 0, 0, 0, 0, 2]], [1, 2, 3])
+  for new_name in awkward + awkward.flat_map(first => awkward.map(second => "{first} {second}")) {
+    (renamed, _) = rename(book, "fig", new_name) catch :miswritten(_) { continue }
+    for dish in names_in(renamed) {
+      expect question.parse("What plays fig's part in {dish}?") == :analogy("fig", none, dish)
+      expect question.parse("Fig is to {dish} as what is to {dish}?") == :analogy("fig", dish, dish)
+      expect question.parse("What is like {dish}?") == :similar(dish)
+      expect question.parse("What is in {dish}?") == :recipe(dish)
+    }
+  }
 }
