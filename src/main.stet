@@ -8,6 +8,7 @@ import ./book_file
 import ./cookbook { Cookbook }
 import ./kitchen
 import ./oracle { Oracle }
+import ./renaming { Objection }
 
 // The house cookbook is the one that's used if none is named.
 const house_seed = 1
@@ -26,9 +27,10 @@ const output_buffer_bytes = 1 << 16
 // Answers a cook's questions, such as "What plays basil's part in a trifle?"
 type Command =
   | ask(question: List<Text>, Source)  // answer a question, or else each line of standard input
-  | list(Source)                       // print every recipe
+  | list(Source)  // print every recipe
   | invent(file: cli.File, Invention)  // invent a cookbook and save it
-  | add(file: cli.File, Adding)        // add the recipes on standard input to a cookbook
+  | add(file: cli.File, Adding)  // add the recipes on standard input to a cookbook
+  | rename(file: cli.File, old: Text, new: Text)  // change an ingredient's name in a cookbook
 
 data Source {
   book: cli.File?,  // a saved cookbook to use in place of the house one
@@ -89,7 +91,7 @@ fn run(command: Command) -> Outcome {
   claim never uses Stdout except [io.write_stdout]
 
   // Apart from standard input, `ask` and `list` read files only by `read_book`.
-  claim never uses files except [read_book, invent, add, io.stdin, read_batch]
+  claim never uses files except [read_book, invent, add, rename, io.stdin, read_batch]
 
   match command {
     :ask(words, source) => {
@@ -100,6 +102,10 @@ fn run(command: Command) -> Outcome {
     :invent(file, invention) => invent(file, invention)
     :add(file, adding) => add(file, adding.replace) catch Refusal(refusal) {
       report_refusal(refusal)
+    }
+    :rename(file, old_name, new_name) => rename(file, old_name, new_name) catch Objection(reason) {
+      io.print_error("oracle: {reason.text()}")
+      Outcome.refused
     }
   }
 }
@@ -215,6 +221,30 @@ fn report_refusal(refusal: Refusal) -> Outcome {
   }
 
   :refused
+}
+
+fn rename(file: cli.File, old_name: Str, new_name: Str) -> Outcome {
+  // There's one save, once the file has passed its check, and nothing is printed before it.
+  claim before io.update(_, _, _, _) { check_opens returned _ }
+  claim io.update.calls.size <= 1
+  claim never uses files except [check_opens, io.update]
+  claim before io.write_stdout(_) { io.update returned _ }
+
+  // No bytes are made for the file if the rename is refused.
+  claim before book_file.encode(_) { last renaming.rename returned _ }
+
+  check_opens(file)
+  var output = ""
+  io.update(file.path(), saved => {
+    contents = saved else fail io.error(file.path(), :missing)
+    book = decode_book(file, contents) else fail BadBook { file: file.text(), reason: :foreign }
+    (renamed, report) = renaming.rename(book, old_name, new_name)
+    output = "{report.text()}\n"
+    book_file.encode(renamed)
+  })
+
+  io.write_stdout(output)
+  :done
 }
 
 fn list(book: Cookbook) -> Outcome {

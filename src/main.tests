@@ -159,6 +159,11 @@ test "invent replaces an empty file or a cookbook, and refuses any other as --bo
 
       // So does add, even if its input is bad too.
       for input in [toast, "toast"] { expect run_command("add {name}", input) == ended }
+
+      // And so does rename, even if its names are.
+      for names in ["basil herb", "basel what"] {
+        expect run_command("rename {name} {names}") == ended
+      }
     }
 
     expect all_files() == expected
@@ -492,5 +497,162 @@ test "a cook who's still typing keeps no other run waiting" with scenarios {
     session.close_input()
     expect session.wait_for_exit(1m) == 0
     expect output_of("list -b book").ends_with("{tea}\n{toast}\n")
+  })
+}
+
+test "a cook renames ingredients, and asks about them by the new names" with scenarios {
+  scenarios.run(main, autostart: false, () => {
+    expect output_of("invent my.book --recipes 60 --seed 7")
+      == "Saved 60 recipes made from 151 ingredients.\n"
+    cocktail =
+      "prawn cocktail: lettuce (base), prawn (star), mayonnaise (sauce), paprika (seasoning)"
+    expect output_of("add my.book", cocktail)
+      == "Added 1, replaced 0, unchanged 0. The cookbook has 61 recipes.\n"
+
+    expect output_of("rename my.book 'The Prawn' SHRIMP")
+      == "Renamed prawn to shrimp in 3 recipes.\n"
+    expect output_of("rename my.book apple 'Bramley  Apple'")
+      == "Renamed apple to bramley apple in 3 recipes.\n"
+    expect output_of("rename my.book almonds 'flaked almonds'")
+      == "Renamed almonds to flaked almonds in 7 recipes.\n"
+    expect run_command("rename my.book corriander cilantro") == CommandResult {
+      exit_code: 1,
+      stderr: "oracle: The cookbook has no ingredient called \"corriander\". Did you mean coriander?\n",
+    }
+
+    expect run_command("rename my.book shrimp cod") == CommandResult {
+      exit_code: 1,
+      stderr: "oracle: The cookbook already has an ingredient called cod.\n",
+    }
+
+    questions = """
+      What is in shrimp omelette?
+      What is in prawn cocktail?
+      What is in apple pie?
+      What is in bramley apple crumble?
+      What is in damson pudding with flaked almonds?
+      What is in damson pudding?
+      What plays shrimp's part in apple pie?
+      What is like prawn cocktail?
+      What is in prawn omelette?
+      What plays prawn's part in a trifle?
+      """
+
+    asked = run_command("ask --book my.book", questions)
+    expect asked.exit_code == 1
+    expect asked.stderr.lines() == [
+      "oracle: line 9: The cookbook has no dish called \"prawn omelette\".",
+      "oracle: line 10: The cookbook has no ingredient called \"prawn\".",
+    ]
+
+    expect asked.stdout == """
+      shrimp omelette: egg (base), shrimp (star), olive oil (sauce), saffron (seasoning), lime (tang), radish (crunch)
+      prawn cocktail: lettuce (base), shrimp (star), mayonnaise (sauce), paprika (seasoning)
+      apple pie: shortcrust (base), bramley apple (star), custard (sauce), cinnamon (seasoning), lemon (tang)
+      bramley apple crumble: oats (base), bramley apple (star), clove (seasoning), passion fruit (tang), granola (crunch)
+      damson pudding with flaked almonds: bread (base), damson (star), honey (sauce), flaked almonds (garnish)
+      damson pudding: bread (base), damson (star), ganache (sauce), lavender (seasoning), orange (tang), flaked almonds (crunch), mint (garnish)
+      In apple pie, the part of shrimp is played by bramley apple, 31.8σ above chance.
+        The role of shrimp in pad thai:
+           31.8σ  3408 bits apart  star
+        The star in apple pie:
+           37.3σ  3132 bits apart  bramley apple
+            2.2σ  4888 bits apart  clove (doubtful)
+            2.1σ  4894 bits apart  fennel (doubtful)
+      The dish most like prawn cocktail is caesar salad, 25.5σ above chance.
+           25.5σ  3721 bits apart  caesar salad
+           12.3σ  4384 bits apart  shrimp omelette
+           11.5σ  4424 bits apart  mushroom salad
+           10.7σ  4462 bits apart  pad thai
+            9.9σ  4501 bits apart  fennel flatbread
+
+      """
+  })
+}
+
+test "add and suggestions know a renamed ingredient only by its new name" with scenarios {
+  with_book(() => {
+    _ = output_of("rename book coriander cilantro")
+    expect run_command("rename book cilantra x").stderr.ends_with("Did you mean cilantro?\n")
+    expect not run_command("ask -b book what plays corriander\\'s part in dal").stderr
+      .contains("mean")
+    expect output_of("add book", "salsa: cilantro (base), cilantra (star), coriander (sauce)")
+      == """
+        New ingredient: cilantra (close to cilantro)
+        New ingredient: coriander
+        Added 1, replaced 0, unchanged 0. The cookbook has 31 recipes.
+
+        """
+  })
+}
+
+test "a rename that's refused changes no file, even in the first format" with scenarios {
+  names = each("basel herb", "basil what", "basil ''", "basil lemon", "basil basil")
+  with_book(() => {
+    if each(true, false) {
+      write_file("book", with_header(bytes.encode(plain_kitchen.invent(7, 30))))
+    }
+
+    at_first = all_files()
+    ended = run_command("rename book {names}")
+    expect ended.exit_code == 1 and ended.stdout == "" and ended.stderr.lines().size == 1
+    expect all_files() == at_first
+  })
+}
+
+test "nor does one that would hide a recipe of mine" with scenarios {
+  with_book(() => {
+    _ = output_of("add book", "sparrow grass omelette: egg (base), ham (star)")
+    at_first = all_files()
+    expect run_command("rename book asparagus 'sparrow grass'") == CommandResult {
+      exit_code: 1,
+      stderr: "oracle: That would leave two dishes called sparrow grass omelette.\n",
+    }
+
+    expect all_files() == at_first
+  })
+}
+
+test "rename refuses a missing or empty file as --book does, and makes none" with scenarios {
+  name = each("missing", "nowhere/book", "empty")
+  with_book(() => {
+    write_file("empty", "")
+    at_first = all_files()
+    expect run_command("rename {name} basil {each("herb", "what")}")
+      == CommandResult { exit_code: 2, stderr: run_command("list -b {name}").stderr }
+    expect all_files() == at_first
+  })
+}
+
+test "invent spares a renamed cookbook until the rename is undone" with scenarios {
+  with_book(() => {
+    at_first = all_files()
+    _ = output_of("rename book basil herb")
+    expect run_command("invent book -n 3") == own_recipes_kept("book")
+    _ = output_of("rename book herb basil")
+    expect all_files() == at_first
+    _ = output_of("invent book -n 3")
+  })
+}
+
+test "whatever fails during a rename, the file has the old name or the new one" with scenarios {
+  set_time_limit(120s)
+  with_book(() => check_all_or_nothing("rename book basil herb", reads: ["list -b book"]))
+}
+
+test "a rename that meets another run undoes nothing" with scenarios {
+  set_time_limit(120s)
+  (first, second) = each(
+    ("rename book basil herb", "rename link lemon herb"),
+    ("rename book basil herb", "rename book lemon citron"),
+    ("rename book basil ham", "add book"),
+    ("add link", "rename book basil herb"),
+    ("rename book basil herb", "invent book -n 3"),
+    ("invent book -n 3", "rename book basil herb"),
+  )
+
+  with_book(() => {
+    file_details.make_symlink("book", "link")
+    check_concurrent(first, second, first_input: toast, second_input: toast)
   })
 }
