@@ -6,6 +6,8 @@ import ./card { Flaw }
 import ./cookbook { Cookbook, Name }
 import ./wording
 
+const dishes_per_job = 4096
+
 pub type Objection =
   | unknown(Unanswerable)
   | miswritten(Flaw)
@@ -64,10 +66,12 @@ fn check_no_clash(book: Cookbook, renamed: Cookbook, users: [Size]) fails Object
     if name != book.name(dish) { followers[name] = dish }
   }
 
-  parallel.each_index(book.size, dish => {
-    name = renamed.name(dish)
-    if followers.get(name) is some(other) and book.name(other) != book.name(dish) {
-      fail Objection.clash(name)
+  parallel.each_index(book.size.ceil_div(dishes_per_job), job => {
+    for dish in job * dishes_per_job..min((job + 1) * dishes_per_job, book.size) {
+      name = renamed.name(dish)
+      if followers.get(name) is some(other) and book.name(other) != book.name(dish) {
+        fail Objection.clash(name)
+      }
     }
   })
 }

@@ -135,7 +135,14 @@ test "an invented dish can't take the name of one of mine, whichever comes first
   expect rename(rename(earlier, "shrimp", "fig").0, "plum", "shrimp") fails :clash("shrimp crumble")
 }
 
-test "nor can it take a classic's" {
+test "a clash is found at either end of a job, and at the end of the book" {
+  set_time_limit(120s)
+  invented = kitchen.invent(7, dishes_per_job + each(-1, 0, 1))
+  book = with_lines(invented, ["shrimp omelette: egg (base), ham (star)"])
+  expect rename(book, "prawn", "shrimp") fails :clash("shrimp omelette")
+}
+
+test "an invented dish can't take a classic's name" {
   book = kitchen.invent(7, 60)
   expect rename(book, "mushroom", "caesar") fails :clash("caesar salad")
 }
