@@ -15,3 +15,7 @@ echo 'toast: bread (base), tripe (star)' > recipe
 "$PROGRAM" add book < recipe | grep -q 'The cookbook has 10,000,002 recipes'
 "$PROGRAM" invent book 2>&1 | grep -q 'your own recipes'
 "$PROGRAM" ask --book book "What is in toast?" | cmp - recipe
+
+# So does rename, which doesn't mind that the repeated dish has had its twin's name all along.
+"$PROGRAM" rename book almonds 'flaked almonds' | grep -q '^Renamed almonds .* in 917,936 recipes'
+"$PROGRAM" ask --book book "What is in trifle?" | grep -q 'flaked almonds (garnish)'

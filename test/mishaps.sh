@@ -48,12 +48,28 @@ for name in folder pipe link /dev/zero /dev/null; do
   test ! -s out
 done
 
+# So does rename.
+for name in folder pipe link /dev/zero /dev/null; do
+  code=0
+  timeout 20 "$PROGRAM" rename "$name" basil herb > out 2> err || code=$?
+  echo "rename $name: $code"
+  test "$code" -eq 2
+  test ! -s out
+done
+
 # If add's report is lost, it says so, and the recipes have still been saved.
 code=0
 "$PROGRAM" add unreported < recipes > /dev/full 2> err || code=$?
 test "$code" -eq 2
 grep -qx 'oracle: "standard output": the disk is full' err
 "$PROGRAM" list --book unreported | cmp - recipes
+
+# The same goes for rename's.
+code=0
+"$PROGRAM" rename unreported basil herb > /dev/full 2> err || code=$?
+test "$code" -eq 2
+grep -qx 'oracle: "standard output": the disk is full' err
+"$PROGRAM" list --book unreported | grep -q '^pesto: herb (base)'
 
 # A link that leads nowhere yet gets a new file.
 ln -s later early
