@@ -183,7 +183,19 @@ pub inline fn Cookbook.pick_for(self, dish: Size, role: Size) -> Size {
 
 pub fn Cookbook.ingredient(self, id: Size) -> Str { @heading.ingredients[id] }
 
+// Whether this is an earlier book with a new name for one ingredient, and no other change.
+pub spec fn Cookbook.renames(self, earlier: Cookbook, id: Size, name: Name) -> Bool {
+  id < earlier.heading.ingredients.size
+    and @heading.ingredients == earlier.heading.ingredients.with_item_at(id, name)
+    and @heading.seed == earlier.heading.seed
+    and @heading.shelves == earlier.heading.shelves
+    and @heading.stems == earlier.heading.stems
+    and @cells == earlier.cells
+}
+
 pub fn Cookbook.with_ingredient_called(self, id: Size, name: Name) -> Cookbook {
+  claim result.renames(self, id, name)
+
   var heading = copy @heading
   heading.ingredients[id] = name
   Cookbook { heading, cells: @cells, size: @size }
@@ -294,6 +306,20 @@ pub proof fn kept_dish_has_its_name(book: Cookbook, earlier: Cookbook, dish: Siz
   claim if book.name(dish) returns now and earlier.name(dish) returns was { now == was }
 
   kept_dish_has_its_cast(book, earlier, dish)
+}
+
+// A dish keeps its name unless it's invented and uses the ingredient. The classics, a cook's own
+// dishes and those of the first release mention no ingredients.
+pub proof fn other_dishes_keep_their_names(
+  book: Cookbook,
+  earlier: Cookbook,
+  id: Size,
+  name: Name,
+  dish: Size,
+) {
+  require book.renames(earlier, id, name)
+  require not earlier.is_made_with(dish, id) or cell_of(earlier.cells, dish, mentions_cell) == 0
+  claim if book.name(dish) returns now and earlier.name(dish) returns was { now == was }
 }
 
 // Whether the two books are listed alike, however each stores its dishes.

@@ -1,6 +1,6 @@
 // Encodes a cookbook as vectors, and reasons from those alone.
 import ./codebook { Codebook }
-import ./cookbook { Cookbook, role_count }
+import ./cookbook { Cookbook, Name, role_count }
 import ./dish_finder { DishFinder }
 import ./hypervector { Vector, bind, differing_bits }
 import ./ranking { Match, is_fair_to, is_in_order, is_ranking, nearest }
@@ -163,4 +163,31 @@ proof fn leaving_out_keeps_ranking(
     at = if i < place { i } else { i - 1 }
     if i != place and at < others.size { prove others[at] == found }
   }
+}
+
+// A rename changes no distance that an analogy or a search for similar dishes is ranked by.
+pub proof fn rename_keeps_distances(
+  sage: Oracle,
+  earlier: Oracle,
+  renamed: Size,
+  name: Name,
+  dish: Size,
+  other: Size,
+) {
+  require sage.book.renames(earlier.book, renamed, name)
+  claim sage.role_distances(dish, other) == earlier.role_distances(dish, other)
+  claim sage.ingredient_distances(dish, other) == earlier.ingredient_distances(dish, other)
+  claim search.dish_distances(sage.book, sage.codes, dish)
+    == search.dish_distances(earlier.book, earlier.codes, dish)
+
+  prove every any_dish: Int {
+    sage.book.written_cast(any_dish) == earlier.book.written_cast(any_dish)
+  }
+
+  codebook.same_seed_gives_same_distances(
+    sage.codes,
+    earlier.codes,
+    sage.book.written_cast(dish),
+    10_000,
+  )
 }

@@ -37,6 +37,29 @@ pub Report is Shown {
 // Takes the names as the cook typed them, and returns the cookbook as it becomes.
 pub fn rename(book: Cookbook, typed_old: Str, typed_new: Str) -> (Cookbook, Report)
     fails Objection {
+  // The ingredient that had the old name has the new one, which none had, and that's all.
+  claim if succeeds {
+    not book.heading.ingredients.has(result.1.new_name) and any id: Size {
+      result.0.renames(book, id, result.1.new_name)
+        and book.heading.ingredients[id] == result.1.old_name
+        and result.1.uses == times_used(book, id, book.size)
+    }
+  }
+
+  // No dish is hidden behind another's name.
+  claim if succeeds {
+    every a in 0..book.size {
+      every b in 0..book.size {
+        if result.0.name(a) returns a_now
+            and result.0.name(b) returns b_now
+            and book.name(a) returns a_was
+            and book.name(b) returns b_was {
+          a_now != b_now or a_was == b_was
+        }
+      }
+    }
+  }
+
   old_name = wording.bare(wording.tidy(typed_old))
   id = answer.find_ingredient(book, old_name) catch reason { fail :unknown(reason) }
   new_name = card.parse_name(wording.tidy(typed_new)) catch flaw { fail :miswritten(flaw) }
@@ -44,11 +67,32 @@ pub fn rename(book: Cookbook, typed_old: Str, typed_new: Str) -> (Cookbook, Repo
 
   renamed = book.with_ingredient_called(id, new_name)
   users = dishes_with(book, id)
-  check_no_clash(book, renamed, users)
+  followers = followers_among(book, renamed, users)
+  prove every dish in 0..book.size {
+    if renamed.name(dish) returns now and book.name(dish) returns was {
+      now == was or followers.has(now)
+    }
+  } by {
+    if not book.is_made_with(dish, id) {
+      cookbook.other_dishes_keep_their_names(renamed, book, id, new_name, dish)
+    }
+  }
+
+  // A question would only ever find the first of two dishes with one name.
+  if find_clash(book, renamed, followers) is some(name) { fail :clash(name) }
   (renamed, Report { old_name, new_name, uses: users.size })
 }
 
+// How many of the first `dishes` use an ingredient.
+pub spec fn times_used(book: Cookbook, id: Size, dishes: Int) -> Int {
+  if dishes <= 0 { return 0 }
+  times_used(book, id, dishes - 1) + Int(book.is_made_with(dishes - 1, id))
+}
+
 fn dishes_with(book: Cookbook, id: Size) -> List<Size> {
+  claim result.size == times_used(book, id, book.size)
+  claim every dish in 0..book.size { result.has(dish) or not book.is_made_with(dish, id) }
+
   var dishes = List<Size>()
   for dish in 0..book.size {
     if book.has(dish, id) { dishes.push(dish) }
@@ -57,21 +101,62 @@ fn dishes_with(book: Cookbook, id: Size) -> List<Size> {
   dishes
 }
 
-// Fails if two dishes that had different names now have the same one, since a question would only
-// ever find the first. No dish but the `users` of the ingredient can have a new name.
-fn check_no_clash(book: Cookbook, renamed: Cookbook, users: [Size]) fails Objection {
+// Returns each name that a dish has come to have, and a dish that has it.
+fn followers_among(book: Cookbook, renamed: Cookbook, users: [Size]) -> Map<Text, Size> {
+  claim every dish in users {
+    renamed.name(dish) == book.name(dish) or result.has(renamed.name(dish))
+  }
+
   var followers = Map<Text, Size>()
   for dish in users {
     name = renamed.name(dish)
     if name != book.name(dish) { followers[name] = dish }
   }
 
-  parallel.each_index(book.size.ceil_div(dishes_per_job), job => {
-    for dish in job * dishes_per_job..min((job + 1) * dishes_per_job, book.size) {
-      name = renamed.name(dish)
-      if followers.get(name) is some(other) and book.name(other) != book.name(dish) {
-        fail Objection.clash(name)
-      }
+  followers
+}
+
+// Returns a name that two dishes have now, though theirs were different.
+fn find_clash(book: Cookbook, renamed: Cookbook, followers: Map<Text, Size>) -> Text? {
+  claim if result is none {
+    every dish in 0..book.size {
+      if followers.get(renamed.name(dish)) is some(other) { book.name(other) == book.name(dish) }
     }
-  })
+  }
+
+  clashes = parallel.filled_by(
+    book.size.ceil_div(dishes_per_job),
+    job => find_clash_in_job(book, renamed, followers, job),
+  )
+  prove every dish in 0..book.size {
+    if clashes[dish / dishes_per_job] is none and followers.get(renamed.name(dish)) is some(other) {
+      book.name(other) == book.name(dish)
+    }
+  }
+
+  for clash in clashes {
+    if clash is some(name) { return name }
+  }
+
+  none
+}
+
+fn find_clash_in_job(
+  book: Cookbook,
+  renamed: Cookbook,
+  followers: Map<Text, Size>,
+  job: Size,
+) -> Text? {
+  claim if result is none {
+    every dish in job * dishes_per_job..min((job + 1) * dishes_per_job, book.size) {
+      if followers.get(renamed.name(dish)) is some(other) { book.name(other) == book.name(dish) }
+    }
+  }
+
+  for dish in job * dishes_per_job..min((job + 1) * dishes_per_job, book.size) {
+    name = renamed.name(dish)
+    if followers.get(name) is some(other) and book.name(other) != book.name(dish) { return name }
+  }
+
+  none
 }
