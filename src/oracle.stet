@@ -180,10 +180,6 @@ pub proof fn rename_keeps_distances(
   claim search.dish_distances(sage.book, sage.codes, dish)
     == search.dish_distances(earlier.book, earlier.codes, dish)
 
-  prove every any_dish: Int {
-    sage.book.written_cast(any_dish) == earlier.book.written_cast(any_dish)
-  }
-
   codebook.same_seed_gives_same_distances(
     sage.codes,
     earlier.codes,
