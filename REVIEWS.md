@@ -40,3 +40,31 @@ NOTES.md or README.md names each of these, and the program does as they say.
 - Files: every cut of a small book, a doubled one, 1,500 with a changed byte and a right checksum, the first release's, links, and a book replaced by text during `add` and `rename`. I piped `list` into `add` on one file, started 40 runs at once, and killed 80 renames.
 - Text: CRLF, a byte-order mark, bad UTF-8, control characters, empty names, a 50 MB line, questions that arrive in pieces, and a terminal.
 - Not tried: file permissions, since I ran as root, or another program's write in the instant before a save ends.
+
+## 2027-01-07, at 3b833c3
+
+No new bug. The code hasn't changed since the review above, so its bug still stands. I looked where that one didn't.
+
+### For the owner to decide
+
+- **A slip that was mended gets no warning the second time.** An unused ingredient stays known, as README.md says, so the last `add` here doesn't mention "raspbery". A question about "rasbery" also gets "Did you mean raspbery?" when no dish uses it.
+
+      $ oracle invent my.book --recipes 20 --seed 7
+      $ echo "fool: cream (base), raspbery (star)" | oracle add my.book
+      $ echo "fool: cream (base), raspberry (star)" | oracle add my.book --replace
+      $ echo "tart: shortcrust (base), raspbery (star)" | oracle add my.book
+      Added 1, replaced 0, unchanged 0. The cookbook has 22 recipes.
+
+- **Two new spellings in one `add` aren't compared.** Give a new book "raspberry" on one line and "raspbery" on the next, and both are listed as new, with no "close to". The ticket for `add` asked for that, but it means that a first import gets no hints, and neither README.md nor NOTES.md says so.
+- **A save parts a cookbook from its hard links.** After `ln a.book b.book`, a recipe that's added to one is missing from the other, with no warning. Symbolic links work. NOTES.md says just "a link".
+- **Exit code 2 can follow a save that took effect.** If the disk fails to sync the folder, `rename FILE prawn shrimp` says only "the system reported an error", but the rename has been made, and a second try is told that the book has no prawn. `add` and `invent` have saved by then too. NOTES.md gives this only for output that can't be printed.
+- **Another program's last-instant write is lost,** as NOTES.md says. I held `add` just before its file took the old one's place, and copied another cookbook over it, whose extra recipe was then gone. A copy made a little earlier, during the sync, was noticed and kept. A `chmod 600` made then was undone.
+
+### What I tried
+
+- Earlier releases: I built four from the history, back to the first, and had each save 15 books of 1 to 300,000 recipes. Today's program listed them alike, and matched 9,600 replies to the byte, suggestions included. It did so again after a rename and its undoing.
+- Failing saves: 1,662 runs of `add`, `rename` and `invent`, with an error, a kill or an interrupt forced at one file operation after another. The file was always the old book or the new one, and the next run cleared any leftover. I also tried limits on file size and open files, and a run that stalled during its turn.
+- Files: a save keeps the mode, owner and attributes. Names of 255 bytes or bad UTF-8 work, and a link loop, /dev/stdin and /dev/stdout aren't saved to.
+- Streams: closed ones, sockets and non-blocking pipes with 4,000 questions in timed scraps, and Ctrl-C, Ctrl-D and pasting at a terminal. One core gave the same answers as four, and so did valgrind's simulated processor.
+- Size: 500 questions of a kind on 50,000 recipes that were all the same, or had long or shuffled names, took 4.1 s at most. Copying three million recipes by `list` and `add` took 13 s and 2.6 GB, and the copy gave the same answers.
+- Not tried: a user who isn't root, so "access is denied" was only forced, or a network disk.
