@@ -656,3 +656,52 @@ test "a rename that meets another run undoes nothing" with scenarios {
     check_concurrent(first, second, first_input: toast, second_input: toast)
   })
 }
+
+// Starts with 60 recipes in "my.book", to which a slip and an unwanted word came and went.
+fn with_mended_book(scene: fn()) {
+  scenarios.run(main, autostart: false, () => {
+    _ = output_of("invent my.book --recipes 60 --seed 7")
+    recipes = """
+      fool: cream (base), raspbery (star)
+      cocktail: lettuce (base), shrimp (star), mayonnaise (sauce)
+      """
+
+    expect output_of("add my.book", recipes)
+      .starts_with("New ingredient: raspbery (close to raspberry)\nNew ingredient: shrimp\n")
+    mended = recipes.replace("raspbery", "raspberry").replace("shrimp", "prawn")
+    expect output_of("add my.book --replace", mended)
+      == "Added 0, replaced 2, unchanged 0. The cookbook has 62 recipes.\n"
+    scene()
+  })
+}
+
+test "a slip that was mended is reported when it's typed again" with scenarios {
+  recipes = """
+    tart: shortcrust (base), raspbery (star)
+    scampi: breadcrumbs (base), shrimps (star), raspbery (sauce)
+    """
+
+  with_mended_book(() => {
+    expect output_of("add my.book", recipes) == """
+      New ingredient: raspbery (close to raspberry)
+      New ingredient: shrimps
+      Added 2, replaced 0, unchanged 0. The cookbook has 64 recipes.
+
+      """
+  })
+}
+
+test "a slip that was mended isn't offered as a correction" with scenarios {
+  command = each(
+    "ask --book my.book what plays rasbery\\'s part in trifle",
+    "ask --book my.book rasbery is to fool as what is to trifle",
+    "rename my.book rasbery berry",
+  )
+
+  with_mended_book(() => {
+    expect run_command(command) == CommandResult {
+      exit_code: 1,
+      stderr: "oracle: The cookbook has no ingredient called \"rasbery\". Did you mean raspberry?\n",
+    }
+  })
+}
