@@ -123,6 +123,26 @@ pub fn Submission.add_to(self, take book: Cookbook, may_replace: Bool) -> (Cookb
     }
   }
 
+  // The cook is told of every ingredient that no dish was using.
+  claim if succeeds {
+    every entry in @entries {
+      every part in entry.card.parts {
+        if part is some(name) {
+          book.uses(name) or any new in result.1.new_ingredients { new.name == name }
+        }
+      }
+    }
+  }
+
+  // Only those are called new, once each, and none of them is offered as a correction.
+  claim if succeeds {
+    every i, new in result.1.new_ingredients {
+      not book.uses(new.name)
+        and (every j in 0..i { result.1.new_ingredients[j].name != new.name })
+        and (new.close_to is not some(meant) or book.uses(meant))
+    }
+  }
+
   changes = @changes_to(book, may_replace)
   old_size = book.size
   known_count = book.heading.ingredients.size

@@ -83,7 +83,8 @@ test "any runs do what they would to a plain list of lines" (
   var model = listing(book), known = copy book.heading.ingredients
   for (first, second, third, may_replace) in runs.first_items(8) {
     var next = copy model, stocked = copy known, lines = List<Text>(), bad = List<Size>()
-    var printed = "", replaced = 0, unchanged = 0
+    var printed = "", told = List<Name>(), replaced = 0, unchanged = 0
+    in_use = known.filter(food => model.any(line => line.replace(":", ",").contains(", {food} (")))
     for i, drawn in [some(first), second, third].filter_map(line => line) {
       start = "{dishes[drawn.dish % dishes.size]}: "
       line = start + drawn.parts().map(((food, role)) => "{food} ({role.name})").join(", ")
@@ -101,9 +102,10 @@ test "any runs do what they would to a plain list of lines" (
       }
 
       for (food, _) in drawn.parts() {
-        if stocked.has(food) { continue }
-        stocked.push(food)
-        meant = typos.likely_meant(food, known.map(name => name[..]))
+        stocked.push_unique(food)
+        if in_use.has(food) or told.has(food) { continue }
+        told.push(food)
+        meant = typos.likely_meant(food, in_use.map(name => name[..]))
         printed.add("New ingredient: {food}{meant.map(name => " (close to {name})") else ""}\n")
       }
     }

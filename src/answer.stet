@@ -90,6 +90,9 @@ pub fn reply_to_each<E>(sage: Oracle, lines: [Text], deliver: fn(Size, Reply) fa
 }
 
 fn answer(sage: Oracle, research: Research, asked: Question?) -> Text fails Unanswerable {
+  // No ingredient is offered as a correction unless a dish uses it.
+  claim if fails :unknown(:ingredient, _, some(meant)) { sage.book.uses(meant) }
+
   match asked else fail :not_understood {
     :analogy(ingredient_name, source_name, target_name) => {
       ingredient = find_ingredient(sage.book, ingredient_name)

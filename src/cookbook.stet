@@ -357,6 +357,13 @@ pub spec fn Cookbook.is_made_with(self, dish: Int, ingredient: Size) -> Bool {
   any role in 0..role_count { @part(dish, role) == ingredient }
 }
 
+// Whether some dish has an ingredient of this name. The heading also keeps those that none has now.
+pub spec fn Cookbook.uses(self, name: Str) -> Bool {
+  any id, known in @heading.ingredients {
+    known == name and any dish in 0..@size { @is_made_with(dish, id) }
+  }
+}
+
 pub fn Cookbook.has(self, dish: Size, ingredient: Size) -> Bool {
   claim dish < @size and result == @is_made_with(dish, ingredient)
 

@@ -60,6 +60,9 @@ pub fn rename(book: Cookbook, typed_old: Str, typed_new: Str) -> (Cookbook, Repo
     }
   }
 
+  // No ingredient is offered as a correction unless a dish uses it.
+  claim if fails :unknown(:unknown(_, _, some(meant))) { book.uses(meant) }
+
   old_name = wording.bare(wording.tidy(typed_old))
   id = answer.find_ingredient(book, old_name) catch reason { fail :unknown(reason) }
   new_name = card.parse_name(wording.tidy(typed_new)) catch flaw { fail :miswritten(flaw) }
