@@ -20,6 +20,7 @@
 13. Nothing but `--replace` ever loses a recipe of my own, even in a crash or when several runs meet on one file.
 14. A rename changes only words: every distance and ranking is as it was.
 15. A rename that's refused leaves the file as it was.
+16. I'm told of every ingredient that I add which no dish was using, and no unused ingredient is offered as a correction.
 
 ## Other rules
 - Every invented cookbook opens with the 18 dishes in src/classics.txt, or as many as fit. The rest are invented, each with its own name, a base, a star and two to five other roles.
@@ -48,6 +49,8 @@
 - `add` checks its file before it reads any recipes, so a bad file gets 2 whatever the input. It takes its turn only once the input has ended.
 - In a recipe, spaces around the colon, commas and brackets don't matter, nor do those before a `#`. Closing punctuation does, so a full stop or a comma after the last part makes the line bad.
 - The words of a name are what its spaces separate, so "what's cooking" and "somewhat tart" are allowed. An article alone isn't a name.
+- `add` reports each ingredient that no dish used before that run as new, once, in the order of the lines and then of the roles. "Close to" offers only those that a dish did use then, even if the run replaces that dish. So new spellings in one `add` aren't compared with each other.
+- An ingredient that no dish uses keeps its vector and its place in rankings. A question or `rename` can still name it, but "Did you mean" never offers it.
 - A bad line gets one reason. A second line for a dish is bad even if the first was bad too, so long as the dish's name could be read.
 - A file from the first release is saved in today's format once `add` or `rename` changes it.
 - `add`'s three counts have commas, as in "Added 50,000", and so does `rename`'s.

@@ -1,5 +1,6 @@
 // Adds a cook's lines to a cookbook, all of them or none, and words the report.
 import ./card { Card, Flaw }
+import ./census { Census }
 import ./cookbook { Cookbook, Name }
 import ./dish_finder { DishFinder, Lookup }
 import ./revision { Change }
@@ -98,6 +99,26 @@ pub Report is Shown {
   }
 }
 
+// Whether the cook is told of every ingredient in the lines that no dish was using.
+spec fn Submission.is_all_told_in(self, told: [NewIngredient], book: Cookbook) -> Bool {
+  every entry in @entries {
+    every part in entry.card.parts {
+      if part is some(name) {
+        book.uses(name) or any new in told { new.name == name }
+      }
+    }
+  }
+}
+
+// Whether no dish uses any of these, none comes twice, and some dish uses each correction.
+spec fn are_new_to(told: [NewIngredient], book: Cookbook) -> Bool {
+  every i, new in told {
+    not book.uses(new.name)
+      and (every j in 0..i { told[j].name != new.name })
+      and (new.close_to is not some(meant) or book.uses(meant))
+  }
+}
+
 // Returns the cookbook as it becomes.
 pub fn Submission.add_to(self, take book: Cookbook, may_replace: Bool) -> (Cookbook, Report)
     fails Refusal {
@@ -123,33 +144,16 @@ pub fn Submission.add_to(self, take book: Cookbook, may_replace: Bool) -> (Cookb
     }
   }
 
-  // The cook is told of every ingredient that no dish was using.
-  claim if succeeds {
-    every entry in @entries {
-      every part in entry.card.parts {
-        if part is some(name) {
-          book.uses(name) or any new in result.1.new_ingredients { new.name == name }
-        }
-      }
-    }
-  }
-
-  // Only those are called new, once each, and none of them is offered as a correction.
-  claim if succeeds {
-    every i, new in result.1.new_ingredients {
-      not book.uses(new.name)
-        and (every j in 0..i { result.1.new_ingredients[j].name != new.name })
-        and (new.close_to is not some(meant) or book.uses(meant))
-    }
-  }
+  claim if succeeds { @is_all_told_in(result.1.new_ingredients, book) }
+  claim if succeeds { are_new_to(result.1.new_ingredients, book) }
 
   changes = @changes_to(book, may_replace)
   old_size = book.size
-  known_count = book.heading.ingredients.size
+  new_ingredients = @ingredients_new_to(book)
   revised = revision.revise(book, changes)
   added = revised.size - old_size
   report = Report {
-    new_ingredients: new_ingredients(revised, known_count),
+    new_ingredients,
     added,
     replaced: changes.size - added,
     unchanged: @entries.size - changes.size,
@@ -224,10 +228,42 @@ fn Submission.changes_to(self, book: Cookbook, may_replace: Bool) -> List<Change
   changes
 }
 
-// A new ingredient is compared only with the first `known_count`, which the book had before.
-fn new_ingredients(book: Cookbook, known_count: Size) -> List<NewIngredient> {
-  names = book.heading.ingredients.map(name => name[..])
-  fresh = names[known_count..]
-  guesses = typos.likely_meant_by_each(fresh, names[..known_count])
+// Returns the ingredients that no dish in the book uses, and compares each with those that one
+// does.
+fn Submission.ingredients_new_to(self, book: Cookbook) -> List<NewIngredient> {
+  claim @is_all_told_in(result, book)
+  claim are_new_to(result, book)
+
+  in_use = Census(book).ingredients_in_use(book)
+  fresh = @ingredients_besides(in_use)
+  guesses = typos.likely_meant_by_each(fresh, in_use)
   List.filled_by(fresh.size, i => NewIngredient { name: fresh[i], close_to: guesses[i] })
+}
+
+// Returns each of the other ingredients once, in the order of the lines and then of the roles.
+fn Submission.ingredients_besides(self, names: [Str]) -> List<Str> {
+  claim every entry in @entries {
+    every part in entry.card.parts {
+      if part is some(name) { names.has(name) or result.has(name) }
+    }
+  }
+
+  claim every i, name in result {
+    not names.has(name) and every j in 0..i { result[j] != name }
+  }
+
+  var seen = Set<Str>.of(names), others = List<Str>()
+  for entry in @entries {
+    invariant every name in names { seen.has(name) }
+    invariant every name in others { seen.has(name) }
+
+    for part in entry.card.parts {
+      invariant every name in names { seen.has(name) }
+      invariant every name in others { seen.has(name) }
+
+      if part is some(name) and seen.add(name) { others.push(name) }
+    }
+  }
+
+  others
 }

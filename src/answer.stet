@@ -39,7 +39,7 @@ pub fn example_lines() -> Text { question.examples.map(example => "  {example}")
 pub type Reply = answer(Text) | refusal(Unanswerable)
 
 // What has to be looked for all through the book. That's done once for all the questions in hand.
-// There's a census only if some analogy names no dish to start from.
+// There's a census only if some analogy names no dish to start from, or an unknown ingredient.
 type Research { dishes: Map<Text, Lookup>, similar: Map<Size, List<Match>>, census: Census? }
 
 fn Research.new(sage: Oracle, questions: [Question?]) -> Research {
@@ -64,8 +64,16 @@ fn Research.new(sage: Oracle, questions: [Question?]) -> Research {
   liked_dishes = liked.keys()
   for i, found in sage.similar(liked_dishes, similar_shown) { similar[liked_dishes[i]] = found }
 
-  needs_census = questions.any(asked => asked is some(:analogy(_, none, _)))
+  needs_census = questions.any(asked => {
+    asked is some(:analogy(name, source, _))
+      and (source is none or sage.book.find_ingredient(name) is none)
+  })
+
   Research { dishes, similar, census: if needs_census { Census(sage.book) } else { none } }
+}
+
+fn Research.taken_census(self) -> read Census {
+  @census else panic("it was taken for this question")
 }
 
 fn Research.dish(self, name: Str) -> Size fails Unanswerable {
@@ -91,17 +99,20 @@ pub fn reply_to_each<E>(sage: Oracle, lines: [Text], deliver: fn(Size, Reply) fa
 
 fn answer(sage: Oracle, research: Research, asked: Question?) -> Text fails Unanswerable {
   // No ingredient is offered as a correction unless a dish uses it.
-  claim if fails :unknown(:ingredient, _, some(meant)) { sage.book.uses(meant) }
+  claim if research.census is not some(census) or census.is_of(sage.book) {
+    if fails :unknown(:ingredient, _, some(meant)) { sage.book.uses(meant) }
+  }
 
   match asked else fail :not_understood {
     :analogy(ingredient_name, source_name, target_name) => {
-      ingredient = find_ingredient(sage.book, ingredient_name)
+      ingredient = sage.book.find_ingredient(ingredient_name)
+        else fail unknown_ingredient(sage.book, research.taken_census(), ingredient_name)
       target = research.dish(target_name)
       source = if source_name is some(name) {
         research.dish(name)
       } else {
-        census = research.census else panic("it was taken for this question")
-        census.starting_dish(sage.book, ingredient, target) else fail :unused(ingredient_name)
+        research.taken_census().starting_dish(sage.book, ingredient, target)
+          else fail :unused(ingredient_name)
       }
 
       analogy_reply(sage, ingredient, source, target)
@@ -114,10 +125,8 @@ fn answer(sage: Oracle, research: Research, asked: Question?) -> Text fails Unan
   }
 }
 
-pub fn find_ingredient(book: Cookbook, name: Str) -> Size fails Unanswerable {
-  known = book.heading.ingredients
-  known.find_where(other => other == name)
-    else fail :unknown(:ingredient, name, typos.likely_meant(name, known.map(other => other[..])))
+pub fn unknown_ingredient(book: Cookbook, census: Census, name: Str) -> Unanswerable {
+  :unknown(:ingredient, name, typos.likely_meant(name, census.ingredients_in_use(book)))
 }
 
 fn analogy_reply(sage: Oracle, ingredient: Size, source: Size, target: Size) -> Text {

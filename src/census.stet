@@ -1,4 +1,5 @@
-// Counts how a cookbook uses its ingredients, to choose the dish that an analogy starts from.
+// Counts how a cookbook uses its ingredients, to tell which are in use, and to choose the dish that
+// an analogy starts from.
 import parallel
 import ./cookbook { Cookbook, role_count }
 
@@ -98,6 +99,28 @@ fn count_role(book: Cookbook, role: Size) -> List<Usage> {
 
   usages.truncate(spare)
   usages
+}
+
+// Returns the names of the ingredients that some dish uses, in the book's order.
+pub fn Census.ingredients_in_use(self, book: Cookbook) -> List<Str> {
+  claim if @is_of(book) {
+    every name: Text { result.has(name) == book.uses(name) }
+  }
+
+  var names = List<Str>()
+  for id, name in book.heading.ingredients {
+    if @has_use_of(book, id) { names.push(name) }
+  }
+
+  names
+}
+
+fn Census.has_use_of(self, book: Cookbook, ingredient: Size) -> Bool {
+  claim if @is_of(book) {
+    result == any dish in 0..book.size { book.is_made_with(dish, ingredient) }
+  }
+
+  @by_role.any(usages => usages[ingredient].count > 0)
 }
 
 // Returns the dish to start from when asking what plays an ingredient's part in `target`, or none

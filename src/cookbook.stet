@@ -183,6 +183,11 @@ pub inline fn Cookbook.pick_for(self, dish: Size, role: Size) -> Size {
 
 pub fn Cookbook.ingredient(self, id: Size) -> Str { @heading.ingredients[id] }
 
+// Finds an ingredient even if no dish uses it.
+pub fn Cookbook.find_ingredient(self, name: Str) -> Size? {
+  @heading.ingredients.find_where(known => known == name)
+}
+
 // Whether this is an earlier book with a new name for one ingredient, and no other change.
 pub spec fn Cookbook.renames(self, earlier: Cookbook, id: Size, name: Name) -> Bool {
   id < earlier.heading.ingredients.size

@@ -3,6 +3,7 @@
 import parallel
 import ./answer { Unanswerable }
 import ./card { Flaw }
+import ./census { Census }
 import ./cookbook { Cookbook, Name }
 import ./wording
 
@@ -64,7 +65,8 @@ pub fn rename(book: Cookbook, typed_old: Str, typed_new: Str) -> (Cookbook, Repo
   claim if fails :unknown(:unknown(_, _, some(meant))) { book.uses(meant) }
 
   old_name = wording.bare(wording.tidy(typed_old))
-  id = answer.find_ingredient(book, old_name) catch reason { fail :unknown(reason) }
+  id = book.find_ingredient(old_name)
+    else fail :unknown(answer.unknown_ingredient(book, Census(book), old_name))
   new_name = card.parse_name(wording.tidy(typed_new)) catch flaw { fail :miswritten(flaw) }
   if book.heading.ingredients.has(new_name) { fail :known_already(new_name) }
 

@@ -4,6 +4,8 @@ import parallel
 // Returns the first of the names that are fewest slips away, if any is close. That's within one
 // slip for a short name, and two for a longer one.
 pub fn likely_meant(typed: Str, names: [Str]) -> Str? {
+  claim if result is some(meant) { names.has(meant) }
+
   var allowed = if typed.size <= 4 { 1 } else { 2 }
   var best: Str? = none
   for name in names {
@@ -17,6 +19,8 @@ pub fn likely_meant(typed: Str, names: [Str]) -> Str? {
 
 // Does the same for many typed names, each of which rules out most of the others by their tallies.
 pub fn likely_meant_by_each(typed: [Str], names: [Str]) -> List<Text?> {
+  claim every guess in result { guess is not some(meant) or names.has(meant) }
+
   tallies = names.map(name => tally(name))
   parallel.map(typed, name => likely_meant_by_tally(name, names, tallies))
 }
