@@ -705,3 +705,19 @@ test "a slip that was mended isn't offered as a correction" with scenarios {
     }
   })
 }
+
+test "a word that no recipe has doesn't block a rename" with scenarios {
+  with_mended_book(() => {
+    expect run_command("rename my.book prawn shrimp")
+      == CommandResult { stdout: "Renamed prawn to shrimp in 3 recipes.\n" }
+    expect output_of("ask --book my.book", "What is in shrimp omelette?\nWhat is in cocktail?")
+      == """
+        shrimp omelette: egg (base), shrimp (star), olive oil (sauce), saffron (seasoning), lime (tang), radish (crunch)
+        cocktail: lettuce (base), shrimp (star), mayonnaise (sauce)
+
+        """
+
+    expect run_command("ask --book my.book what plays prawn\\'s part in fool").stderr
+      == "oracle: No dish in the cookbook uses prawn.\n"
+  })
+}
