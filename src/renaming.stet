@@ -61,6 +61,11 @@ pub fn rename(book: Cookbook, typed_old: Str, typed_new: Str) -> (Cookbook, Repo
     }
   }
 
+  // A name is only taken if a dish uses it, or it's the old one.
+  claim if fails :known_already(name) {
+    book.uses(name) or name == wording.bare(wording.tidy(typed_old))
+  }
+
   // No ingredient is offered as a correction unless a dish uses it.
   claim if fails :unknown(:unknown(_, _, some(meant))) { book.uses(meant) }
 

@@ -8,6 +8,8 @@ import ./question
 
 fn names_in(book: Cookbook) -> List<Text> { List.filled_by(book.size, dish => book.name(dish)) }
 
+fn listing(book: Cookbook) -> List<Text> { List.filled_by(book.size, dish => book.describe(dish)) }
+
 fn with_lines(book: Cookbook, lines: [Text]) -> Cookbook { Submission(lines).add_to(book, true).0 }
 
 // Returns the report, or the reason that there's none.
@@ -122,6 +124,31 @@ test "every distance and ranking is as it was" (seed: Int, which: u8, source: u8
   expect after.analogy(id, source % 40, target % 40, 20)
     == before.analogy(id, source % 40, target % 40, 20)
   expect after.similar([target % 40], 5) == before.similar([target % 40], 5)
+}
+
+const larder: List<Text> = ["fig", "figs", "ham", "jam", "rye", "tripe"]
+
+// Each step gives one of two dishes a new recipe, which may leave foods unused.
+fn book_after(steps: [(Bool, u8, u8)]) -> Cookbook {
+  var book = with_lines(Cookbook.blank(1), ["pie: fig (base), ham (star)"])
+  for (is_pie, base, gap) in steps.first_items(6) {
+    parts = "{larder[base % 6]} (base), {larder[(base % 6 + 1 + gap % 5) % 6]} (star)"
+    book = with_lines(book, ["{if is_pie { "pie" } else { "tart" }}: {parts}"])
+  }
+
+  book
+}
+
+test "what a book used to have makes no difference to a rename" (steps: List<(Bool, u8, u8)>) {
+  book = book_after(steps)
+  fresh = with_lines(Cookbook.blank(1), listing(book))
+  for old_name in fresh.heading.ingredients {
+    for new_name in larder {
+      expect outcome(book, old_name, new_name) == outcome(fresh, old_name, new_name)
+      (expected, _) = rename(fresh, old_name, new_name) catch _ { continue }
+      expect listing(rename(book, old_name, new_name).0) == listing(expected)
+    }
+  }
 }
 
 test "an invented dish can't take the name of one of mine, whichever comes first" {
