@@ -55,5 +55,5 @@
 - A file from the first release is saved in today's format once `add` or `rename` changes it.
 - `add`'s three counts have commas, as in "Added 50,000", and so does `rename`'s.
 - `rename` tidies OLD and NEW as names in a recipe, so closing punctuation counts. It counts the dishes that use the ingredient, which may be none. A name such as `-x` is taken for an unknown option, and gets 2, unless it comes after `--`.
-- Invented dishes that are named after a renamed ingredient follow it, even one that `add` has counted as unchanged. The classics, dishes that were added or replaced, and those from a file of the first release keep their names. No other ingredient changes.
-- `rename` refuses a file that's missing or empty with 2, and a bad file gets 2 whatever the names. Otherwise it gives the first of these reasons that applies, with 1: OLD isn't known, `add` wouldn't accept NEW, NEW is known already (even if it's unused, or is OLD), or two dishes would come to have the same name.
+- Invented dishes that are named after a renamed ingredient follow it, even one that `add` has counted as unchanged. The classics, dishes that were added or replaced, and those from a file of the first release keep their names. No other ingredient changes, except that an unused one called NEW trades names with OLD. Each keeps its vector.
+- `rename` refuses a file that's missing or empty with 2, and a bad file gets 2 whatever the names. Otherwise it gives the first of these reasons that applies, with 1: OLD isn't known, `add` wouldn't accept NEW, some dish uses NEW or it's OLD, or two dishes would come to have the same name.

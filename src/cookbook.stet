@@ -188,10 +188,17 @@ pub fn Cookbook.find_ingredient(self, name: Str) -> Size? {
   @heading.ingredients.find_where(known => known == name)
 }
 
-// Whether this is an earlier book with a new name for one ingredient, and no other change.
+// Whether this is an earlier book with a new name for one ingredient. Any that had that name has
+// the old one, and there's no other change.
 pub spec fn Cookbook.renames(self, earlier: Cookbook, id: Size, name: Name) -> Bool {
   id < earlier.heading.ingredients.size
-    and @heading.ingredients == earlier.heading.ingredients.with_item_at(id, name)
+    and @heading.ingredients.size == earlier.heading.ingredients.size
+    and @heading.ingredients[id] == name
+    and (every other, was in earlier.heading.ingredients {
+      other == id
+        or @heading.ingredients[other]
+          == if was == name { earlier.heading.ingredients[id] } else { was }
+    })
     and @heading.seed == earlier.heading.seed
     and @heading.shelves == earlier.heading.shelves
     and @heading.stems == earlier.heading.stems
@@ -202,6 +209,10 @@ pub fn Cookbook.with_ingredient_called(self, id: Size, name: Name) -> Cookbook {
   claim result.renames(self, id, name)
 
   var heading = copy @heading
+  for other, was in @heading.ingredients {
+    if was == name { heading.ingredients[other] = @heading.ingredients[id] }
+  }
+
   heading.ingredients[id] = name
   Cookbook { heading, cells: @cells, size: @size }
 }
@@ -322,7 +333,7 @@ pub proof fn other_dishes_keep_their_names(
   name: Name,
   dish: Size,
 ) {
-  require book.renames(earlier, id, name)
+  require book.renames(earlier, id, name), not earlier.uses(name)
   require not earlier.is_made_with(dish, id) or cell_of(earlier.cells, dish, mentions_cell) == 0
   claim if book.name(dish) returns now and earlier.name(dish) returns was { now == was }
 }

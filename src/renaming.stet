@@ -1,5 +1,5 @@
 // Gives an ingredient another name, and words the report. Its vector follows from its position, and
-// an invented dish's name is spelt from its recipe, so only one word of the heading has to change.
+// an invented dish's name is spelt from its recipe, so only the heading's words have to change.
 import parallel
 import ./answer { Unanswerable }
 import ./card { Flaw }
@@ -12,7 +12,7 @@ const dishes_per_job = 4096
 pub type Objection =
   | unknown(Unanswerable)
   | miswritten(Flaw)
-  | known_already(ingredient: Name)
+  | taken(ingredient: Name)
   | clash(dish: Text)
 
 pub Objection is Shown {
@@ -20,7 +20,7 @@ pub Objection is Shown {
     match self {
       :unknown(reason) => reason.text()
       :miswritten(flaw) => flaw.text()
-      :known_already(name) => "The cookbook already has an ingredient called {name}."
+      :taken(name) => "The cookbook already has an ingredient called {name}."
       :clash(name) => "That would leave two dishes called {name}."
     }
   }
@@ -38,9 +38,9 @@ pub Report is Shown {
 // Takes the names as the cook typed them, and returns the cookbook as it becomes.
 pub fn rename(book: Cookbook, typed_old: Str, typed_new: Str) -> (Cookbook, Report)
     fails Objection {
-  // The ingredient that had the old name has the new one, which none had, and that's all.
+  // The ingredient that had the old name has the new one, which no dish was using.
   claim if succeeds {
-    not book.heading.ingredients.has(result.1.new_name) and any id: Size {
+    not book.uses(result.1.new_name) and result.1.new_name != result.1.old_name and any id: Size {
       result.0.renames(book, id, result.1.new_name)
         and book.heading.ingredients[id] == result.1.old_name
         and result.1.uses == times_used(book, id, book.size)
@@ -62,7 +62,7 @@ pub fn rename(book: Cookbook, typed_old: Str, typed_new: Str) -> (Cookbook, Repo
   }
 
   // A name is only taken if a dish uses it, or it's the old one.
-  claim if fails :known_already(name) {
+  claim if fails :taken(name) {
     book.uses(name) or name == wording.bare(wording.tidy(typed_old))
   }
 
@@ -73,7 +73,7 @@ pub fn rename(book: Cookbook, typed_old: Str, typed_new: Str) -> (Cookbook, Repo
   id = book.find_ingredient(old_name)
     else fail :unknown(answer.unknown_ingredient(book, Census(book), old_name))
   new_name = card.parse_name(wording.tidy(typed_new)) catch flaw { fail :miswritten(flaw) }
-  if book.heading.ingredients.has(new_name) { fail :known_already(new_name) }
+  if new_name == old_name or is_in_use(book, new_name) { fail :taken(new_name) }
 
   renamed = book.with_ingredient_called(id, new_name)
   users = dishes_with(book, id)
@@ -91,6 +91,13 @@ pub fn rename(book: Cookbook, typed_old: Str, typed_new: Str) -> (Cookbook, Repo
   // A question would only ever find the first of two dishes with one name.
   if find_clash(book, renamed, followers) is some(name) { fail :clash(name) }
   (renamed, Report { old_name, new_name, uses: users.size })
+}
+
+fn is_in_use(book: Cookbook, name: Str) -> Bool {
+  claim result == book.uses(name)
+
+  // Most new names aren't in the heading at all, and need no census.
+  book.find_ingredient(name) is not none and Census(book).ingredients_in_use(book).has(name)
 }
 
 // How many of the first `dishes` use an ingredient.

@@ -42,7 +42,8 @@ test "a rename that can't be made gets the first reason that applies" {
     ("basil", "the a herb", "The name \"a herb\" can't begin with another article."),
     ("basil", "x, y", "The name \"x, y\" can only have a-z, digits, spaces and ' - . &."),
     ("basil", "The Sponge", "The cookbook already has an ingredient called sponge."),
-    ("basil", "sherry", "The cookbook already has an ingredient called sherry."),
+    ("sherry", "basil", "The cookbook already has an ingredient called basil."),
+    ("sherry", "sherry", "The cookbook already has an ingredient called sherry."),
     ("basil", "basil", "The cookbook already has an ingredient called basil."),
   ])
 
@@ -149,6 +150,21 @@ test "what a book used to have makes no difference to a rename" (steps: List<(Bo
       expect listing(rename(book, old_name, new_name).0) == listing(expected)
     }
   }
+}
+
+test "an unused ingredient trades names, and every distance and ranking is as it was" {
+  book = with_lines(kitchen.invent(7, 2), ["trifle: sponge (base), basil (star)"])
+  old_name = each("basil", "custard")
+  (renamed, _) = rename(book, old_name, "sherry")
+  expect renamed.find_ingredient("sherry") == book.find_ingredient(old_name)
+  expect renamed.find_ingredient(old_name) == book.find_ingredient("sherry")
+
+  count = book.heading.ingredients.size
+  for id in 0..count {
+    expect Oracle(renamed).analogy(id, 0, 1, count) == Oracle(book).analogy(id, 0, 1, count)
+  }
+
+  expect rename(renamed, "sherry", old_name).0 == book
 }
 
 test "an invented dish can't take the name of one of mine, whichever comes first" {
