@@ -721,3 +721,19 @@ test "a word that no recipe has doesn't block a rename" with scenarios {
       == "oracle: No dish in the cookbook uses prawn.\n"
   })
 }
+
+test "an accent may be a character of its own, in a recipe, a question or a rename" with scenarios {
+  with_book(() => {
+    recipe =
+      "Cre\u{300}me Bru\u{302}le\u{301}e: cream (base), egg yolk (star), JALAPEN\u{303}O (garnish)"
+    expect run_command("add book", recipe) == CommandResult {
+      stdout: "New ingredient: jalapeno\n"
+        + "Added 1, replaced 0, unchanged 0. The cookbook has 31 recipes.\n",
+    }
+
+    expect output_of("ask -b book", "What is in cre\u{300}me bru\u{302}le\u{301}e?")
+      == "creme brulee: cream (base), egg yolk (star), jalapeno (garnish)\n"
+    expect output_of("rename book jalapen\u{303}o pimento\u{301}n")
+      == "Renamed jalapeno to pimenton in 1 recipe.\n"
+  })
+}
