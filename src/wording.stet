@@ -2,11 +2,24 @@
 // that a question can name whatever a recipe does.
 import unicode
 
-// Gives plain small letters, straight apostrophes and one space between words.
+// Gives plain small letters, straight apostrophes and one space between words. Tidy a text only
+// once, since a second pass would drop a letter's second accent.
 pub fn tidy(line: Str) -> Text {
-  var plain = ""
-  for char in line.chars { plain.push_char(plain_char(char)) }
+  var plain = "", previous: Char = ' '
+  for char in line.chars {
+    if not is_dropped_accent(previous, char) { plain.push_char(plain_char(char)) }
+    previous = char
+  }
+
   unicode.words(plain).join(" ")
+}
+
+// Whether a character is an accent that makes, with the one before it, a letter that counts as
+// plain.
+fn is_dropped_accent(previous: Char, char: Char) -> Bool {
+  char is '\u{300}'..='\u{36f}'
+    and unicode.nfc("{previous}{char}").char_list() is [letter]
+    and plain_char(letter) != letter
 }
 
 fn plain_char(char: Char) -> Char {
