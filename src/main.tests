@@ -737,3 +737,25 @@ test "an accent may be a character of its own, in a recipe, a question or a rena
       == "Renamed jalapeno to pimenton in 1 recipe.\n"
   })
 }
+
+test "a near miss with unusual letters gets a suggestion" with scenarios {
+  (command, meant) = each<(Text, Text)>([
+    ("ask -b book What is in smørrebrød?", "smorrebrod"),
+    ("ask -b book What is in phở?", "pho"),
+    ("ask -b book What is in nan‘s trifle?", "nan's trifle"),
+    ("ask -b book What plays kısır\\'s part in pho?", "kisir"),
+    ("rename book kısır bulgur", "kisir"),
+  ])
+
+  recipes = """
+    smorrebrod: rye bread (base), herring (star)
+    pho: noodles (base), beef (star), kisir (tang)
+    nan's trifle: sponge (base), peach (star)
+    """
+
+  with_book(() => {
+    _ = output_of("add book", recipes)
+    ended = run_command(command)
+    expect ended.exit_code == 1 and ended.stderr.ends_with("\". Did you mean {meant}?\n")
+  })
+}
