@@ -1,5 +1,6 @@
 import ./cookbook { Role }
 import ./kitchen
+import ./plain_typos
 
 fn listing(book: Cookbook) -> List<Text> { List.filled_by(book.size, dish => book.describe(dish)) }
 
@@ -105,7 +106,7 @@ test "any runs do what they would to a plain list of lines" (
         stocked.push_unique(food)
         if in_use.has(food) or told.has(food) { continue }
         told.push(food)
-        meant = typos.likely_meant(food, in_use.map(name => name[..]))
+        meant = plain_typos.likely_meant(food, in_use)
         printed.add("New ingredient: {food}{meant.map(name => " (close to {name})") else ""}\n")
       }
     }

@@ -2,6 +2,7 @@ import sim
 import ./kitchen
 import ./longhand { Longhand }
 import ./numbers { Numbers }
+import ./plain_typos
 
 fn names_in(book: Cookbook) -> List<Text> { List.filled_by(book.size, dish => book.name(dish)) }
 
@@ -12,7 +13,7 @@ fn expect_plain_lookups(book: Cookbook, typed: [Text]) {
   for name in typed {
     expected: Lookup = match names.find(name) {
       some(dish) => :found(dish)
-      none => :missing(typos.likely_meant(name, names.map(known => known[..])))
+      none => :missing(plain_typos.likely_meant(name, names))
     }
 
     expect lookups.get(name) == expected
