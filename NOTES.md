@@ -26,7 +26,7 @@
 - Every invented cookbook opens with the 18 dishes in src/classics.txt, or as many as fit. The rest are invented, each with its own name, a base, a star and two to five other roles.
 - No dish uses an ingredient twice. Two dishes may have the same recipe, and are then 0 bits apart.
 - Dishes are alike mainly by having the same ingredient in the same role. The vote also gives some credit for ingredients that trade roles: the same five, all in each other's roles, stand about 14σ above chance.
-- Capitals, spacing (no-break spaces too), "a", "an" or "the" before a name, and closing punctuation (`? ! . , ; : …`) don't matter in a question. Names must otherwise be exact, and a near miss gets a suggestion. That's up to two letters added, dropped or changed, or one if four or fewer were typed, so "dla" gets none.
+- Capitals, spacing (no-break spaces too), "a", "an" or "the" before a name, and closing punctuation (`? ! . , ; : …`) don't matter in a question. Names must otherwise be exact, and a near miss gets a suggestion. That's up to two letters added, dropped or changed, or one if four or fewer were typed, so "dla" gets none. Any one character is one letter.
 - In recipes, questions and `rename`, àáâãäåçèéêëìíîïñòóôõöùúûüýÿ and their capitals count as plain letters, and ’ as an apostrophe. So do a letter and the accent just after it, if together they make one of those. Other letters and pairs, any further accent and the opening quote ‘ stay as they are.
 - When an analogy names no dish to start from, the written recipes choose one. The role and the answer still come from the vectors.
   1. If the dish that's asked about uses the ingredient, start from that dish.

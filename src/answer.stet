@@ -7,7 +7,7 @@ import ./dish_finder { Lookup }
 import ./oracle { Oracle }
 import ./question { Question }
 import ./ranking { Match }
-import ./typos
+import ./typos { Typed }
 
 const stand_ins_shown = 3
 const similar_shown = 5
@@ -126,7 +126,7 @@ fn answer(sage: Oracle, research: Research, asked: Question?) -> Text fails Unan
 }
 
 pub fn unknown_ingredient(book: Cookbook, census: Census, name: Str) -> Unanswerable {
-  :unknown(:ingredient, name, typos.likely_meant(name, census.ingredients_in_use(book)))
+  :unknown(:ingredient, name, typos.likely_meant(Typed(name), census.ingredients_in_use(book)))
 }
 
 fn analogy_reply(sage: Oracle, ingredient: Size, source: Size, target: Size) -> Text {

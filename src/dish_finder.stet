@@ -4,7 +4,7 @@
 // tally is the sum of its parts' tallies, so it follows from a recipe in a few additions.
 import parallel
 import ./cookbook { Cookbook, Recipe, mentioned_roles, roles_before_stem }
-import ./typos { tally }
+import ./typos { Typed, tally }
 
 const dishes_per_job = 4096
 
@@ -84,15 +84,16 @@ pub fn DishFinder.look_up_exactly(self, book: Cookbook, names: [Str]) -> Map<Tex
 pub fn DishFinder.look_up(self, book: Cookbook, names: [Str]) -> Map<Text, Lookup> {
   var lookups = @look_up_exactly(book, names)
   missing = lookups.keys().filter(name => lookups.get(name) is some(:missing(_)))
-  for i, meant in @guess_at(book, missing) { lookups[missing[i]] = :missing(meant) }
+  guesses = @guess_at(book, missing.map(name => Typed(name)))
+  for i, meant in guesses { lookups[missing[i]] = :missing(meant) }
   lookups
 }
 
 // The best of the jobs' guesses is the best of all the names.
-fn DishFinder.guess_at(self, book: Cookbook, typed: [Text]) -> List<Text?> {
+fn DishFinder.guess_at(self, book: Cookbook, typed: [Typed]) -> List<Text?> {
   if typed.is_empty() { return [] }
 
-  typed_tallies = typed.map(name => tally(name))
+  typed_tallies = typed.map(name => name.tally())
   guesses = @scan(book, (first, tallies) => {
     var best = List<(Size, Text)>()
     for which, name in typed {
@@ -108,7 +109,7 @@ fn DishFinder.guess_at(self, book: Cookbook, typed: [Text]) -> List<Text?> {
   parallel.filled_by(typed.size, which => best_of(typed[which], finalists[which]))
 }
 
-fn best_of(typed: Str, names: [Text]) -> Text? {
+fn best_of(typed: Typed, names: [Text]) -> Text? {
   typos.likely_meant(typed, names.map(name => name[..]))
 }
 

@@ -1,15 +1,32 @@
 // Guesses which name a mistyped one was meant to be.
 import parallel
 
+// A name as the cook typed it, with one byte for each character. A cookbook's names are ASCII, so
+// `unusual` can stand for any other character, and never matches.
+pub type Typed { letters: List<u8> }
+
+const unusual: u8 = 0xff
+
+pub fn Typed.new(text: Str) -> Typed {
+  var letters = List<u8>()
+  for char in text.chars {
+    letters.push(if Int(char) < 128 { u8(Int(char)) } else { unusual })
+  }
+
+  Typed { letters }
+}
+
+pub fn Typed.tally(self) -> u64 { tally(@letters) }
+
 // Returns the first of the names that are fewest slips away, if any is close. That's within one
 // slip for a short name, and two for a longer one.
-pub fn likely_meant(typed: Str, names: [Str]) -> Str? {
+pub fn likely_meant(typed: Typed, names: [Str]) -> Str? {
   claim if result is some(meant) { names.has(meant) }
 
-  var allowed = if typed.size <= 4 { 1 } else { 2 }
+  var allowed = if typed.letters.size <= 4 { 1 } else { 2 }
   var best: Str? = none
   for name in names {
-    count = slips(typed, name, allowed) else continue
+    count = slips(typed.letters, name, allowed) else continue
     best = name
     allowed = count - 1
   }
@@ -22,11 +39,11 @@ pub fn likely_meant_by_each(typed: [Str], names: [Str]) -> List<Text?> {
   claim every guess in result { guess is not some(meant) or names.has(meant) }
 
   tallies = names.map(name => tally(name))
-  parallel.map(typed, name => likely_meant_by_tally(name, names, tallies))
+  parallel.map(typed, name => likely_meant_by_tally(Typed(name), names, tallies))
 }
 
-fn likely_meant_by_tally(typed: Str, names: [Str], tallies: [u64]) -> Text? {
-  likely_meant(typed, within_two_slips(tally(typed), tallies).map(at => names[at]))
+fn likely_meant_by_tally(typed: Typed, names: [Str], tallies: [u64]) -> Text? {
+  likely_meant(typed, within_two_slips(typed.tally(), tallies).map(at => names[at]))
 }
 
 // Counts the fewest bytes that must be added, dropped or changed to turn one text into the other.
@@ -119,12 +136,12 @@ test "many names get the guesses that each would alone" (spellings: List<List<u8
   typed = words[..words.size / 2].map(word => word[..])
   names = words[words.size / 2..].map(word => word[..])
   for i, guess in likely_meant_by_each(typed, names) {
-    expect guess == likely_meant(typed[i], names)
+    expect guess == likely_meant(Typed(typed[i]), names)
   }
 }
 
 expect slips("kitten", "sitting", 3) == 3 and slips("kitten", "sitting", 2) is none
 expect slips("", "ab", 2) == 2 and slips("dal", "dal", 0) == 0
-expect likely_meant("trifel", ["truffle", "trifle"]) == "trifle"
-expect likely_meant("fig tarts", ["fig art", "fig tart", "fig tarte"]) == "fig tart"
-expect likely_meant("ham", ["dal"]) is none
+expect likely_meant(Typed("trifel"), ["truffle", "trifle"]) == "trifle"
+expect likely_meant(Typed("fig tarts"), ["fig art", "fig tart", "fig tarte"]) == "fig tart"
+expect likely_meant(Typed("ham"), ["dal"]) is none
