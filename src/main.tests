@@ -759,3 +759,19 @@ test "a near miss with unusual letters gets a suggestion" with scenarios {
     expect ended.exit_code == 1 and ended.stderr.ends_with("\". Did you mean {meant}?\n")
   })
 }
+
+test "a long new name doesn't stop me copying my cookbook" with scenarios {
+  with_mended_book(() => {
+    at_first = all_files()
+    expect run_command("rename my.book prawn {"x".repeat(192)}") == CommandResult {
+      exit_code: 1,
+      stderr: "oracle: That would give prawn omelette a name of more than 200 characters.\n",
+    }
+
+    expect all_files() == at_first
+    _ = output_of("rename my.book prawn {"x".repeat(191)}")
+    recipes = output_of("list --book my.book")
+    _ = output_of("add copy.book", recipes)
+    expect output_of("list --book copy.book") == recipes
+  })
+}
