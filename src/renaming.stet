@@ -61,6 +61,15 @@ pub fn rename(book: Cookbook, typed_old: Str, typed_new: Str) -> (Cookbook, Repo
     }
   }
 
+  // No dish's name grows too long for `add` to read it back.
+  claim if succeeds {
+    every dish in 0..book.size {
+      if result.0.name(dish) returns now and book.name(dish) returns was {
+        now.size <= max(200, was.size)
+      }
+    }
+  }
+
   // A name is only taken if a dish uses it, or it's the old one.
   claim if fails :taken(name) {
     book.uses(name) or name == wording.bare(wording.tidy(typed_old))

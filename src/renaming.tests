@@ -251,3 +251,30 @@ test "every form of question can name a dish that has followed" {
     }
   }
 }
+
+fn can_be_copied(book: Cookbook) -> Bool {
+  (copied, _) = Submission(listing(book)).add_to(Cookbook.blank(1), false) catch _ { return false }
+  listing(copied) == listing(book)
+}
+
+// The new names begin and end with awkward words, and two of them may meet in one dish's name.
+test "a good new name is accepted just when the cookbook could still be copied" (
+  renames: List<(u8, u8, u8, u8)>,
+) {
+  var book =
+    crumbles([[1, 2, 0, 0, 0, 0, 0], [3, 1, 0, 2, 0, 0, 0], [2, 1, 0, 0, 0, 0, 3]], [1, 2, 3])
+  for (which, first, padding, last) in renames.first_items(6) {
+    id: Size = which % stock.size
+    written = "{awkward[first % 10]} {"x".repeat(1 + padding % 200)} {awkward[last % 10]}"
+    new_name = card.parse_name(written) catch _ { continue }
+    if book.heading.ingredients.has(new_name) { continue }
+
+    unchecked = book.with_ingredient_called(id, new_name)
+    if can_be_copied(unchecked) {
+      expect rename(book, book.ingredient(id), written).0 == unchecked
+      book = unchecked
+    } else {
+      expect rename(book, book.ingredient(id), written) fails
+    }
+  }
+}
