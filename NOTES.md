@@ -2,7 +2,6 @@
 
 ## Open questions
 - What should `rename` do when an invented dish would take another dish's name, as "prawn omelette" would if I'd added a "shrimp omelette"? Questions could then reach only one of the two, against rules 12 and 14, so it refuses with 1 and gives the name. It could number one of them instead.
-- Should `rename` refuse a NEW so long that an invented dish's name goes over 200 characters? It doesn't, since `add` accepts that NEW. The dish is listed and questions can name it, but a line for `add` can't.
 
 ## Rules that must always hold
 1. The fast distance between two vectors is the one I'd get by comparing their ten thousand bits one at a time.
@@ -21,6 +20,7 @@
 14. A rename changes only words: every distance and ranking is as it was.
 15. A rename that's refused leaves the file as it was.
 16. I'm told of every ingredient that I add which no dish was using, and no unused ingredient is offered as a correction.
+17. If `add` accepts all that `list` prints before a rename, it does so afterwards.
 
 ## Other rules
 - Every invented cookbook opens with the 18 dishes in src/classics.txt, or as many as fit. The rest are invented, each with its own name, a base, a star and two to five other roles.
@@ -56,4 +56,5 @@
 - `add`'s three counts have commas, as in "Added 50,000", and so does `rename`'s.
 - `rename` tidies OLD and NEW as names in a recipe, so closing punctuation counts. It counts the dishes that use the ingredient, which may be none. A name such as `-x` is taken for an unknown option, and gets 2, unless it comes after `--`.
 - Invented dishes that are named after a renamed ingredient follow it, even one that `add` has counted as unchanged. The classics, dishes that were added or replaced, and those from a file of the first release keep their names. No other ingredient changes, except that an unused one called NEW trades names with OLD. Each keeps its vector.
-- `rename` refuses a file that's missing or empty with 2, and a bad file gets 2 whatever the names. Otherwise it gives the first of these reasons that applies, with 1: OLD isn't known, `add` wouldn't accept NEW, some dish uses NEW or it's OLD, or two dishes would come to have the same name.
+- `rename` refuses a file that's missing or empty with 2, and a bad file gets 2 whatever the names. Otherwise it gives the first of these reasons that applies, with 1: OLD isn't known, `add` wouldn't accept NEW, some dish uses NEW or it's OLD, two dishes would come to have the same name, or a dish's name would be lengthened to more than 200 characters.
+- A cookbook that already has a dish's name of more than 200 characters still opens. A rename may shorten that name, even if it stays over 200, or leave it as long as it was.

@@ -3,7 +3,7 @@ import printf
 import ./cookbook { Cookbook, Name, Role, role_count }
 import ./wording
 
-const max_name_size = 200
+pub const max_name_size = 200
 const name_chars = ascii_set("abcdefghijklmnopqrstuvwxyz0123456789 '-.&")
 
 // A question is taken apart at these, so it couldn't name anything that had them.

@@ -2,7 +2,7 @@
 // an invented dish's name is spelt from its recipe, so only the heading's words have to change.
 import parallel
 import ./answer { Unanswerable }
-import ./card { Flaw }
+import ./card { Flaw, max_name_size }
 import ./census { Census }
 import ./cookbook { Cookbook, Name }
 import ./wording
@@ -14,6 +14,7 @@ pub type Objection =
   | miswritten(Flaw)
   | taken(ingredient: Name)
   | clash(dish: Text)
+  | too_long(dish: Text)
 
 pub Objection is Shown {
   fn text(self) -> Text {
@@ -22,6 +23,7 @@ pub Objection is Shown {
       :miswritten(flaw) => flaw.text()
       :taken(name) => "The cookbook already has an ingredient called {name}."
       :clash(name) => "That would leave two dishes called {name}."
+      :too_long(name) => "That would give {name} a name of more than {max_name_size} characters."
     }
   }
 }
@@ -99,6 +101,7 @@ pub fn rename(book: Cookbook, typed_old: Str, typed_new: Str) -> (Cookbook, Repo
 
   // A question would only ever find the first of two dishes with one name.
   if find_clash(book, renamed, followers) is some(name) { fail :clash(name) }
+  if find_overlong(book, followers) is some(dish) { fail :too_long(book.name(dish)) }
   (renamed, Report { old_name, new_name, uses: users.size })
 }
 
@@ -140,6 +143,22 @@ fn followers_among(book: Cookbook, renamed: Cookbook, users: [Size]) -> Map<Text
   }
 
   followers
+}
+
+// Returns a dish whose name has grown, and is too long for `add`. One that an earlier release made
+// too long may stay so.
+fn find_overlong(book: Cookbook, followers: Map<Text, Size>) -> Size? {
+  claim if result is none {
+    every name, dish in followers {
+      name.size <= max_name_size or name.size <= book.name(dish).size
+    }
+  }
+
+  for name, dish in followers {
+    if name.size > max_name_size and name.size > book.name(dish).size { return dish }
+  }
+
+  none
 }
 
 // Returns a name that two dishes have now, though theirs were different.

@@ -1,4 +1,5 @@
 import ./addition { Submission }
+import ./book_file
 import ./cookbook { Heading, Picks, Recipe }
 import ./kitchen
 import ./numbers { Numbers }
@@ -53,8 +54,37 @@ test "a rename that can't be made gets the first reason that applies" {
 test "a new name may have 200 characters, and no more" {
   book = kitchen.invent(7, 60)
   longest = "x".repeat(200)
-  expect names_in(rename(book, "prawn", longest).0).has("{longest} omelette")
+  expect rename(book, "sponge", longest).0.describe(1).contains(" {longest} (base)")
   expect rename(book, "prawn", "{longest}x") fails :miswritten(:bad_name(_, :too_long))
+}
+
+test "so may a dish that follows it" {
+  book = kitchen.invent(7, 60)
+  expect names_in(rename(book, "prawn", "x".repeat(191)).0).has("{"x".repeat(191)} omelette")
+  expect rename(book, "prawn", "x".repeat(each(192, 200))) fails :too_long("prawn omelette")
+}
+
+// Returns a book in which an earlier release has let the omelette's name grow to 204 characters.
+fn with_long_omelette() -> Cookbook {
+  book = kitchen.invent(7, 60)
+  prawn = book.find_ingredient("prawn") else panic("pad thai has it")
+  book.with_ingredient_called(prawn, "x".repeat(195))
+}
+
+test "a name that's too long already may shrink or stay as long, and blocks no other rename" {
+  book = book_file.decode(book_file.encode(with_long_omelette()))
+  new_name = "y".repeat(each(5, 194, 195))
+  expect names_in(rename(book, "x".repeat(195), new_name).0).has("{new_name} omelette")
+  expect rename(book, "x".repeat(195), "y".repeat(196)) fails :too_long(_)
+  expect rename(book, "egg", "hen's egg") succeeds
+}
+
+test "a clash is reported before a name that's too long" {
+  long = "x".repeat(92)
+  twins = crumbles([[0, 1, 0, 0, 0, 2, 3], [0, 1, 0, 0, 0, 3, 2]], [4, 4])
+  (book, _) = rename(twins, "mint", long)
+  expect rename(book, "fig", "{long} and {long}") fails :clash(_)
+  expect rename(book, "fig", "{long} and y{long}") fails :too_long(_)
 }
 
 test "other ingredients stay, even if their names have the old one" {
