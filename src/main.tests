@@ -722,6 +722,44 @@ test "a word that no recipe has doesn't block a rename" with scenarios {
   })
 }
 
+test "an unused ingredient keeps its place in rankings, under the name that it traded"
+    with scenarios {
+  questions = """
+    What plays lemon's part in tiramisu?
+    What plays shrimp's part in fool?
+    What plays raspberry's part in tart?
+    """
+
+  with_mended_book(() => {
+    _ = output_of("add my.book", "tart: shortcrust (base), raspbery (star)")
+    _ = output_of("rename my.book prawn shrimp")
+    expect output_of("ask --book my.book", questions) == """
+      In tiramisu, the part of lemon is played by marsala, 30.4σ above chance.
+        The role of lemon in pesto:
+           30.4σ  3476 bits apart  tang
+        The tang in tiramisu:
+           36.3σ  3183 bits apart  marsala
+            2.5σ  4873 bits apart  prawn (doubtful)
+            2.2σ  4888 bits apart  egg (doubtful)
+      In fool, the part of shrimp is played by raspberry, 31.8σ above chance.
+        The role of shrimp in pad thai:
+           31.8σ  3408 bits apart  star
+        The star in fool:
+           49.8σ  2507 bits apart  raspberry
+            1.7σ  4912 bits apart  sesame (doubtful)
+            1.7σ  4912 bits apart  ice cream (doubtful)
+      In tart, the part of raspberry is played by raspbery, 32.6σ above chance.
+        The role of raspberry in trifle:
+           32.6σ  3369 bits apart  star
+        The star in tart:
+           49.0σ  2548 bits apart  raspbery
+            2.0σ  4898 bits apart  honey (doubtful)
+            1.7σ  4911 bits apart  kimchi (doubtful)
+
+      """
+  })
+}
+
 test "an accent may be a character of its own, in a recipe, a question or a rename" with scenarios {
   with_book(() => {
     recipe =

@@ -30,7 +30,18 @@ test ! -s out
 grep -q 'two dishes called plum and ginger' err
 cmp book renamed
 
-"$PROGRAM" rename book 'flaked almonds' almonds > /dev/null
+# The longest name that's accepted leaves a cookbook that can be copied, and one more is refused.
+longest=$(awk -F ': ' '$1 ~ /almonds/ && length($1) > most { most = length($1) } END { print most }' recipes)
+word=$(head -c $((200 - longest + 7)) /dev/zero | tr '\0' x)
+code=0
+"$PROGRAM" rename book 'flaked almonds' "${word}x" 2> err || code=$?
+test "$code" -eq 1
+grep -q 'more than 200 characters' err
+cmp book renamed
+"$PROGRAM" rename book 'flaked almonds' "$word" > /dev/null
+"$PROGRAM" list --book book | "$PROGRAM" add copy | grep -q '^Added 50,000,'
+
+"$PROGRAM" rename book "$word" almonds > /dev/null
 cmp book original
 
 # Whichever way these runs meet, none undoes another.
