@@ -1,7 +1,7 @@
 # Notes
 
 ## Open questions
-- What should `rename` do when an invented dish would take another dish's name, as "prawn omelette" would if I'd added a "shrimp omelette"? Questions could then reach only one of the two, against rules 12 and 14, so it refuses with 1 and gives the name. It could number one of them instead.
+None.
 
 ## Rules that must always hold
 1. The fast distance between two vectors is the one I'd get by comparing their ten thousand bits one at a time.
@@ -25,7 +25,7 @@
 ## Other rules
 - Every invented cookbook opens with the 18 dishes in src/classics.txt, or as many as fit. The rest are invented, each with its own name, a base, a star and two to five other roles.
 - No dish uses an ingredient twice. Two dishes may have the same recipe, and are then 0 bits apart.
-- Dishes are alike mainly by having the same ingredient in the same role. The vote also gives some credit for ingredients that trade roles: the same five, all in each other's roles, stand about 14σ above chance.
+- Dishes are alike mainly by having the same ingredient in the same role. The vote also gives some credit for ingredients that trade roles: the same five, all in each other's roles, stand about 14σ above chance, and the same three about 25σ.
 - Capitals, spacing (no-break spaces too), "a", "an" or "the" before a name, and closing punctuation (`? ! . , ; : …`) don't matter in a question. Names must otherwise be exact, and a near miss gets a suggestion. That's up to two letters added, dropped or changed, or one if four or fewer were typed, so "dla" gets none. Any one character is one letter.
 - In recipes, questions and `rename`, àáâãäåçèéêëìíîïñòóôõöùúûüýÿ and their capitals count as plain letters, and ’ as an apostrophe. So do a letter and the accent just after it, if together they make one of those. Other letters and pairs, any further accent and the opening quote ‘ stay as they are.
 - When an analogy names no dish to start from, the written recipes choose one. The role and the answer still come from the vectors.
@@ -43,6 +43,8 @@
 - `invent`, `add` and `rename` refuse a file that isn't empty and doesn't open with 2, in the words that `--book` would use, and leave nothing beside it. That includes a file that they can't read, even an empty one. A link is judged by the file that it leads to.
 - All three refuse a folder, a pipe or a device without waiting, except that /dev/null takes `invent`'s cookbook and drops it.
 - Runs of `invent`, `add` and `rename` on one file take turns. Each checks the file before it starts, and again near the end of the save. What another program writes there between that last check and the end of the save can still be lost.
+- A save parts a cookbook from its hard links, with no warning. They keep the old contents. Symbolic links are followed.
+- A disk that fails at the very end of a save can give 2, though the save took effect.
 - A `--recipes` over 10,000,000 is refused at once with 2, by a message that names the option and the limit, and no file is touched.
 - Writing to a standard output whose reader has gone ends the program quietly, with 141. If `invent`, `add` or `rename` can't print what it did, the cookbook has still been saved.
 - A closed standard error doesn't end the program. It carries on so that no answer is lost, and so `yes x | oracle ask 2>&1 | head` never ends.
