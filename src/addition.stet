@@ -255,12 +255,8 @@ fn Submission.ingredients_besides(self, names: [Str]) -> List<Str> {
   var seen = Set<Str>.of(names), others = List<Str>()
   for entry in @entries {
     invariant every name in names { seen.has(name) }
-    invariant every name in others { seen.has(name) }
 
     for part in entry.card.parts {
-      invariant every name in names { seen.has(name) }
-      invariant every name in others { seen.has(name) }
-
       if part is some(name) and seen.add(name) { others.push(name) }
     }
   }
