@@ -1,8 +1,7 @@
+import ./books { listing }
 import ./cookbook { Role }
 import ./kitchen
 import ./plain_typos
-
-fn listing(book: Cookbook) -> List<Text> { List.filled_by(book.size, dish => book.describe(dish)) }
 
 // Returns the numbers of the lines that are refused.
 fn refused_lines(book: Cookbook, lines: [Text], may_replace: Bool) -> List<Size> {

@@ -1,5 +1,7 @@
+import arrays
 import codec
 import ./answer
+import ./books { cells_of, in_first_format, listing, longhand_of, names_in, recipe_of, with_header }
 import ./kitchen
 import ./oracle { Oracle }
 import ./plain_kitchen
@@ -36,8 +38,7 @@ Forgery is bytes.Bytes
 
 fn forge(ingredient: Str, base: Size) -> List<u8> {
   recipe = ForgedRecipe { name: "toast", cast: [base, none, none, none, none, none, none] }
-  body = bytes.encode(Forgery { seed: 1, ingredients: [ingredient], recipes: [recipe] })
-  concat([signature, crc.crc32(0, body).le_bytes(), body])
+  with_header(bytes.encode(Forgery { seed: 1, ingredients: [ingredient], recipes: [recipe] }))
 }
 
 test "a right checksum doesn't let in an impossible cookbook" {
@@ -50,7 +51,7 @@ test "nor does it let in cells that don't fit their heading" {
   file = encode(kitchen.invent(1, 2))
   body = file[header_size..]
   for changed in [body + [0], copy body[..body.size - 1], body + List.filled(10, 255)] {
-    expect refusal(concat([signature, crc.crc32(0, changed).le_bytes(), changed])) == :invalid
+    expect refusal(with_header(changed)) == :invalid
   }
 }
 
@@ -78,18 +79,12 @@ test "any longhand cookbook opens with its own names and casts, and can be saved
   seed: Int,
   rows: List<[u16?; 7]>,
 ) {
-  ingredients: List<cookbook.Name> = List.filled_by(300, id => "ingredient {id}")
-  var recipes = List<longhand.Recipe>()
-  for dish, row in rows {
-    var cast: cookbook.Cast = [none; 7]
-    for role, part in row { cast[role] = part.map(id => Size(id % 300)) }
-    recipes.push(longhand.Recipe { name: "dish {dish % 5}", cast })
-  }
-
-  body = bytes.encode(Longhand { seed, ingredients, recipes })
-  book = decode(concat([signature, crc.crc32(0, body).le_bytes(), body]))
-  expect book.size == recipes.size and decode(encode(book)) == book
-  for dish, recipe in recipes {
+  casts: List<cookbook.Cast> =
+    rows.map(row => arrays.map(row, part => part.map(id => Size(id % 300))))
+  written = longhand_of(seed, 300, casts, dish => "dish {dish % 5}")
+  book = decode(in_first_format(written))
+  expect book.size == rows.size and decode(encode(book)) == book
+  for dish, recipe in written.recipes {
     expect book.name(dish) == recipe.name and book.cast(dish) == recipe.cast
   }
 }
@@ -126,7 +121,7 @@ test "a file in today's format keeps its meaning, and is written back as it was"
   )
 
   book = decode(file)
-  expect List.filled_by(book.size, dish => book.describe(dish)) == [
+  expect listing(book) == [
     "{name}: oats (base), plum (star), custard (sauce), ginger (seasoning), lemon (tang), "
       + "pecans (crunch), mint (garnish)",
     "plum pie: oats (base), plum (star), mint (seasoning), lemon (crunch)",
@@ -175,12 +170,9 @@ test "a file with any cells and a right checksum is refused, or else every dish 
 
   for role, shelf in shelves { heading.shelves[role] = shelf.map(id => Size(id % 3)) }
 
-  var cells = Numbers.new()
-  for (picks, mentions, number) in rows.first_items(4) {
-    var recipe = cookbook.Recipe { picks: [0; 7], stem: 0, mentions: mentions % 7, number }
-    for role, pick in picks { recipe.picks[role] = pick % 3 }
-    cells.extend(recipe.cells())
-  }
+  var cells = cells_of(rows.first_items(4).map(((picks, mentions, number)) => {
+    recipe_of(arrays.map(picks, pick => Size(pick % 3)), mentions % 7, number)
+  }))
 
   var is_sound = true
   if flaw is some((at, value)) and at < cells.count() {
@@ -188,13 +180,12 @@ test "a file with any cells and a right checksum is refused, or else every dish 
     is_sound = value <= [2, 2, 2, 2, 2, 2, 2, 0, 6, 255][at % 10]
   }
 
-  body = bytes.encode(Layout { heading, cell_width: cells.width }) + cells.bytes
-  file = concat([signature, crc.crc32(0, body).le_bytes(), body])
+  file = with_header(bytes.encode(Layout { heading, cell_width: cells.width }) + cells.bytes)
   expect refusal(file) == if is_sound { none } else { some(Unreadable.invalid) }
   if not is_sound { return }
 
   book = decode(file)
-  questions: List<Text> = List.filled_by(book.size, dish => book.name(dish)).flat_map(name => [
+  questions: List<Text> = names_in(book).flat_map(name => [
     "what is in {name}",
     "what is like {name}",
     "ham is to {book.name(0)} as what is to {name}",

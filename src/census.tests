@@ -1,6 +1,6 @@
+import ./books { book_of, recipe_of }
 import ./cookbook { Cast, Heading }
 import ./kitchen
-import ./numbers { Numbers }
 
 // The steps in NOTES.md, one at a time.
 fn plain_starting_dish(casts: [Cast], ingredient: Size, target: Size) -> Size? {
@@ -35,7 +35,7 @@ fn expect_plain_choices(book: Cookbook) {
 }
 
 // In any role, a pick of 1 or 3 is egg and 2 is ham. Nothing uses rye.
-fn book_of(dishes: [cookbook.Picks], number: Size = 1) -> Cookbook {
+fn pies(dishes: [cookbook.Picks], number: Size = 1) -> Cookbook {
   heading = Heading {
     seed: 1,
     ingredients: ["egg", "ham", "rye"],
@@ -43,16 +43,11 @@ fn book_of(dishes: [cookbook.Picks], number: Size = 1) -> Cookbook {
     stems: ["pie"],
   }
 
-  var cells = Numbers.new()
-  for picks in dishes {
-    cells.extend(cookbook.Recipe { picks, stem: 0, mentions: 0, number }.cells())
-  }
-
-  Cookbook.of(heading, cells) else panic("every pick is on its shelf")
+  book_of(heading, dishes.map(picks => recipe_of(picks, number: number)))
 }
 
 test "each step in choosing a dish to start from" {
-  book = book_of([
+  book = pies([
     [1, 0, 0, 0, 0, 0, 0],
     [0, 0, 1, 0, 0, 0, 0],
     [0, 1, 0, 0, 0, 0, 0],
@@ -88,5 +83,5 @@ test "any other book gets the plain choices" (rows: List<[u8; 7]>, number: Size)
     picks
   })
 
-  expect_plain_choices(book_of(dishes, number))
+  expect_plain_choices(pies(dishes, number))
 }

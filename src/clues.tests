@@ -1,18 +1,12 @@
 import random
-import ./longhand { Longhand }
+import ./books { book_of_casts, random_cast }
 
 const all_ones = Vector.of_bits(_ => true)
 
 // Returns a book of `tile_size` dishes, each with `voters` roles chosen at random.
 fn book_with(seed: Int, voters: Size) -> Cookbook {
   var rng = random.new(seed)
-  recipes = List.filled_by(tile_size, _ => {
-    var cast: cookbook.Cast = [none; role_count]
-    for role in rng.sample([0, 1, 2, 3, 4, 5, 6], voters) { cast[role] = rng.below(3) }
-    longhand.Recipe { name: "dish", cast }
-  })
-
-  Longhand { seed, ingredients: ["egg", "ham", "rye"], recipes }.compact()
+  book_of_casts(seed, 3, List.filled_by(tile_size, _ => random_cast(voters, 3, edit rng)))
 }
 
 // Returns the halves plus all of the hits, less the allowance.

@@ -1,10 +1,7 @@
 import sim
+import ./books { book_of, longhand_of, names_in }
 import ./kitchen
-import ./longhand { Longhand }
-import ./numbers { Numbers }
 import ./plain_typos
-
-fn names_in(book: Cookbook) -> List<Text> { List.filled_by(book.size, dish => book.name(dish)) }
 
 // Compares each typed name with every dish's, as the first release did.
 fn expect_plain_lookups(book: Cookbook, typed: [Text]) {
@@ -47,8 +44,7 @@ test "the first of equally good names wins, even from another job" {
   }
 
   for i, name in ["fig tart", "fig cart", "plum pie"] { names[dishes_per_job + i] = name }
-  recipes = names.map(name => longhand.Recipe { name, cast: [none; 7] })
-  book = Longhand { seed: 1, ingredients: [], recipes }.compact()
+  book = longhand_of(1, 0, List.filled(names.size, [none; 7]), dish => names[dish]).compact()
   expect_plain_lookups(book, ["fig tart", "fig part", "plum pi", "lad", "ald", "", "fig tart", "é"])
 }
 
@@ -58,10 +54,9 @@ test "a recipe's tally is its name's, whatever it has and mentions" (
   number: u16,
 ) {
   heading = kitchen.invent(1, 18).heading
-  var picks: cookbook.Picks = [0; 7], cells = Numbers.new()
+  var picks: cookbook.Picks = [0; 7]
   for role, is_present in roles { picks[role] = 2 * Int(is_present) }
   recipe = Recipe { picks, stem: 3, mentions: mentions % 7, number }
-  cells.extend(recipe.cells())
-  book = Cookbook.of(heading, cells) else panic("the classics fill every shelf")
+  book = book_of(heading, [recipe])
   expect DishFinder(book).tally_of(recipe) == tally(book.name(0))
 }

@@ -1,10 +1,9 @@
+import ./books { listing, names_in }
 import ./plain_kitchen
-
-fn lines(book: Cookbook) -> List<Text> { List.filled_by(book.size, dish => book.describe(dish)) }
 
 test "a cookbook opens with the classics" {
   book = invent(1, 2)
-  expect lines(book) == [
+  expect listing(book) == [
     "margherita pizza: pizza dough (base), mozzarella (star), tomato sauce (sauce), "
       + "oregano (seasoning), basil (garnish)",
     "trifle: sponge (base), raspberry (star), custard (sauce), vanilla (seasoning), "
@@ -23,7 +22,7 @@ test "a cookbook has as many recipes as were asked for" (seed: Int, count: u8) {
 
 test "every dish has its own name, and a handful of different ingredients" {
   book = invent(1, 3000)
-  expect Set.of(List.filled_by(3000, dish => book.name(dish))).size == 3000
+  expect Set.of(names_in(book)).size == 3000
   for dish in 0..book.size {
     ingredients = book.cast(dish).filter_map(part => part)
     expect ingredients.size >= 4 and Set.of(ingredients).size == ingredients.size
@@ -31,8 +30,8 @@ test "every dish has its own name, and a handful of different ingredients" {
 }
 
 test "the seed chooses the dishes" {
-  expect lines(invent(1, 40)) == lines(invent(1, 60))[..40]
-  expect lines(invent(1, 40)) != lines(invent(2, 40))
+  expect listing(invent(1, 40)) == listing(invent(1, 60))[..40]
+  expect listing(invent(1, 40)) != listing(invent(2, 40))
 }
 
 fn expect_plain_book(seed: Int, count: Int) {

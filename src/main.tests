@@ -1,13 +1,11 @@
 // These tests run the real main on a simulated machine.
-import bytes
-import crc
 import file_details
 import sim
 import server/scenarios {
   CommandResult, becomes_true, check_all_or_nothing, check_concurrent, read_file_bytes, run_command,
   start_command, write_file,
 }
-import ./addition
+import ./books { in_first_format, listing, names_in, with_header, with_lines }
 import ./plain_kitchen
 
 // Starts with a cookbook of 30 recipes in the file "book".
@@ -20,8 +18,7 @@ fn with_book(scene: fn()) {
 
 test "a saved cookbook gives the answers of one that was never saved" with scenarios {
   unsaved = Oracle(kitchen.invent(7, 30))
-  questions = List
-    .filled_by(30, dish => unsaved.book.name(dish))
+  questions = names_in(unsaved.book)
     .flat_map(name => ["What plays basil's part in {name}?", "What is like {name}?"])
 
   var expected = ""
@@ -108,8 +105,6 @@ type Contents =
   | flipped(at: u16, bit: u8)
   | extended(u8)
 
-fn with_header(body: [u8]) -> List<u8> { concat(["COOKBOOK", crc.crc32(0, body).le_bytes(), body]) }
-
 fn Contents.made_from(self, take saved: List<u8>) -> List<u8> {
   match self {
     :empty => []
@@ -136,7 +131,7 @@ test "invent replaces an empty file or a cookbook, and refuses any other as --bo
 ) with scenarios {
   book = kitchen.invent(7, 2)
   saved = if is_first_format {
-    with_header(bytes.encode(plain_kitchen.invent(7, 2)))
+    in_first_format(plain_kitchen.invent(7, 2))
   } else {
     book_file.encode(book)
   }
@@ -170,10 +165,6 @@ test "invent replaces an empty file or a cookbook, and refuses any other as --bo
   })
 }
 
-fn with_lines(book: Cookbook, lines: [Text]) -> Cookbook {
-  addition.Submission(lines).add_to(book, true).0
-}
-
 fn own_recipes_kept(file: Str) -> CommandResult {
   CommandResult {
     exit_code: 2,
@@ -184,7 +175,7 @@ fn own_recipes_kept(file: Str) -> CommandResult {
 test "invent spares a cookbook that differs in any way from the one that it would make"
     with scenarios {
   book = kitchen.invent(1, 20)
-  lines = List.filled_by(20, dish => book.describe(dish))
+  lines = listing(book)
   blank = Cookbook.blank(1)
   saved = book_file.encode(
     each(
@@ -206,7 +197,7 @@ test "invent spares a cookbook that differs in any way from the one that it woul
 
 test "invent replaces its own dishes, however they came to be in the file" with scenarios {
   book = kitchen.invent(1, 20)
-  lines = List.filled_by(20, dish => book.describe(dish))
+  lines = listing(book)
   changed = with_lines(book, ["{book.name(19)}: bread (base), tripe (star)"])
   saved =
     book_file.encode(with_lines(each(Cookbook.blank(1), kitchen.invent(1, 19), changed), lines))
@@ -450,7 +441,7 @@ test "a file is written only if something changes, even in the first format" wit
   with_book(() => {
     recipes = output_of("list -b book")
     if each(true, false) {
-      write_file("book", with_header(bytes.encode(plain_kitchen.invent(7, 30))))
+      write_file("book", in_first_format(plain_kitchen.invent(7, 30)))
     }
 
     at_first = (all_files(), io.stat("book")?.modified)
@@ -590,7 +581,7 @@ test "a rename that's refused changes no file, even in the first format" with sc
   names = each("basel herb", "basil what", "basil ''", "basil lemon", "basil basil")
   with_book(() => {
     if each(true, false) {
-      write_file("book", with_header(bytes.encode(plain_kitchen.invent(7, 30))))
+      write_file("book", in_first_format(plain_kitchen.invent(7, 30)))
     }
 
     at_first = all_files()

@@ -1,3 +1,4 @@
+import ./books { cells_of, names_in, recipe_of }
 import ./cookbook { Cookbook, Picks }
 
 // Names crumbles of plums, in which almonds may be the crunch or the garnish.
@@ -9,14 +10,9 @@ fn names_for(dishes: [Picks]) -> List<Text> {
     stems: ["crumble"],
   }
 
-  var cells = Numbers.new()
-  for picks in dishes {
-    cells.extend(Recipe { picks, stem: 0, mentions: 0, number: 1 }.cells())
-  }
-
-  book =
-    Cookbook.of(heading, name_dishes(heading, cells.bytes, 1)) else panic("the picks are in range")
-  List.filled_by(book.size, dish => book.name(dish))
+  unnamed = cells_of(dishes.map(picks => recipe_of(picks)))
+  named = name_dishes(heading, unnamed.bytes, 1)
+  names_in(Cookbook.of(heading, named) else panic("the picks are in range"))
 }
 
 test "a name grows until it's new, and then is numbered" {

@@ -1,18 +1,17 @@
+import ./books { book_of_casts }
 import ./cookbook { Cast, role_count }
 import ./kitchen
-import ./longhand { Longhand, Recipe }
 import ./plain
 
 // Makes a book of dishes whose roles are filled in order, from 200 ingredients.
 fn oracle_of(seed: Int, dishes: [List<Size>]) -> Oracle {
-  recipes = dishes.map(ids => {
+  casts = dishes.map(ids => {
     var cast: Cast = [none; role_count]
     for role, id in ids { cast[role] = id }
-    Recipe { name: "dish", cast }
+    cast
   })
 
-  ingredients: List<cookbook.Name> = List.filled_by(200, id => "ingredient {id}")
-  Oracle(Longhand { seed, ingredients, recipes }.compact())
+  Oracle(book_of_casts(seed, 200, casts))
 }
 
 test "each dish is the plain vote of its plainly bound pairs" {

@@ -1,17 +1,11 @@
 import ./addition { Submission }
 import ./book_file
-import ./cookbook { Heading, Picks, Recipe }
+import ./books { book_of, listing, names_in, recipe_of, with_lines }
+import ./cookbook { Heading, Picks }
 import ./kitchen
-import ./numbers { Numbers }
 import ./oracle { Oracle }
 import ./plain_kitchen
 import ./question
-
-fn names_in(book: Cookbook) -> List<Text> { List.filled_by(book.size, dish => book.name(dish)) }
-
-fn listing(book: Cookbook) -> List<Text> { List.filled_by(book.size, dish => book.describe(dish)) }
-
-fn with_lines(book: Cookbook, lines: [Text]) -> Cookbook { Submission(lines).add_to(book, true).0 }
 
 // Returns the report, or the reason that there's none.
 fn outcome(book: Cookbook, old_name: Str, new_name: Str) -> Text {
@@ -224,13 +218,8 @@ const stock: List<Name> = ["plum", "fig", "mint"]
 
 // Returns a book of invented crumbles, in which any of the foods can play any role.
 fn crumbles(dishes: [Picks], mentions: [Size]) -> Cookbook {
-  var cells = Numbers.new()
-  for dish, picks in dishes {
-    cells.extend(Recipe { picks, stem: 0, mentions: mentions[dish], number: 1 }.cells())
-  }
-
   heading = Heading { seed: 1, ingredients: stock, shelves: [[0, 1, 2]; 7], stems: ["crumble"] }
-  Cookbook.of(heading, cells) else panic("the picks are in range")
+  book_of(heading, List.filled_by(dishes.size, dish => recipe_of(dishes[dish], mentions[dish])))
 }
 
 test "nor another invented dish's, unless that one's name moves on too" {

@@ -1,3 +1,4 @@
+import ./books { listing }
 import ./kitchen
 
 fn two_parts(name: Name, base: Name, star: Name) -> Card {
@@ -26,9 +27,8 @@ test "dishes are kept when their cells have to widen" {
   expect revised.cells.width == 2
   expect revised.heading.ingredients[book.heading.ingredients.size..]
     == List<Name>.filled_by(301, i => "food {i}")
-  expect List.filled_by(revised.size, dish => revised.describe(dish))
-    == List.filled_by(40, dish => book.describe(dish))
-      + List.filled_by(300, i => "dish {i}: food {i} (base), food {i + 1} (star)")
+  expect listing(revised)
+    == listing(book) + List.filled_by(300, i => "dish {i}: food {i} (base), food {i + 1} (star)")
 }
 
 test "replacing a dish back and forth doesn't make the book grow" {

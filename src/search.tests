@@ -1,6 +1,6 @@
 import random
+import ./books { book_of_casts, random_cast }
 import ./kitchen
-import ./longhand { Longhand }
 
 // The plain search encodes every dish and measures them all.
 fn expect_plain_search(book: Cookbook, dishes: [Size], count: Size) {
@@ -14,17 +14,12 @@ fn expect_plain_search(book: Cookbook, dishes: [Size], count: Size) {
 // Dishes have any number of roles, even none, and few ingredients make many ties and twins.
 fn odd_book(seed: Int, size: Size, ingredient_count: Size) -> Cookbook {
   var rng = random.new(seed)
-  recipes = List.filled_by(size, _ => {
-    var cast: cookbook.Cast = [none; role_count]
-    for role in rng.sample([0, 1, 2, 3, 4, 5, 6], rng.below(8)) {
-      cast[role] = rng.below(ingredient_count)
-    }
-
-    longhand.Recipe { name: "dish", cast }
+  casts = List.filled_by(size, _ => {
+    filled_roles = rng.below(8)
+    random_cast(filled_roles, ingredient_count, edit rng)
   })
 
-  ingredients: List<cookbook.Name> = List.filled_by(ingredient_count, id => "ingredient {id}")
-  Longhand { seed, ingredients, recipes }.compact()
+  book_of_casts(seed, ingredient_count, casts)
 }
 
 test "an odd cookbook gives the plain search's answers" (
