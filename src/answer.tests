@@ -5,6 +5,7 @@ import ./addition { Submission }
 import ./kitchen
 import ./plain_typos
 import ./renaming
+import ./typing { mistype }
 
 fn replies(sage: Oracle, lines: [Text]) -> List<Reply> {
   var delivered = List<Reply>()
@@ -259,25 +260,13 @@ test "a question that can't be answered says why" {
   expect reply(stocked, "what plays tripe's part in a trifle") fails :unused("tripe")
 }
 
-// Adds, drops or changes up to three letters. The new ones take one to four bytes.
-fn mistype(name: Str) -> Text {
-  strays = "bdøı‘ở\u{301}🍰".char_list()
-  var letters = name.char_list()
-  for _ in 0..Sim.below(4) {
-    at = Sim.below(letters.size + 1)
-    if at < letters.size and Sim.below(3) > 0 { _ = letters.remove(at) }
-    if Sim.below(3) > 0 { letters.insert(at, strays[Sim.below(strays.size)]) }
-  }
-
-  letters.map(letter => "{letter}").join("")
-}
-
 test "any character is one letter, wherever a name is guessed at" (which: u8) {
   // Each is both a dish and an ingredient, and none has a letter that takes an accent.
   names: List<Text> = ["bd", "bdb", "dbbd", "bdbdb", "bdbddd", "ddbdbbdb"]
   lines = List.filled_by(5, i => "{names[i]}: {names[i]} (base), {names[i + 1]} (star)")
   (book, _) = Submission(lines).add_to(Cookbook.blank(1), false)
-  typed = mistype(names[which % names.size])
+  strays = "bdøı‘ở\u{301}🍰".char_list()  // These take one to four bytes.
+  typed = mistype(names[which % names.size], Sim.below(4), strays)
   if names.has(typed) or typed.is_empty() { return }
 
   sage = Oracle(book)

@@ -1,4 +1,5 @@
 import ./question
+import ./typing { awkward_words }
 
 fn read_line(line: Str) -> Card fails Flaw {
   tidied = wording.tidy(line)
@@ -81,16 +82,12 @@ test "names that aren't allowed" {
 
 expect Flaw.bad_name("\u{1b}[2j", :odd_character).text().starts_with("The name \"\u{fffd}[2j\"")
 
-// These are the words that could run together with a question's own.
-const awkward: List<Text> = [
-  "a", "the", "as", "what", "what's", "is", "to", "part", "in", "like", "plays", "s", "x's", ".",
-]
-
 test "every form of question can name whatever is accepted" {
   set_time_limit(120s)
-  first = each(awkward)
-  pairs = awkward.map(second => "{first} {second}")
-  for written in [first] + pairs + pairs.flat_map(pair => awkward.map(third => "{pair} {third}")) {
+  first = each(awkward_words)
+  pairs = awkward_words.map(second => "{first} {second}")
+  triples = pairs.flat_map(pair => awkward_words.map(third => "{pair} {third}"))
+  for written in [first] + pairs + triples {
     name = parse_name(written) catch _ { continue }
     for asked in [name, "the {name}"] {
       expect question.parse("What plays {asked}'s part in {asked}?") == :analogy(name, none, name)

@@ -2,6 +2,7 @@ import sim
 import ./books { book_of, longhand_of, names_in }
 import ./kitchen
 import ./plain_typos
+import ./typing { mistype }
 
 // Compares each typed name with every dish's, as the first release did.
 fn expect_plain_lookups(book: Cookbook, typed: [Text]) {
@@ -17,23 +18,12 @@ fn expect_plain_lookups(book: Cookbook, typed: [Text]) {
   }
 }
 
-// Adds, drops or changes up to `slips` letters.
-fn mistype(name: Str, slips: Int) -> Text {
-  var typed = copy name.bytes
-  for _ in 0..slips {
-    at = Sim.below(typed.size + 1)
-    if at < typed.size and Sim.below(3) > 0 { _ = typed.remove(at) }
-    if Sim.below(3) > 0 { typed.insert(min(at, typed.size), u8(32 + Sim.below(95))) }
-  }
-
-  typed.utf8_lossy()
-}
-
 test "names and near misses are found as by comparing every name" (seed: Int, count: u8) {
   book = kitchen.invent(seed, 1 + Int(count))
+  printable = List.filled_by(95, i => Char(u8(32 + i)))
   expect_plain_lookups(
     book,
-    List.filled_by(8, i => mistype(book.name(Sim.below(book.size)), i % 4)),
+    List.filled_by(8, i => mistype(book.name(Sim.below(book.size)), i % 4, printable)),
   )
 }
 

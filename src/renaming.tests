@@ -6,6 +6,7 @@ import ./kitchen
 import ./oracle { Oracle }
 import ./plain_kitchen
 import ./question
+import ./typing { awkward_words }
 
 // Returns the report, or the reason that there's none.
 fn outcome(book: Cookbook, old_name: Str, new_name: Str) -> Text {
@@ -255,12 +256,10 @@ test "a rename is refused just when there would be fewer different names" (
   }
 }
 
-// These are the words that could run together with a question's own, or with a dish's.
-const awkward: List<Text> = ["a", "as", "what's", "is", "to", "part", "in", "like", "plays", "x's"]
-
 test "every form of question can name a dish that has followed" {
   book = crumbles([[0, 2, 0, 0, 0, 0, 0], [0, 1, 0, 2, 0, 0, 0], [0, 1, 0, 0, 0, 0, 2]], [1, 2, 3])
-  for new_name in awkward + awkward.flat_map(first => awkward.map(second => "{first} {second}")) {
+  pairs = awkward_words.flat_map(first => awkward_words.map(second => "{first} {second}"))
+  for new_name in awkward_words + pairs {
     (renamed, _) = rename(book, "fig", new_name) catch :miswritten(_) { continue }
     for dish in names_in(renamed) {
       expect question.parse("What plays fig's part in {dish}?") == :analogy("fig", none, dish)
@@ -282,9 +281,12 @@ test "a good new name is accepted just when the cookbook could still be copied" 
 ) {
   var book =
     crumbles([[1, 2, 0, 0, 0, 0, 0], [3, 1, 0, 2, 0, 0, 0], [2, 1, 0, 0, 0, 0, 3]], [1, 2, 3])
+
+  // No good name begins or ends with either of these.
+  ends = awkward_words.filter(word => word is not ("what" | "."))
   for (which, first, padding, last) in renames.first_items(6) {
     id: Size = which % stock.size
-    written = "{awkward[first % 10]} {"x".repeat(1 + padding % 200)} {awkward[last % 10]}"
+    written = "{ends[first % ends.size]} {"x".repeat(1 + padding % 200)} {ends[last % ends.size]}"
     new_name = card.parse_name(written) catch _ { continue }
     if book.heading.ingredients.has(new_name) { continue }
 

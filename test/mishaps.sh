@@ -25,37 +25,29 @@ test ! -e finished
 "$PROGRAM" list --book book > recipes
 { head -c 3 book; sleep 0.2; tail -c +4 book; } | "$PROGRAM" list --book /dev/stdin | cmp - recipes
 
-# invent refuses a folder, a pipe or a device without waiting on it, and /dev/null drops the book.
+# Runs a command that must refuse its file without waiting on it.
+expect_refusal() {
+  code=0
+  timeout 20 "$PROGRAM" "$@" < recipes > out 2> err || code=$?
+  echo "$*: $code"
+  test "$code" -eq 2
+  test ! -s out
+}
+
+# No command saves to a folder, a pipe or a device.
 mkdir folder
 mkfifo pipe
 ln -s pipe link
-for name in folder pipe link /dev/zero; do
-  code=0
-  timeout 20 "$PROGRAM" invent "$name" --recipes 2 > out 2> err || code=$?
-  echo "invent $name: $code"
-  test "$code" -eq 2
-  test ! -s out
+for name in folder pipe link /dev/zero /dev/null; do
+  expect_refusal add "$name"
+  expect_refusal rename "$name" basil herb
+  if [ "$name" = /dev/null ]; then continue; fi
+  expect_refusal invent "$name" --recipes 2
   grep -Eq "it's a (folder|pipe)" err
 done
-"$PROGRAM" invent /dev/null --recipes 2 > /dev/null
 
-# add refuses them all, since /dev/null would lose the recipes.
-for name in folder pipe link /dev/zero /dev/null; do
-  code=0
-  timeout 20 "$PROGRAM" add "$name" < recipes > out 2> err || code=$?
-  echo "add $name: $code"
-  test "$code" -eq 2
-  test ! -s out
-done
-
-# So does rename.
-for name in folder pipe link /dev/zero /dev/null; do
-  code=0
-  timeout 20 "$PROGRAM" rename "$name" basil herb > out 2> err || code=$?
-  echo "rename $name: $code"
-  test "$code" -eq 2
-  test ! -s out
-done
+# /dev/null would lose a cook's recipes, but it may drop an invented book.
+"$PROGRAM" invent /dev/null --recipes 2 | grep -qx 'Saved 2 recipes made from 11 ingredients.'
 
 # If add's report is lost, it says so, and the recipes have still been saved.
 code=0
