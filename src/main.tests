@@ -8,12 +8,22 @@ import server/scenarios {
 import ./books { in_first_format, listing, names_in, with_header, with_lines }
 import ./plain_kitchen
 
+fn with_no_files(scene: fn()) { scenarios.run(main, autostart: false, scene) }
+
 // Starts with a cookbook of 30 recipes in the file "book".
 fn with_book(scene: fn()) {
-  scenarios.run(main, autostart: false, () => {
+  with_no_files(() => {
     expect run_command("invent book --recipes 30 --seed 7").exit_code == 0
     scene()
   })
+}
+
+// Runs a command that must leave every file as it was, and make none.
+fn run_without_change(command: Str, input: [u8] = []) -> CommandResult {
+  at_first = all_files()
+  ended = run_command(command, input)
+  expect all_files() == at_first
+  ended
 }
 
 test "a saved cookbook gives the answers of one that was never saved" with scenarios {
@@ -57,14 +67,11 @@ test "each command, and each exit code" with scenarios {
 test "more than ten million recipes are refused, and no file is touched" with scenarios {
   count = each("10000001", "92337203685477580", "1000000000000000000000000000000000000000000")
   with_book(() => {
-    at_first = all_files()
-    expect run_command("invent {each("book", "big.book")} {each("--recipes", "-n")} {count}")
+    expect run_without_change("invent {each("book", "big.book")} {each("--recipes", "-n")} {count}")
       == CommandResult {
         exit_code: 2,
         stderr: "oracle: --recipes must be 1 to 10000000 (see --help)\n",
       }
-
-    expect all_files() == at_first
   })
 }
 
@@ -86,7 +93,7 @@ test "invent spares a file of text" with scenarios {
     ("COOKBOOK IDEAS\nTrifle: soak the sponge overnight.\n", "this cookbook is damaged"),
   )
 
-  scenarios.run(main, autostart: false, () => {
+  with_no_files(() => {
     write_file("notes.txt", text)
     expect run_command("invent notes.txt --recipes 20")
       == CommandResult { exit_code: 2, stderr: "oracle: notes.txt: {reason}\n" }
@@ -94,7 +101,7 @@ test "invent spares a file of text" with scenarios {
   })
 }
 
-// What may be in the file that invent is given.
+// What may be in the file that a command is given.
 type Contents =
   | empty
   | cookbook
@@ -123,45 +130,68 @@ fn Contents.made_from(self, take saved: List<u8>) -> List<u8> {
 
 fn all_files() -> Map<Text, List<u8>> { scenarios.main_host().edit_disk(disk => copy disk.files) }
 
-test "invent replaces an empty file or a cookbook, and refuses any other as --book does" (
-  contents: Contents,
-  is_first_format: Bool,
-  is_linked: Bool,
-  is_unreadable: Bool,
-) with scenarios {
-  book = kitchen.invent(7, 2)
-  saved = if is_first_format {
+data GivenFile { contents: Contents, is_first_format: Bool, is_linked: Bool, is_unreadable: Bool }
+
+fn GivenFile.is_usable(self) -> Bool { @contents is :empty | :cookbook and not @is_unreadable }
+
+// Writes it as "file", and returns the name to give to a command.
+fn GivenFile.write(self) -> Text {
+  saved = if @is_first_format {
     in_first_format(plain_kitchen.invent(7, 2))
   } else {
-    book_file.encode(book)
+    book_file.encode(kitchen.invent(7, 2))
   }
 
-  scenarios.run(main, autostart: false, () => {
-    expect run_command("invent fresh -n 3").exit_code == 0
-    write_file("file", contents.made_from(saved))
-    file_details.make_symlink("file", "link")
-    if is_unreadable { file_details.chmod("file", 0o200) }
+  write_file("file", @contents.made_from(saved))
+  file_details.make_symlink("file", "link")
+  if @is_unreadable { file_details.chmod("file", 0o200) }
+  if @is_linked { "link" } else { "file" }
+}
 
-    name: Str = if is_linked { "link" } else { "file" }
-    complaint = run_command("list --book {name}").stderr
-    var expected = all_files()
-    ended = run_command("invent {name} -n 3")
-    if contents is :empty | :cookbook and not is_unreadable {
-      expect ended == CommandResult { stdout: "Saved 3 recipes made from 16 ingredients.\n" }
-      expected["file"] = read_file_bytes("fresh") else panic("it was just saved")
-    } else {
-      expect ended == CommandResult { exit_code: 2, stderr: complaint }
+// Returns exit code 2, with the words that `--book` has for a file.
+fn refusal_of(name: Str) -> CommandResult {
+  CommandResult { exit_code: 2, stderr: run_command("list --book {name}").stderr }
+}
 
-      // So does add, even if its input is bad too.
-      for input in [toast, "toast"] { expect run_command("add {name}", input) == ended }
-
-      // And so does rename, even if its names are.
-      for names in ["basil herb", "basel what"] {
-        expect run_command("rename {name} {names}") == ended
-      }
+test "invent replaces an empty file or a cookbook, and refuses any other as --book does" (
+  given: GivenFile,
+) with scenarios {
+  with_no_files(() => {
+    name = given.write()
+    if not given.is_usable() {
+      expect run_without_change("invent {name} -n 3") == refusal_of(name)
+      return
     }
 
+    _ = output_of("invent fresh -n 3")
+    var expected = all_files()
+    expected["file"] = read_file_bytes("fresh") else panic("it was just saved")
+    expect output_of("invent {name} -n 3") == "Saved 3 recipes made from 16 ingredients.\n"
     expect all_files() == expected
+  })
+}
+
+test "add refuses a file that doesn't open as --book does, even if its input is bad too" (
+  given: GivenFile,
+) with scenarios {
+  if given.is_usable() { return }
+  with_no_files(() => {
+    name = given.write()
+    for input in [toast, "toast"] {
+      expect run_without_change("add {name}", input) == refusal_of(name)
+    }
+  })
+}
+
+test "rename refuses a file that doesn't open as --book does, even if its names are bad too" (
+  given: GivenFile,
+) with scenarios {
+  if given.is_usable() { return }
+  with_no_files(() => {
+    name = given.write()
+    for names in ["basil herb", "basel what"] {
+      expect run_without_change("rename {name} {names}") == refusal_of(name)
+    }
   })
 }
 
@@ -190,8 +220,7 @@ test "invent spares a cookbook that differs in any way from the one that it woul
 
   with_book(() => {
     write_file("book", saved)
-    at_first = all_files()
-    expect run_command("invent book -n 20") == own_recipes_kept("book") and all_files() == at_first
+    expect run_without_change("invent book -n 20") == own_recipes_kept("book")
   })
 }
 
@@ -284,7 +313,7 @@ fn output_of(command: Str, input: Str = "") -> Text {
 }
 
 test "a cook adds recipes, mends a slip and asks about them" with scenarios {
-  scenarios.run(main, autostart: false, () => {
+  with_no_files(() => {
     expect output_of("invent my.book --recipes 20 --seed 7")
       == "Saved 20 recipes made from 89 ingredients.\n"
     recipes = """
@@ -404,7 +433,7 @@ const toast = "toast: bread (base), ham (star)"
 const tea = "tea: water (base), milk (sauce)"
 
 test "a missing or empty file becomes a cookbook of just my recipes, with seed 1" with scenarios {
-  scenarios.run(main, autostart: false, () => {
+  with_no_files(() => {
     if each(true, false) { write_file("new.book", "") }
     recipe = "Mac & Cheese: jalapeño (garnish), cheddar (star), macaroni (base)\n"
     expect output_of("add new.book", recipe) == """
@@ -431,9 +460,8 @@ test "input that's refused changes no file, and makes none" with scenarios {
   ])
 
   with_book(() => {
-    at_first = all_files()
-    expect run_command("add {each("book", "new")}", input) == CommandResult { exit_code: 1, stderr }
-    expect all_files() == at_first
+    expect run_without_change("add {each("book", "new")}", input)
+      == CommandResult { exit_code: 1, stderr }
   })
 }
 
@@ -444,11 +472,13 @@ test "a file is written only if something changes, even in the first format" wit
       write_file("book", in_first_format(plain_kitchen.invent(7, 30)))
     }
 
-    at_first = (all_files(), io.stat("book")?.modified)
+    modified = io.stat("book")?.modified
     _ = tasks.sleep(5s)
-    expect output_of("add book --replace", recipes)
-      == "Added 0, replaced 0, unchanged 30. The cookbook has 30 recipes.\n"
-    expect (all_files(), io.stat("book")?.modified) == at_first
+    expect run_without_change("add book --replace", recipes) == CommandResult {
+      stdout: "Added 0, replaced 0, unchanged 30. The cookbook has 30 recipes.\n",
+    }
+
+    expect io.stat("book")?.modified == modified
 
     _ = output_of("add book", toast)
     expect output_of("list -b book") == "{recipes}{toast}\n"
@@ -492,7 +522,7 @@ test "a cook who's still typing keeps no other run waiting" with scenarios {
 }
 
 test "a cook renames ingredients, and asks about them by the new names" with scenarios {
-  scenarios.run(main, autostart: false, () => {
+  with_no_files(() => {
     expect output_of("invent my.book --recipes 60 --seed 7")
       == "Saved 60 recipes made from 151 ingredients.\n"
     cocktail =
@@ -584,23 +614,18 @@ test "a rename that's refused changes no file, even in the first format" with sc
       write_file("book", in_first_format(plain_kitchen.invent(7, 30)))
     }
 
-    at_first = all_files()
-    ended = run_command("rename book {names}")
+    ended = run_without_change("rename book {names}")
     expect ended.exit_code == 1 and ended.stdout == "" and ended.stderr.lines().size == 1
-    expect all_files() == at_first
   })
 }
 
 test "nor does one that would hide a recipe of mine" with scenarios {
   with_book(() => {
     _ = output_of("add book", "sparrow grass omelette: egg (base), ham (star)")
-    at_first = all_files()
-    expect run_command("rename book asparagus 'sparrow grass'") == CommandResult {
+    expect run_without_change("rename book asparagus 'sparrow grass'") == CommandResult {
       exit_code: 1,
       stderr: "oracle: That would leave two dishes called sparrow grass omelette.\n",
     }
-
-    expect all_files() == at_first
   })
 }
 
@@ -608,10 +633,7 @@ test "rename refuses a missing or empty file as --book does, and makes none" wit
   name = each("missing", "nowhere/book", "empty")
   with_book(() => {
     write_file("empty", "")
-    at_first = all_files()
-    expect run_command("rename {name} basil {each("herb", "what")}")
-      == CommandResult { exit_code: 2, stderr: run_command("list -b {name}").stderr }
-    expect all_files() == at_first
+    expect run_without_change("rename {name} basil {each("herb", "what")}") == refusal_of(name)
   })
 }
 
@@ -650,7 +672,7 @@ test "a rename that meets another run undoes nothing" with scenarios {
 
 // Starts with 60 recipes in "my.book", to which a slip and an unwanted word came and went.
 fn with_mended_book(scene: fn()) {
-  scenarios.run(main, autostart: false, () => {
+  with_no_files(() => {
     _ = output_of("invent my.book --recipes 60 --seed 7")
     recipes = """
       fool: cream (base), raspbery (star)
@@ -791,13 +813,11 @@ test "a near miss with unusual letters gets a suggestion" with scenarios {
 
 test "a long new name doesn't stop me copying my cookbook" with scenarios {
   with_mended_book(() => {
-    at_first = all_files()
-    expect run_command("rename my.book prawn {"x".repeat(192)}") == CommandResult {
+    expect run_without_change("rename my.book prawn {"x".repeat(192)}") == CommandResult {
       exit_code: 1,
       stderr: "oracle: That would give prawn omelette a name of more than 200 characters.\n",
     }
 
-    expect all_files() == at_first
     _ = output_of("rename my.book prawn {"x".repeat(191)}")
     recipes = output_of("list --book my.book")
     _ = output_of("add copy.book", recipes)
