@@ -34,7 +34,7 @@ test "input with no recipes is refused" {
   expect Submission(lines[..each(0..=2)]).add_to(kitchen.invent(1, 2), false) fails :no_recipes
 }
 
-test "a new ingredient is only close to one that was known before" {
+test "a new ingredient is only close to one that a dish was using" {
   lines: List<Text> = ["pie: basel (garnish), plums (base)", "tart: plum (base), basel (star)"]
   expect Submission(lines).add_to(kitchen.invent(1, 2), false).1.text() == """
     New ingredient: plums
@@ -74,7 +74,7 @@ fn Drawn.parts(self) -> List<(Name, Role)> {
   List.filled_by(2 + k, i => (foods[(3 * k + i) % foods.size], Role.all[5 - k + i]))
 }
 
-// The model is the ticket's rules, on the lines that `list` prints.
+// The model applies NOTES.md's rules for adding to the lines that `list` prints.
 test "any runs do what they would to a plain list of lines" (
   runs: List<(Drawn, Drawn?, Drawn?, Bool)>,
 ) {

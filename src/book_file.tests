@@ -47,7 +47,7 @@ test "a right checksum doesn't let in an impossible cookbook" {
   expect refusal(forge("bread\u{1b}[2J", 0)) == :invalid
 }
 
-test "nor does it let in cells that don't fit their heading" {
+test "a right checksum doesn't let in cells that don't fit their heading" {
   file = encode(kitchen.invent(1, 2))
   body = file[header_size..]
   for changed in [body + [0], copy body[..body.size - 1], body + List.filled(10, 255)] {

@@ -73,7 +73,7 @@ test "an invented book gets the plain choices" {
 }
 
 // These have many ties, dishes with few roles or one ingredient in several, and cells of any width.
-test "any other book gets the plain choices" (rows: List<[u8; 7]>, number: Size) {
+test "a book of arbitrary cells gets the plain choices" (rows: List<[u8; 7]>, number: Size) {
   dishes = rows.map(row => {
     var picks: cookbook.Picks = [0; role_count]
     for role, drawn in row {

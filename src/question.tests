@@ -50,7 +50,7 @@ test "no spacing or closing punctuation changes a question" (form: u8) {
   expect parse(line) == parse(example)
 }
 
-test "anything else isn't a question" {
+test "a line that has none of the forms isn't a question" {
   line = each(
     "",
     "?",

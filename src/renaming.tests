@@ -13,12 +13,12 @@ fn outcome(book: Cookbook, old_name: Str, new_name: Str) -> Text {
   rename(book, old_name, new_name).1.text() catch objection { objection.text() }
 }
 
-test "both names are tidied as in a recipe" {
+test "both names in a rename are tidied as in a recipe" {
   expect outcome(kitchen.invent(7, 2), " The\u{a0}Pizza  DOUGH ", "A  Nan’s Pâte")
     == "Renamed pizza dough to nan's pate in 1 recipe."
 }
 
-test "the count is of the dishes that use the ingredient" {
+test "a rename counts the dishes that use the ingredient" {
   book = with_lines(kitchen.invent(7, 2), ["trifle: sponge (base), basil (star)"])
   expect outcome(book, "sherry", "port") == "Renamed sherry to port in 0 recipes."
   expect outcome(book, "basil", "herb") == "Renamed basil to herb in 2 recipes."
@@ -53,7 +53,7 @@ test "a new name may have 200 characters, and no more" {
   expect rename(book, "prawn", "{longest}x") fails :miswritten(:bad_name(_, :too_long))
 }
 
-test "so may a dish that follows it" {
+test "a dish that follows a rename may have a name of 200 characters, and no more" {
   book = kitchen.invent(7, 60)
   expect names_in(rename(book, "prawn", "x".repeat(191)).0).has("{"x".repeat(191)} omelette")
   expect rename(book, "prawn", "x".repeat(each(192, 200))) fails :too_long("prawn omelette")
@@ -142,7 +142,12 @@ test "a rename does what it would to the lines that list prints" (seed: Int, whi
   expect renamed.size == book.size and report.uses == uses
 }
 
-test "every distance and ranking is as it was" (seed: Int, which: u8, source: u8, target: u8) {
+test "after a rename, every distance and ranking is as it was" (
+  seed: Int,
+  which: u8,
+  source: u8,
+  target: u8,
+) {
   book = kitchen.invent(seed, 40)
   id: Size = which % book.heading.ingredients.size
   before = Oracle(book)
@@ -223,7 +228,7 @@ fn crumbles(dishes: [Picks], mentions: [Size]) -> Cookbook {
   book_of(heading, List.filled_by(dishes.size, dish => recipe_of(dishes[dish], mentions[dish])))
 }
 
-test "nor another invented dish's, unless that one's name moves on too" {
+test "an invented dish can't take another's name, unless that one's name moves on too" {
   book = crumbles([[0, 1, 0, 0, 0, 0, 0], [0, 1, 0, 3, 0, 0, 0], [0, 2, 0, 0, 0, 0, 0]], [1, 2, 1])
   expect rename(book, "fig", "plum and mint") fails :clash("plum and mint crumble")
   expect names_in(rename(book, "plum", "plum and mint").0)
