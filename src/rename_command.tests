@@ -172,6 +172,18 @@ test "a rename that would hide a recipe of mine is refused, and changes no file"
   })
 }
 
+test "a rename that would hide a classic is refused" with scenarios {
+  with_no_files(() => {
+    write_file("empty.book", "")
+    expect output_of("invent empty.book --recipes 60 --seed 7")
+      == "Saved 60 recipes made from 151 ingredients.\n"
+    expect run_without_change("rename empty.book mushroom caesar") == CommandResult {
+      exit_code: 1,
+      stderr: "oracle: That would leave two dishes called caesar salad.\n",
+    }
+  })
+}
+
 test "a long new name doesn't stop me copying my cookbook" with scenarios {
   with_mended_book(() => {
     expect run_without_change("rename my.book prawn {"x".repeat(192)}") == CommandResult {
