@@ -39,9 +39,9 @@ pub type Flaw =
   | no_name
   | bad_name(Text, NameFlaw)
 
-pub table NameFlaw | message: Str {
+pub table NameFlaw | message: Text {
   odd_character    | "can only have a-z, digits, spaces and ' - . &"
-  too_long         | "has more than 200 characters"
+  too_long         | "has more than {max_name_size} characters"
   odd_end          | "must begin and end with a letter or digit"
   article          | "can't begin with another article"
   question_word    | "can't have the words \"what\", \"is to\" or \"part in\""

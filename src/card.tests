@@ -80,6 +80,7 @@ test "names that aren't allowed" {
   expect read_name("the {name}") fails :bad_name(name, flaw)
 }
 
+expect Flaw.bad_name("x", :too_long).text() == "The name \"x\" has more than 200 characters."
 expect Flaw.bad_name("\u{1b}[2j", :odd_character).text().starts_with("The name \"\u{fffd}[2j\"")
 
 test "every form of question can name whatever is accepted" {

@@ -4,22 +4,22 @@ import parallel
 import ./cookbook { Cookbook, role_count }
 
 // How many of the first `dishes` use an ingredient in a role.
-spec fn times_used(book: Cookbook, ingredient: Size, role: Int, dishes: Int) -> Int {
+spec fn times_in_role(book: Cookbook, ingredient: Size, role: Int, dishes: Int) -> Int {
   require 0 <= role < role_count
   claim result >= 0
   claim (result > 0) == any dish in 0..dishes { book.part(dish, role) == ingredient }
 
   if dishes <= 0 { return 0 }
-  times_used(book, ingredient, role, dishes - 1) + Int(book.part(dishes - 1, role) == ingredient)
+  times_in_role(book, ingredient, role, dishes - 1) + Int(book.part(dishes - 1, role) == ingredient)
 }
 
 // Of the roles that an ingredient plays, those that `target` has are considered, or else them all.
 spec fn is_considered(book: Cookbook, ingredient: Size, target: Size, role: Int) -> Bool {
   require 0 <= role < role_count
 
-  times_used(book, ingredient, role, book.size) > 0
+  times_in_role(book, ingredient, role, book.size) > 0
     and (book.part(target, role) is not none or every other in 0..role_count {
-      times_used(book, ingredient, other, book.size) == 0 or book.part(target, other) is none
+      times_in_role(book, ingredient, other, book.size) == 0 or book.part(target, other) is none
     })
 }
 
@@ -35,11 +35,11 @@ spec fn is_first_in_commonest_role(
     book.part(dish, role) == ingredient
       and is_considered(book, ingredient, target, role)
       and every other in 0..role_count {
-        lead = times_used(book, ingredient, role, book.size)
-          - times_used(book, ingredient, other, book.size)
+        lead = times_in_role(book, ingredient, role, book.size)
+          - times_in_role(book, ingredient, other, book.size)
         not is_considered(book, ingredient, target, other)
           or lead > 0
-          or lead == 0 and times_used(book, ingredient, other, dish) == 0
+          or lead == 0 and times_in_role(book, ingredient, other, dish) == 0
       }
   }
 }
@@ -57,11 +57,11 @@ data Usage { count: Size, first: Size }
 spec fn Usage.is_of(self, book: Cookbook, ingredient: Size, role: Int, dishes: Int) -> Bool {
   require 0 <= role < role_count
 
-  @count == times_used(book, ingredient, role, dishes)
+  @count == times_in_role(book, ingredient, role, dishes)
     and (@count == 0
       or @first < dishes
         and book.part(@first, role) == ingredient
-        and times_used(book, ingredient, role, @first) == 0)
+        and times_in_role(book, ingredient, role, @first) == 0)
 }
 
 // For each role, each ingredient's usage.

@@ -129,9 +129,9 @@ pub inline fn tiebreak_index(cast: Cast) -> Int {
   -1 - Int(hash >> 1)
 }
 
-// No role or ingredient has a tiebreak's index. That doesn't prove that their vectors differ, since
-// indexes that are a multiple of 2^62 apart give the same one.
-pub proof fn tiebreaks_are_apart(cast: Cast) { claim tiebreak_index(cast) < 0 }
+// Roles and ingredients have the indexes from 0 up, so none has a tiebreak's. That doesn't prove
+// that their vectors differ, since indexes that are a multiple of 2^62 apart give the same one.
+pub proof fn tiebreak_index_is_negative(cast: Cast) { claim tiebreak_index(cast) < 0 }
 
 // New ingredients change no bit of a dish that doesn't use them.
 pub proof fn new_ingredients_change_no_dish(codes: Codebook, later: Codebook, cast: Cast, i: Int) {

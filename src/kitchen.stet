@@ -218,11 +218,11 @@ fn Larder.draw_rows_in_jobs(
 const dishes_per_job = 4096
 
 // No list can hold the cells of more than this, however much memory there is.
-const max_recipes = Size.max_items() / cells_per_recipe
+const max_recipes_in_memory = Size.max_items() / cells_per_recipe
 
 // The same seed always gives the same dishes, in the same order.
 pub fn invent(seed: Int, recipe_count: Size) -> Cookbook {
-  require recipe_count <= max_recipes
+  require recipe_count <= max_recipes_in_memory
 
   var rows = List.filled(recipe_count * cells_per_recipe, u8(0)), larder = Larder {}
   var stems: List<Name> = Kind.all.map(kind => kind.name), done = 0

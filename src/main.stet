@@ -15,7 +15,7 @@ const house_seed = 1
 const house_recipes = 50_000
 
 // This only limits `invent`. A saved cookbook may be larger.
-const max_recipes = 10_000_000
+const max_recipes_to_invent = 10_000_000
 
 // Questions that arrive together are answered together, up to about this many bytes of them,
 // or as many as come in this time.
@@ -45,7 +45,7 @@ data Adding {
   replace: Bool,  // let a dish that's in the cookbook take a different recipe
 }
 
-type RecipeCount = Int where 1 <= it <= max_recipes
+type RecipeCount = Int where 1 <= it <= max_recipes_to_invent
 
 Command is cli.Cli
 Source is cli.Cli { book as "-b --book FILE" }
@@ -83,7 +83,7 @@ fn main() -> u8 {
 // Of a number that's too large for an Int, the library would only say that it's out of range.
 fn with_limit_named(take error: cli.Error) -> cli.Error {
   if error.reason is not :invalid or error.name.unquoted() != "--recipes" { return error }
-  cli.invalid("oracle", "--recipes must be 1 to {max_recipes}")
+  cli.invalid("oracle", "--recipes must be 1 to {max_recipes_to_invent}")
 }
 
 fn run(command: Command) -> Outcome {

@@ -45,7 +45,7 @@ pub fn rename(book: Cookbook, typed_old: Str, typed_new: Str) -> (Cookbook, Repo
     not book.uses(result.1.new_name) and result.1.new_name != result.1.old_name and any id: Size {
       result.0.renames(book, id, result.1.new_name)
         and book.heading.ingredients[id] == result.1.old_name
-        and result.1.uses == times_used(book, id, book.size)
+        and result.1.uses == user_count(book, id, book.size)
     }
   }
 
@@ -113,13 +113,13 @@ fn is_in_use(book: Cookbook, name: Str) -> Bool {
 }
 
 // How many of the first `dishes` use an ingredient.
-pub spec fn times_used(book: Cookbook, id: Size, dishes: Int) -> Int {
+pub spec fn user_count(book: Cookbook, id: Size, dishes: Int) -> Int {
   if dishes <= 0 { return 0 }
-  times_used(book, id, dishes - 1) + Int(book.is_made_with(dishes - 1, id))
+  user_count(book, id, dishes - 1) + Int(book.is_made_with(dishes - 1, id))
 }
 
 fn dishes_with(book: Cookbook, id: Size) -> List<Size> {
-  claim result.size == times_used(book, id, book.size)
+  claim result.size == user_count(book, id, book.size)
   claim every dish in 0..book.size { result.has(dish) or not book.is_made_with(dish, id) }
 
   var dishes = List<Size>()
