@@ -104,7 +104,7 @@ spec fn Submission.is_all_told_in(self, told: [NewIngredient], book: Cookbook) -
   every entry in @entries {
     every part in entry.card.parts {
       if part is some(name) {
-        book.uses(name) or any new in told { new.name == name }
+        book.some_dish_uses(name) or any new in told { new.name == name }
       }
     }
   }
@@ -113,9 +113,9 @@ spec fn Submission.is_all_told_in(self, told: [NewIngredient], book: Cookbook) -
 // Whether no dish uses any of these, none comes twice, and some dish uses each correction.
 spec fn are_new_to(told: [NewIngredient], book: Cookbook) -> Bool {
   every i, new in told {
-    not book.uses(new.name)
+    not book.some_dish_uses(new.name)
       and (every j in 0..i { told[j].name != new.name })
-      and (new.close_to is not some(meant) or book.uses(meant))
+      and (new.close_to is not some(meant) or book.some_dish_uses(meant))
   }
 }
 

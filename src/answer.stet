@@ -100,7 +100,7 @@ pub fn reply_to_each<E>(sage: Oracle, lines: [Text], deliver: fn(Size, Reply) fa
 fn answer(sage: Oracle, research: Research, asked: Question?) -> Text fails Unanswerable {
   // No ingredient is offered as a correction unless a dish uses it.
   claim if research.census is not some(census) or census.is_of(sage.book) {
-    if fails :unknown(:ingredient, _, some(meant)) { sage.book.uses(meant) }
+    if fails :unknown(:ingredient, _, some(meant)) { sage.book.some_dish_uses(meant) }
   }
 
   match asked else fail :not_understood {

@@ -104,7 +104,7 @@ fn count_role(book: Cookbook, role: Size) -> List<Usage> {
 // Returns the names of the ingredients that some dish uses, in the book's order.
 pub fn Census.ingredients_in_use(self, book: Cookbook) -> List<Str> {
   claim if @is_of(book) {
-    every name: Text { result.has(name) == book.uses(name) }
+    every name: Text { result.has(name) == book.some_dish_uses(name) }
   }
 
   var names = List<Str>()
@@ -117,7 +117,7 @@ pub fn Census.ingredients_in_use(self, book: Cookbook) -> List<Str> {
 
 fn Census.has_use_of(self, book: Cookbook, ingredient: Size) -> Bool {
   claim if @is_of(book) {
-    result == any dish in 0..book.size { book.is_made_with(dish, ingredient) }
+    result == any dish in 0..book.size { book.dish_uses(dish, ingredient) }
   }
 
   @by_role.any(usages => usages[ingredient].count > 0)
@@ -126,14 +126,14 @@ fn Census.has_use_of(self, book: Cookbook, ingredient: Size) -> Bool {
 // Returns the dish to start from when asking what plays an ingredient's part in `target`, or none
 // if no dish uses the ingredient.
 pub fn Census.starting_dish(self, book: Cookbook, ingredient: Size, target: Size) -> Size? {
-  claim if book.is_made_with(target, ingredient) { result == target }
-  claim if @is_of(book) and not book.is_made_with(target, ingredient) and result is some(dish) {
+  claim if book.dish_uses(target, ingredient) { result == target }
+  claim if @is_of(book) and not book.dish_uses(target, ingredient) and result is some(dish) {
     dish < book.size and is_first_in_commonest_role(book, ingredient, target, dish)
   }
 
   // A cook is never told that no dish uses an ingredient when one does.
   claim if @is_of(book) and result is none {
-    every dish in 0..book.size { not book.is_made_with(dish, ingredient) }
+    every dish in 0..book.size { not book.dish_uses(dish, ingredient) }
   }
 
   // Nor is one sent to a role that the target lacks, if some other dish would have given one it
@@ -144,7 +144,7 @@ pub fn Census.starting_dish(self, book: Cookbook, ingredient: Size, target: Size
     }
   }
 
-  if book.has(target, ingredient) { return target }
+  if book.dish_has(target, ingredient) { return target }
 
   cast = book.cast(target)
   usages = @by_role.map(of_role => of_role[ingredient])

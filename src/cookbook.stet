@@ -1,5 +1,7 @@
 // A cookbook: which ingredient plays which role in each dish, and what the dish is called. A recipe
 // is ten small numbers, so it usually takes ten bytes.
+part cookbook_proofs
+
 import ./numbers { Numbers }
 
 // A saved cookbook depends on the order of these.
@@ -21,18 +23,6 @@ pub type Picks = [Size; role_count]
 
 // What the recipes refer to. `seed` chooses the vectors that stand for the roles and ingredients.
 pub data Heading { seed: Int, ingredients: List<Name>, shelves: Shelves, stems: List<Name> }
-
-pub spec fn begins_with<T: Exact + Equal>(items: [T], start: [T]) -> Bool {
-  start.size <= items.size and every at in 0..start.size { items[at] == start[at] }
-}
-
-// Whether this heading only adds to an earlier one, so that any recipe means what it did there.
-pub spec fn Heading.grew_from(self, earlier: Heading) -> Bool {
-  @seed == earlier.seed
-    and begins_with(@ingredients, earlier.ingredients)
-    and begins_with(@stems, earlier.stems)
-    and every role in 0..role_count { begins_with(@shelves[role], earlier.shelves[role]) }
-}
 
 fn Heading.extends(self, earlier: Heading) -> Bool {
   claim if result { @grew_from(earlier) }
@@ -188,23 +178,6 @@ pub fn Cookbook.find_ingredient(self, name: Str) -> Size? {
   @heading.ingredients.find_where(known => known == name)
 }
 
-// Whether this is an earlier book with a new name for one ingredient. Any that had that name has
-// the old one, and there's no other change.
-pub spec fn Cookbook.renames(self, earlier: Cookbook, id: Size, name: Name) -> Bool {
-  id < earlier.heading.ingredients.size
-    and @heading.ingredients.size == earlier.heading.ingredients.size
-    and @heading.ingredients[id] == name
-    and (every other, was in earlier.heading.ingredients {
-      other == id
-        or @heading.ingredients[other]
-          == if was == name { earlier.heading.ingredients[id] } else { was }
-    })
-    and @heading.seed == earlier.heading.seed
-    and @heading.shelves == earlier.heading.shelves
-    and @heading.stems == earlier.heading.stems
-    and @cells == earlier.cells
-}
-
 pub fn Cookbook.with_ingredient_called(self, id: Size, name: Name) -> Cookbook {
   claim result.renames(self, id, name)
 
@@ -230,6 +203,12 @@ pub inline fn Cookbook.cast(self, dish: Size) -> Cast {
   }
 
   cast
+}
+
+pub fn Cookbook.dish_has(self, dish: Size, ingredient: Size) -> Bool {
+  claim dish < @size and result == @dish_uses(dish, ingredient)
+
+  @cast(dish).any(part => part == ingredient)
 }
 
 pub spec fn Cookbook.part_name(self, dish: Int, role: Int) -> Str? {
@@ -295,49 +274,6 @@ pub fn Cookbook.describe(self, dish: Size) -> Text {
   line
 }
 
-// Whether a dish is stored just as it was in an earlier book.
-pub spec fn Cookbook.keeps(self, earlier: Cookbook, dish: Int) -> Bool {
-  0 <= dish < earlier.size <= @size
-    and @heading.grew_from(earlier.heading)
-    and is_same_row(@cells, earlier.cells, dish)
-}
-
-pub spec fn cell_of(cells: Numbers, dish: Int, cell: Int) -> Int {
-  cells.item(dish * cells_per_recipe + cell)
-}
-
-pub spec fn is_same_row(a: Numbers, b: Numbers, dish: Int) -> Bool {
-  every cell in 0..cells_per_recipe { cell_of(a, dish, cell) == cell_of(b, dish, cell) }
-}
-
-// A dish's vector follows from its cast and the seed, so it keeps that too.
-pub proof fn kept_dish_has_its_cast(book: Cookbook, earlier: Cookbook, dish: Size) {
-  require book.keeps(earlier, dish)
-  claim book.written_cast(dish) == earlier.written_cast(dish)
-}
-
-pub proof fn kept_dish_has_its_name(book: Cookbook, earlier: Cookbook, dish: Size) {
-  require book.keeps(earlier, dish)
-  claim every role in 0..role_count { book.part_name(dish, role) == earlier.part_name(dish, role) }
-  claim if book.name(dish) returns now and earlier.name(dish) returns was { now == was }
-
-  kept_dish_has_its_cast(book, earlier, dish)
-}
-
-// A dish keeps its name unless it's invented and uses the ingredient. The classics, a cook's own
-// dishes and those of the first release mention no ingredients.
-pub proof fn other_dishes_keep_their_names(
-  book: Cookbook,
-  earlier: Cookbook,
-  id: Size,
-  name: Name,
-  dish: Size,
-) {
-  require book.renames(earlier, id, name), not earlier.uses(name)
-  require not earlier.is_made_with(dish, id) or cell_of(earlier.cells, dish, mentions_cell) == 0
-  claim if book.name(dish) returns now and earlier.name(dish) returns was { now == was }
-}
-
 // Whether the two books are listed alike, however each stores its dishes.
 pub fn Cookbook.has_same_dishes(self, other: Cookbook) -> Bool {
   claim if result { @size == other.size }
@@ -367,21 +303,4 @@ pub fn Cookbook.has_same_dishes(self, other: Cookbook) -> Bool {
   }
 
   true
-}
-
-pub spec fn Cookbook.is_made_with(self, dish: Int, ingredient: Size) -> Bool {
-  any role in 0..role_count { @part(dish, role) == ingredient }
-}
-
-// Whether some dish has an ingredient of this name. The heading also keeps those that none has now.
-pub spec fn Cookbook.uses(self, name: Str) -> Bool {
-  any id, known in @heading.ingredients {
-    known == name and any dish in 0..@size { @is_made_with(dish, id) }
-  }
-}
-
-pub fn Cookbook.has(self, dish: Size, ingredient: Size) -> Bool {
-  claim dish < @size and result == @is_made_with(dish, ingredient)
-
-  @cast(dish).any(part => part == ingredient)
 }

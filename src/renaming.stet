@@ -42,11 +42,13 @@ pub fn rename(book: Cookbook, typed_old: Str, typed_new: Str) -> (Cookbook, Repo
     fails Objection {
   // The ingredient that had the old name has the new one, which no dish was using.
   claim if succeeds {
-    not book.uses(result.1.new_name) and result.1.new_name != result.1.old_name and any id: Size {
-      result.0.renames(book, id, result.1.new_name)
-        and book.heading.ingredients[id] == result.1.old_name
-        and result.1.uses == user_count(book, id, book.size)
-    }
+    not book.some_dish_uses(result.1.new_name)
+      and result.1.new_name != result.1.old_name
+      and any id: Size {
+        result.0.renames(book, id, result.1.new_name)
+          and book.heading.ingredients[id] == result.1.old_name
+          and result.1.uses == user_count(book, id, book.size)
+      }
   }
 
   // No dish is hidden behind another's name.
@@ -74,11 +76,11 @@ pub fn rename(book: Cookbook, typed_old: Str, typed_new: Str) -> (Cookbook, Repo
 
   // A name is only taken if a dish uses it, or it's the old one.
   claim if fails :taken(name) {
-    book.uses(name) or name == wording.bare(wording.tidy(typed_old))
+    book.some_dish_uses(name) or name == wording.bare(wording.tidy(typed_old))
   }
 
   // No ingredient is offered as a correction unless a dish uses it.
-  claim if fails :unknown(:unknown(_, _, some(meant))) { book.uses(meant) }
+  claim if fails :unknown(:unknown(_, _, some(meant))) { book.some_dish_uses(meant) }
 
   old_name = wording.bare(wording.tidy(typed_old))
   id = book.find_ingredient(old_name)
@@ -94,7 +96,7 @@ pub fn rename(book: Cookbook, typed_old: Str, typed_new: Str) -> (Cookbook, Repo
       now == was or followers.has(now)
     }
   } by {
-    if not book.is_made_with(dish, id) {
+    if not book.dish_uses(dish, id) {
       cookbook.other_dishes_keep_their_names(renamed, book, id, new_name, dish)
     }
   }
@@ -106,7 +108,7 @@ pub fn rename(book: Cookbook, typed_old: Str, typed_new: Str) -> (Cookbook, Repo
 }
 
 fn is_in_use(book: Cookbook, name: Str) -> Bool {
-  claim result == book.uses(name)
+  claim result == book.some_dish_uses(name)
 
   // Most new names aren't in the heading at all, and need no census.
   book.find_ingredient(name) is not none and Census(book).ingredients_in_use(book).has(name)
@@ -115,16 +117,16 @@ fn is_in_use(book: Cookbook, name: Str) -> Bool {
 // How many of the first `dishes` use an ingredient.
 pub spec fn user_count(book: Cookbook, id: Size, dishes: Int) -> Int {
   if dishes <= 0 { return 0 }
-  user_count(book, id, dishes - 1) + Int(book.is_made_with(dishes - 1, id))
+  user_count(book, id, dishes - 1) + Int(book.dish_uses(dishes - 1, id))
 }
 
 fn dishes_with(book: Cookbook, id: Size) -> List<Size> {
   claim result.size == user_count(book, id, book.size)
-  claim every dish in 0..book.size { result.has(dish) or not book.is_made_with(dish, id) }
+  claim every dish in 0..book.size { result.has(dish) or not book.dish_uses(dish, id) }
 
   var dishes = List<Size>()
   for dish in 0..book.size {
-    if book.has(dish, id) { dishes.push(dish) }
+    if book.dish_has(dish, id) { dishes.push(dish) }
   }
 
   dishes
