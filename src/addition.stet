@@ -2,9 +2,9 @@
 import ./card { Card, Flaw }
 import ./census { Census }
 import ./cookbook { Cookbook, Name }
-import ./dish_finder { DishFinder, Lookup }
+import ./dish_finder { DishFinder }
 import ./revision { Change }
-import ./typos
+import ./typos { Typed }
 import ./wording
 
 pub type Fault = miswritten(Flaw) | repeated(dish: Name) | different(dish: Name)
@@ -189,25 +189,25 @@ fn Submission.changes_to(self, book: Cookbook, may_replace: Bool) -> List<Change
     }
   }
 
-  places = DishFinder(book).look_up_exactly(book, @entries.map(entry => entry.card.name[..]))
+  places = DishFinder(book).find_each(book, @entries.map(entry => entry.card.name[..]))
   var changes = List<Change>(), bad_lines = copy @bad_lines, end = book.size
   for i, entry in @entries {
     // Each change so far adds a dish or replaces one that differs, and no line so far is left out.
     invariant every change in changes {
       book.size <= change.dish < end
         or may_replace and any j in 0..i {
-          places.get(@entries[j].card.name) == Lookup.found(change.dish)
+          places.get(@entries[j].card.name) == change.dish
             and not @entries[j].card.has_parts_of(book, change.dish)
         }
     }
 
     invariant not bad_lines.is_empty() or every j in 0..i {
       (any change in changes { change.card == @entries[j].card })
-        or places.get(@entries[j].card.name) is some(:found(dish))
+        or places.get(@entries[j].card.name) is some(dish)
           and @entries[j].card.has_parts_of(book, dish)
     }
 
-    if places.get(entry.card.name) is some(:found(dish)) {
+    if places.get(entry.card.name) is some(dish) {
       if entry.card.is_recipe_of(book, dish) { continue }
       if may_replace {
         changes.push(Change { dish, card: entry.card })
@@ -236,7 +236,7 @@ fn Submission.ingredients_new_to(self, book: Cookbook) -> List<NewIngredient> {
 
   in_use = Census(book).ingredients_in_use(book)
   fresh = @ingredients_besides(in_use)
-  guesses = typos.likely_meant_by_each(fresh, in_use)
+  guesses = typos.likely_meant_by_each(fresh.map(name => Typed(name)), in_use)
   List.filled_by(fresh.size, i => NewIngredient { name: fresh[i], close_to: guesses[i] })
 }
 

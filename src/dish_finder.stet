@@ -56,34 +56,36 @@ fn DishFinder.scan<T: Owned + Copy>(
     .flatten()
 }
 
-// Returns the first dish with each of the names, and guesses at none of those that are missing.
-pub fn DishFinder.look_up_exactly(self, book: Cookbook, names: [Str]) -> Map<Text, Lookup> {
-  claim every name, lookup in result {
-    if lookup is :found(dish) { dish < book.size and book.name(dish) == name }
-  }
+// Returns the first dish with each of the names that some dish has.
+pub fn DishFinder.find_each(self, book: Cookbook, names: [Str]) -> Map<Text, Size> {
+  claim every name, dish in result { dish < book.size and book.name(dish) == name }
 
-  var lookups = Map<Text, Lookup>()
-  if names.is_empty() { return lookups }
-  for name in names { lookups[name] = :missing(none) }
+  var dishes = Map<Text, Size>()
+  if names.is_empty() { return dishes }
 
-  wanted = TallySet.of(names)
+  wanted = Set<Str>.of(names)
+  wanted_tallies = TallySet.of(names)
   found = @scan(book, (first, tallies) => {
     var exact = List<Size>()
     for i, dish_tally in tallies {
-      if wanted.has(dish_tally) and lookups.has(book.name(first + i)) { exact.push(first + i) }
+      if wanted_tallies.has(dish_tally) and wanted.has(book.name(first + i)) {
+        exact.push(first + i)
+      }
     }
 
     exact
   })
 
-  for dish in reverse found { lookups[book.name(dish)] = :found(dish) }
-  lookups
+  for dish in reverse found { dishes[book.name(dish)] = dish }
+  dishes
 }
 
 // Returns what's known of each of the names.
 pub fn DishFinder.look_up(self, book: Cookbook, names: [Str]) -> Map<Text, Lookup> {
-  var lookups = @look_up_exactly(book, names)
-  missing = lookups.keys().filter(name => lookups.get(name) is some(:missing(_)))
+  var lookups = Map<Text, Lookup>()
+  for name, dish in take @find_each(book, names) { lookups[name] = :found(dish) }
+
+  missing = Set<Str>.of(names.filter(name => not lookups.has(name))).keys()
   guesses = @guess_at(book, missing.map(name => Typed(name)))
   for i, meant in guesses { lookups[missing[i]] = :missing(meant) }
   lookups

@@ -35,11 +35,11 @@ pub fn likely_meant(typed: Typed, names: [Str]) -> Str? {
 }
 
 // Does the same for many typed names, each of which rules out most of the others by their tallies.
-pub fn likely_meant_by_each(typed: [Str], names: [Str]) -> List<Text?> {
+pub fn likely_meant_by_each(typed: [Typed], names: [Str]) -> List<Text?> {
   claim every guess in result { guess is not some(meant) or names.has(meant) }
 
   tallies = names.map(name => tally(name))
-  parallel.map(typed, name => likely_meant_by_tally(Typed(name), names, tallies))
+  parallel.map(typed, name => likely_meant_by_tally(name, names, tallies))
 }
 
 fn likely_meant_by_tally(typed: Typed, names: [Str], tallies: [u64]) -> Text? {

@@ -12,10 +12,10 @@ test "leaving out shared ends changes no count" (first: List<Bool>, second: List
 
 test "many names get the guesses that each would alone" (spellings: List<List<u8>>) {
   words = spellings.map(letters => letters.first_items(6).map(k => "abq1 "[k % 5]).utf8_lossy())
-  typed = words[..words.size / 2].map(word => word[..])
+  typed = words[..words.size / 2].map(word => Typed(word))
   names = words[words.size / 2..].map(word => word[..])
   for i, guess in likely_meant_by_each(typed, names) {
-    expect guess == likely_meant(Typed(typed[i]), names)
+    expect guess == likely_meant(typed[i], names)
   }
 }
 
