@@ -1,10 +1,9 @@
 // Adds a cook's lines to a cookbook, all of them or none, and words the report.
 import ./card { Card, Flaw }
-import ./census { Census }
 import ./cookbook { Cookbook, Name }
 import ./dish_finder { DishFinder }
+import ./ingredient_finder { IngredientFinder }
 import ./revision { Change }
-import ./typos { Typed }
 import ./wording
 
 pub type Fault = miswritten(Flaw) | repeated(dish: Name) | different(dish: Name)
@@ -234,9 +233,9 @@ fn Submission.ingredients_new_to(self, book: Cookbook) -> List<NewIngredient> {
   claim @is_all_told_in(result, book)
   claim are_new_to(result, book)
 
-  in_use = Census(book).ingredients_in_use(book)
-  fresh = @ingredients_besides(in_use)
-  guesses = typos.likely_meant_by_each(fresh.map(name => Typed(name)), in_use)
+  var finder = IngredientFinder(book)
+  fresh = @ingredients_besides(finder.names_in_use())
+  guesses = finder.guess_at(fresh)
   List.filled_by(fresh.size, i => NewIngredient { name: fresh[i], close_to: guesses[i] })
 }
 

@@ -1,33 +1,23 @@
 // Puts questions to the oracle, and words its replies.
 import parallel
-import printf
-import ./census { Census }
 import ./cookbook { Cookbook, Role }
-import ./dish_finder { Lookup }
+import ./ingredient_finder { IngredientFinder }
+import ./lookup { Lookup, NameKind, UnknownName }
 import ./oracle { Oracle }
 import ./question { Question }
 import ./ranking { Match }
-import ./typos { Typed }
 
 const stand_ins_shown = 3
 const similar_shown = 5
 const replies_at_once = 512
 
-pub type Unanswerable =
-  | not_understood
-  | unknown(kind: NameKind, name: Text, likely_meant: Text?)
-  | unused(ingredient: Text)
-
-pub type NameKind = ingredient | dish
+pub type Unanswerable = not_understood | unknown(UnknownName) | unused(ingredient: Text)
 
 pub Unanswerable is Shown {
   fn text(self) -> Text {
     match self {
       :not_understood => "I don't follow. Ask in one of these ways:\n{example_lines()}"
-      :unknown(kind, name, likely_meant) => {
-        hint = if likely_meant is some(meant) { " Did you mean {meant}?" } else { "" }
-        "The cookbook has no {kind.name} called \"{printf.replace_control_chars(name)}\".{hint}"
-      }
+      :unknown(name) => name.text()
       :unused(ingredient) => "No dish in the cookbook uses {ingredient}."
     }
   }
@@ -38,95 +28,114 @@ pub fn example_lines() -> Text { question.examples.map(example => "  {example}")
 // An answer ends with a newline.
 pub type Reply = answer(Text) | refusal(Unanswerable)
 
-// What has to be looked for all through the book. That's done once for all the questions in hand.
-// There's a census only if some analogy names no dish to start from, or an unknown ingredient.
-type Research { dishes: Map<Text, Lookup>, similar: Map<Size, List<Match>>, census: Census? }
-
-fn Research.new(sage: Oracle, questions: [Question?]) -> Research {
-  claim every dish, found in result.similar { sage.are_likest(found, dish, 5) }
-  claim if result.census is some(census) { census.is_of(sage.book) }
-
-  var names = List<Str>(), liked = Set<Size>()
-  for asked in questions {
-    match asked {
-      some(:analogy(_, some(source), target)) => names.extend([source[..], target[..]])
-      some(:analogy(_, none, name) | :similar(name) | :recipe(name)) => names.push(name)
-      none => {}
-    }
-  }
-
-  dishes = sage.finder.look_up(sage.book, names)
-  for asked in questions {
-    if asked is some(:similar(name)) and dishes.get(name) is some(:found(dish)) { liked.add(dish) }
-  }
-
-  var similar = Map<Size, List<Match>>()
-  liked_dishes = liked.keys()
-  for i, found in sage.similar(liked_dishes, similar_shown) { similar[liked_dishes[i]] = found }
-
-  needs_census = questions.any(asked => {
-    asked is some(:analogy(name, source, _))
-      and (source is none or sage.book.find_ingredient(name) is none)
-  })
-
-  Research { dishes, similar, census: if needs_census { Census(sage.book) } else { none } }
-}
-
-fn Research.taken_census(self) -> read Census {
-  @census else panic("it was taken for this question")
-}
-
-fn Research.dish(self, name: Str) -> Size fails Unanswerable {
-  match @dishes.get(name) else panic("every name was looked up") {
-    :found(dish) => dish
-    :missing(likely_meant) => fail :unknown(:dish, name, likely_meant)
-  }
-}
+// A question as far as it can be settled without the vectors.
+type Request =
+  | analogy(ingredient: Size, source: Size, target: Size)
+  | similar(dish: Size)
+  | recipe(dish: Size)
+  | refused(Unanswerable)
 
 // Passes each line's position and reply to `deliver`, in order. No reply depends on what else is
-// asked.
+// asked, but whatever has to be looked for all through the book is done once for all the lines.
 pub fn reply_to_each<E>(sage: Oracle, lines: [Text], deliver: fn(Size, Reply) fails E) {
-  questions = parallel.map(lines, line => question.parse(line))
-  research = Research(sage, questions)
-  for first in 0..questions.size by replies_at_once {
-    replies = parallel.map(questions[first..].first_items(replies_at_once), asked => {
-      Reply.answer(answer(sage, research, asked)) catch reason { Reply.refusal(reason) }
+  requests = requests_for(sage, parallel.map(lines, line => question.parse(line)))
+  similar = find_similar(sage, requests)
+  for first in 0..requests.size by replies_at_once {
+    replies = parallel.map(requests[first..].first_items(replies_at_once), request => {
+      reply_to(sage, similar, request)
     })
 
     for i, reply in replies { deliver(first + i, reply) }
   }
 }
 
-fn answer(sage: Oracle, research: Research, asked: Question?) -> Text fails Unanswerable {
+fn requests_for(sage: Oracle, questions: [Question?]) -> List<Request> {
   // No ingredient is offered as a correction unless a dish uses it.
-  claim if research.census is not some(census) or census.is_of(sage.book) {
-    if fails :unknown(:ingredient, _, some(meant)) { sage.book.some_dish_uses(meant) }
+  claim every request in result {
+    if request
+        is :refused(:unknown(UnknownName { kind: :ingredient, likely_meant: some(meant), .. })) {
+      sage.book.some_dish_uses(meant)
+    }
   }
 
+  var dish_names = List<Str>(), ingredient_names = List<Str>()
+  for asked in questions {
+    match asked else continue {
+      :analogy(ingredient, source, target) => {
+        ingredient_names.push(ingredient)
+        if source is some(name) { dish_names.push(name) }
+        dish_names.push(target)
+      }
+      :similar(name) | :recipe(name) => dish_names.push(name)
+    }
+  }
+
+  var finder = IngredientFinder(sage.book), requests = List<Request>()
+  dishes = sage.finder.look_up(sage.book, dish_names)
+  ingredients = finder.look_up(ingredient_names)
+  for asked in questions {
+    requests.push(request_for(asked, dishes, ingredients, edit finder) catch reason {
+      Request.refused(reason)
+    })
+  }
+
+  requests
+}
+
+fn request_for(
+  asked: Question?,
+  dishes: Map<Text, Lookup>,
+  ingredients: Map<Text, Lookup>,
+  edit finder: IngredientFinder,
+) -> Request fails Unanswerable {
   match asked else fail :not_understood {
     :analogy(ingredient_name, source_name, target_name) => {
-      ingredient = sage.book.find_ingredient(ingredient_name)
-        else fail unknown_ingredient(sage.book, research.taken_census(), ingredient_name)
-      target = research.dish(target_name)
+      ingredient = position_of(:ingredient, ingredient_name, ingredients)
+      target = position_of(:dish, target_name, dishes)
       source = if source_name is some(name) {
-        research.dish(name)
+        position_of(:dish, name, dishes)
       } else {
-        research.taken_census().starting_dish(sage.book, ingredient, target)
-          else fail :unused(ingredient_name)
+        finder.starting_dish(ingredient, target) else fail :unused(ingredient_name)
       }
 
-      analogy_reply(sage, ingredient, source, target)
+      :analogy(ingredient, source, target)
     }
-    :similar(name) => {
-      dish = research.dish(name)
-      similar_reply(sage.book, dish, research.similar.get(dish) else panic("it was searched for"))
-    }
-    :recipe(name) => "{sage.book.describe(research.dish(name))}\n"
+    :similar(name) => :similar(position_of(:dish, name, dishes))
+    :recipe(name) => :recipe(position_of(:dish, name, dishes))
   }
 }
 
-pub fn unknown_ingredient(book: Cookbook, census: Census, name: Str) -> Unanswerable {
-  :unknown(:ingredient, name, typos.likely_meant(Typed(name), census.ingredients_in_use(book)))
+fn position_of(kind: NameKind, name: Str, lookups: Map<Text, Lookup>) -> Size fails Unanswerable {
+  match lookups.get(name) else panic("every name was looked up") {
+    :found(position) => position
+    :missing(likely_meant) => fail :unknown(UnknownName { kind, name, likely_meant })
+  }
+}
+
+// Returns the nearest dishes to each one that a request asks about.
+fn find_similar(sage: Oracle, requests: [Request]) -> Map<Size, List<Match>> {
+  claim every dish, found in result { sage.are_likest(found, dish, 5) }
+
+  var liked = Set<Size>()
+  for request in requests {
+    if request is :similar(dish) { liked.add(dish) }
+  }
+
+  var similar = Map<Size, List<Match>>()
+  dishes = liked.keys()
+  for i, found in sage.similar(dishes, similar_shown) { similar[dishes[i]] = found }
+  similar
+}
+
+fn reply_to(sage: Oracle, similar: Map<Size, List<Match>>, request: Request) -> Reply {
+  match request {
+    :analogy(ingredient, source, target) => :answer(analogy_reply(sage, ingredient, source, target))
+    :similar(dish) => {
+      :answer(similar_reply(sage.book, dish, similar.get(dish) else panic("it was searched for")))
+    }
+    :recipe(dish) => :answer("{sage.book.describe(dish)}\n")
+    :refused(reason) => :refusal(reason)
+  }
 }
 
 fn analogy_reply(sage: Oracle, ingredient: Size, source: Size, target: Size) -> Text {

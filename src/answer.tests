@@ -250,9 +250,23 @@ test "a recipe is read out" {
 
 test "a question that can't be answered says why" {
   expect ask("sing me a song") fails :not_understood
-  expect ask("what is like trifel") fails :unknown(:dish, "trifel", some("trifle"))
-  expect ask("what plays basel's part in dal") fails :unknown(:ingredient, "basel", some("basil"))
-  expect ask("basil is to gravel as what is to dal") fails :unknown(:dish, "gravel", none)
+  expect ask("what is like trifel") fails :unknown(UnknownName {
+    kind: :dish,
+    name: "trifel",
+    likely_meant: some("trifle"),
+  })
+
+  expect ask("what plays basel's part in dal") fails :unknown(UnknownName {
+    kind: :ingredient,
+    name: "basel",
+    likely_meant: some("basil"),
+  })
+
+  expect ask("basil is to gravel as what is to dal") fails :unknown(UnknownName {
+    kind: :dish,
+    name: "gravel",
+    likely_meant: none,
+  })
 
   book = kitchen.invent(1, 2)
   heading = cookbook.Heading { ..book.heading, ingredients: book.heading.ingredients + ["tripe"] }
@@ -270,10 +284,20 @@ test "any character is one letter, wherever a name is guessed at" (which: u8) {
   if names.has(typed) or typed.is_empty() { return }
 
   sage = Oracle(book)
-  no_dish = Unanswerable.unknown(:dish, typed, plain_typos.likely_meant(typed, names[..5]))
-  no_food = Unanswerable.unknown(:ingredient, typed, plain_typos.likely_meant(typed, names))
+  no_dish = UnknownName {
+    kind: :dish,
+    name: typed,
+    likely_meant: plain_typos.likely_meant(typed, names[..5]),
+  }
+
+  no_food = UnknownName {
+    kind: :ingredient,
+    name: typed,
+    likely_meant: plain_typos.likely_meant(typed, names),
+  }
+
   expect replies(sage, ["What is in {typed}?", "What plays {typed}'s part in bd?"])
-    == [Reply.refusal(no_dish), :refusal(no_food)]
+    == [Reply.refusal(:unknown(no_dish)), :refusal(:unknown(no_food))]
   expect renaming.rename(book, typed, "herb") fails :unknown(no_food)
 }
 

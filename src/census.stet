@@ -103,6 +103,7 @@ fn count_role(book: Cookbook, role: Size) -> List<Usage> {
 
 // Returns the names of the ingredients that some dish uses, in the book's order.
 pub fn Census.ingredients_in_use(self, book: Cookbook) -> List<Str> {
+  from book
   claim if @is_of(book) {
     every name: Text { result.has(name) == book.some_dish_uses(name) }
   }

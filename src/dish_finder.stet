@@ -4,12 +4,10 @@
 // tally is the sum of its parts' tallies, so it follows from a recipe in a few additions.
 import parallel
 import ./cookbook { Cookbook, Recipe, mentioned_roles, roles_before_stem }
+import ./lookup { Lookup }
 import ./typos { Typed, tally }
 
 const dishes_per_job = 4096
-
-// The first dish with a name, or else the name that was probably meant.
-pub type Lookup = found(Size) | missing(likely_meant: Text?)
 
 // The tallies of the parts of a cookbook's names. For each of `mentioned_roles`, `mentions` has
 // what each pick adds to a name, if it's joined on by "and".

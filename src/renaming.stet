@@ -1,16 +1,16 @@
 // Gives an ingredient another name, and words the report. Its vector follows from its position, and
 // an invented dish's name is spelt from its recipe, so only the heading's words have to change.
 import parallel
-import ./answer { Unanswerable }
 import ./card { Flaw, max_name_size }
-import ./census { Census }
 import ./cookbook { Cookbook, Name }
+import ./ingredient_finder { IngredientFinder }
+import ./lookup { UnknownName }
 import ./wording
 
 const dishes_per_job = 4096
 
 pub type Objection =
-  | unknown(Unanswerable)
+  | unknown(UnknownName)
   | miswritten(Flaw)
   | taken(ingredient: Name)
   | clash(dish: Text)
@@ -19,7 +19,7 @@ pub type Objection =
 pub Objection is Shown {
   fn text(self) -> Text {
     match self {
-      :unknown(reason) => reason.text()
+      :unknown(name) => name.text()
       :miswritten(flaw) => flaw.text()
       :taken(name) => "The cookbook already has an ingredient called {name}."
       :clash(name) => "That would leave two dishes called {name}."
@@ -80,13 +80,19 @@ pub fn rename(book: Cookbook, typed_old: Str, typed_new: Str) -> (Cookbook, Repo
   }
 
   // No ingredient is offered as a correction unless a dish uses it.
-  claim if fails :unknown(:unknown(_, _, some(meant))) { book.some_dish_uses(meant) }
+  claim if fails :unknown(UnknownName { likely_meant: some(meant), .. }) {
+    book.some_dish_uses(meant)
+  }
 
   old_name = wording.bare(wording.tidy(typed_old))
-  id = book.find_ingredient(old_name)
-    else fail :unknown(answer.unknown_ingredient(book, Census(book), old_name))
+  var finder = IngredientFinder(book)
+  id = book.find_ingredient(old_name) else {
+    likely_meant = finder.guess_at([old_name])[0]
+    fail :unknown(UnknownName { kind: :ingredient, name: old_name, likely_meant })
+  }
+
   new_name = card.parse_name(wording.tidy(typed_new)) catch flaw { fail :miswritten(flaw) }
-  if new_name == old_name or is_in_use(book, new_name) { fail :taken(new_name) }
+  if new_name == old_name or finder.is_in_use(new_name) { fail :taken(new_name) }
 
   renamed = book.with_ingredient_called(id, new_name)
   users = dishes_with(book, id)
@@ -105,13 +111,6 @@ pub fn rename(book: Cookbook, typed_old: Str, typed_new: Str) -> (Cookbook, Repo
   if find_clash(book, renamed, followers) is some(name) { fail :clash(name) }
   if find_overlong(book, followers) is some(dish) { fail :too_long(book.name(dish)) }
   (renamed, Report { old_name, new_name, uses: users.size })
-}
-
-fn is_in_use(book: Cookbook, name: Str) -> Bool {
-  claim result == book.some_dish_uses(name)
-
-  // Most new names aren't in the heading at all, and need no census.
-  book.find_ingredient(name) is not none and Census(book).ingredients_in_use(book).has(name)
 }
 
 // How many of the first `dishes` use an ingredient.
