@@ -1,56 +1,15 @@
-// The command line. This is the only module that touches files or the terminal.
+// Runs a command, and chooses the exit code.
 import cli
 import io
-import tasks
 import ./addition { Refusal, Submission }
-import ./answer
 import ./book_file
+import ./conversation
 import ./cookbook { Cookbook }
 import ./kitchen
+import ./options { Command, Invention, Source, house_recipes, house_seed }
 import ./oracle { Oracle }
+import ./printer { Printer }
 import ./renaming { Objection }
-
-// The house cookbook is the one that's used if none is named.
-const house_seed = 1
-const house_recipes = 50_000
-
-// This only limits `invent`. A saved cookbook may be larger.
-const max_recipes_to_invent = 10_000_000
-
-// Questions that arrive together are answered together, up to about this many bytes of them,
-// or as many as come in this time.
-const batch_bytes = 1 << 20
-const batch_time = 20ms
-
-const output_buffer_bytes = 1 << 16
-
-// Answers a cook's questions, such as "What plays basil's part in a trifle?"
-type Command =
-  | ask(question: List<Text>, Source)  // answer a question, or else each line of standard input
-  | list(Source)  // print every recipe
-  | invent(file: cli.File, Invention)  // invent a cookbook and save it
-  | add(file: cli.File, Adding)  // add the recipes on standard input to a cookbook
-  | rename(file: cli.File, old: Text, new: Text)  // change an ingredient's name in a cookbook
-
-data Source {
-  book: cli.File?,  // a saved cookbook to use in place of the house one
-}
-
-data Invention {
-  recipes: RecipeCount = house_recipes,  // how many recipes it has
-  seed: Int = house_seed,                // chooses the dishes and the vectors
-}
-
-data Adding {
-  replace: Bool,  // let a dish that's in the cookbook take a different recipe
-}
-
-type RecipeCount = Int where 1 <= it <= max_recipes_to_invent
-
-Command is cli.Cli
-Source is cli.Cli { book as "-b --book FILE" }
-Invention is cli.Cli { recipes as "-n --recipes N", seed as "-s --seed N" }
-Adding is cli.Cli
 
 type BadBook { file: Text, reason: book_file.Unreadable }
 type OwnRecipes { file: Text }
@@ -64,7 +23,7 @@ table Outcome | exit_code: u8 {
 }
 
 fn main() -> u8 {
-  command = cli.read<Command>("oracle") catch e { return cli.report(with_limit_named(e)) }
+  command = options.read_command() catch e { return cli.report(e) }
   outcome = run(command) catch e {
     match e {
       BadBook(bad) => Log.line("oracle: {bad.file}: {bad.reason.message}")
@@ -80,23 +39,23 @@ fn main() -> u8 {
   outcome.exit_code
 }
 
-// Of a number that's too large for an Int, the library would only say that it's out of range.
-fn with_limit_named(take error: cli.Error) -> cli.Error {
-  if error.reason is not :invalid or error.name.unquoted() != "--recipes" { return error }
-  cli.invalid("oracle", "--recipes must be 1 to {max_recipes_to_invent}")
-}
-
 fn run(command: Command) -> Outcome {
   // No other way of printing lets main report lost output and choose the exit code.
   claim never uses Stdout except [io.write_stdout]
 
   // Apart from standard input, `ask` and `list` read files only by `read_book`.
-  claim never uses files except [read_book, invent, add, rename, io.stdin, read_batch]
+  claim never uses files except [read_book, invent, add, rename, io.stdin, conversation.read_batch]
 
   match command {
     :ask(words, source) => {
       sage = Oracle(open_book(source))
-      if words.is_empty() { converse(sage) } else { ask(sage, [words.join(" ")], _ => "oracle: ") }
+      are_all_answered = if words.is_empty() {
+        conversation.answer_input(sage)
+      } else {
+        conversation.answer_one(sage, words.join(" "))
+      }
+
+      if are_all_answered { :done } else { :unanswered }
     }
     :list(source) => list(open_book(source))
     :invent(file, invention) => invent(file, invention)
@@ -248,105 +207,8 @@ fn rename(file: cli.File, old_name: Str, new_name: Str) -> Outcome {
 }
 
 fn list(book: Cookbook) -> Outcome {
-  var output = ""
-  for dish in 0..book.size { print(edit output, "{book.describe(dish)}\n") }
-  flush(edit output)
+  var output = Printer()
+  for dish in 0..book.size { output.print("{book.describe(dish)}\n") }
+  output.flush()
   :done
-}
-
-// Prints each line's reply, or says on standard error, after its prefix, why there's none.
-fn ask(sage: Oracle, lines: [Text], prefix: fn(Size) -> Text) -> Outcome {
-  var output = "", outcome = Outcome.done
-  answer.reply_to_each(sage, lines, (i, reply) => {
-    match reply {
-      :answer(text) => print(edit output, text)
-      :refusal(reason) => {
-        flush(edit output)
-        io.print_error("{prefix(i)}{reason.text()}")
-        outcome = :unanswered
-      }
-    }
-  })
-
-  flush(edit output)
-  outcome
-}
-
-// Adds to the output, and writes it once there's enough.
-fn print(edit output: Text, text: Str) {
-  output.add(text)
-  if output.size >= output_buffer_bytes { flush(edit output) }
-}
-
-fn flush(edit output: Text) {
-  if not output.is_empty() { io.write_stdout(output) }
-  output.clear()
-}
-
-// Answers the lines of standard input as they come, and carries on past any that it can't answer.
-fn converse(sage: Oracle) -> Outcome {
-  has_cook = Terminal.is_terminal(:input) and Terminal.is_terminal(:output)
-  if has_cook { io.write_stdout(greeting(sage.book)) }
-
-  var input = io.stdin(), line_number = 0, outcome = Outcome.done
-  loop {
-    if has_cook { io.write_stdout("\n> ") }
-    batch = read_batch(edit input, if has_cook { 0 } else { batch_bytes })
-    if batch.is_empty() { break }
-
-    var lines = List<Text>(), line_numbers = List<Int>()
-    for line in take batch {
-      line_number += 1
-      if line.is_blank() { continue }
-      lines.push(line)
-      line_numbers.push(line_number)
-    }
-
-    if ask(sage, lines, i => if has_cook { "" } else { "oracle: line {line_numbers[i]}: " })
-        is :unanswered {
-      outcome = :unanswered
-    }
-  }
-
-  if has_cook { io.write_stdout("\n") }
-  outcome
-}
-
-// Waits for a line, and adds those that have come with it, until it has `max_bytes` more. Returns
-// no lines at the end of the input.
-fn read_batch(edit input: io.Reader, max_bytes: Size) -> List<Text> {
-  var lines: List<Text> = [(input.read_line() else return []).utf8_lossy()]
-
-  // Whoever sent just one line may be waiting for its answer, and shouldn't be kept at all.
-  if input.buffered().is_empty() { return lines }
-
-  start = input.position()
-  deadline = Clock.monotonic() + batch_time
-  while input.position() - start < max_bytes and has_line_ready(edit input, deadline) {
-    lines.push((input.read_line() else break).utf8_lossy())
-  }
-
-  lines
-}
-
-// Gives the sender a moment to finish another line. If reading fails, the lines in hand are
-// answered first, and the next read fails in the same way.
-fn has_line_ready(edit input: io.Reader, deadline: MonotonicTime) -> Bool {
-  var searched = 0
-  while not input.buffered()[searched..].has('\n') {
-    if Clock.monotonic() > deadline { return false }
-    searched = input.buffered().size
-    :whole(size) = tasks.within(1ms, () => input.fill(searched + 1)) catch io.Error(_) {
-      return false
-    } else return false
-
-    if size == searched { break }  // The input has ended.
-  }
-
-  true
-}
-
-fn greeting(book: Cookbook) -> Text {
-  count = book.size.with_noun("dish", "dishes")
-  "I know {count}. Ask in one of these ways, or press Ctrl-D to leave:\n{answer.example_lines()}\n"
 }
