@@ -34,13 +34,11 @@ pub fn answer_input(sage: Oracle) -> Bool {
       line_numbers.push(line_number)
     }
 
-    if not answer_batch(sage, lines, i => if has_cook {
-      ""
-    } else {
-      "oracle: line {line_numbers[i]}: "
-    }) {
-      are_all_answered = false
-    }
+    is_batch_answered = answer_batch(sage, lines, i => {
+      if has_cook { "" } else { "oracle: line {line_numbers[i]}: " }
+    })
+
+    if not is_batch_answered { are_all_answered = false }
   }
 
   if has_cook { io.write_stdout("\n") }

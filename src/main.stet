@@ -10,8 +10,8 @@ import ./options { Command, Invention, Source, house_recipes, house_seed }
 import ./oracle { Oracle }
 import ./printer { Printer }
 import ./renaming { Objection }
+import ./storage { BadBook, Contents, Update, check_opens }
 
-type BadBook { file: Text, reason: book_file.Unreadable }
 type OwnRecipes { file: Text }
 
 table Outcome | exit_code: u8 {
@@ -44,7 +44,14 @@ fn run(command: Command) -> Outcome {
   claim never uses Stdout except [io.write_stdout]
 
   // Apart from standard input, `ask` and `list` read files only by `read_book`.
-  claim never uses files except [read_book, invent, add, rename, io.stdin, conversation.read_batch]
+  claim never uses files except [
+    storage.read_book,
+    invent,
+    add,
+    rename,
+    io.stdin,
+    conversation.read_batch,
+  ]
 
   match command {
     :ask(words, source) => {
@@ -71,76 +78,37 @@ fn run(command: Command) -> Outcome {
 
 fn open_book(source: Source) -> Cookbook {
   file = source.book else return kitchen.invent(house_seed, house_recipes)
-  read_book(file) else fail BadBook { file: file.text(), reason: :foreign }
-}
-
-// Returns none if the file is empty.
-fn read_book(file: cli.File) -> Cookbook? {
-  // The wrong file may be of any size, so none is read whole until its signature is checked.
-  claim before io.Reader.read_all(_, _) { book_file.check_signature returned _ }
-  claim never uses files except [io.reader, io.Reader.fill, io.Reader.read_all]
-
-  var input = io.reader(file.path())
-  if input.fill(book_file.signature.size) == 0 { return none }
-
-  book_file.check_signature(input.buffered()) catch reason {
-    fail BadBook { file: file.text(), reason }
-  }
-
-  decode_book(file, input.read_all())
-}
-
-fn decode_book(file: cli.File, take contents: List<u8>) -> Cookbook? {
-  if contents.is_empty() { return none }
-  book_file.decode(contents) catch reason { fail BadBook { file: file.text(), reason } }
-}
-
-// Fails if the name leads to a file that's neither empty nor a cookbook that opens. A folder, a
-// pipe or a device isn't opened, since reading one could wait forever, and no save replaces one.
-fn check_opens(file: cli.File) {
-  claim never uses files except [io.stat, read_book]
-
-  if io.stat(file.path())?.kind is some(:file) { _ = read_book(file) }
+  storage.open(file)
 }
 
 fn invent(file: cli.File, invention: Invention) -> Outcome {
   // Nothing is written until the file has passed its check.
   claim before io.update(_, _, _, _) { check_opens returned _ }
-  claim before io.save_with(_, _, _) { check_opens returned _ and is_special returned true }
-  claim never uses files except [check_opens, is_special, io.update, io.save_with]
+  claim before io.save_with(_, _, _) { check_opens returned _ and storage.is_special returned true }
+  claim never uses files except [check_opens, storage.is_special, io.update, io.save_with]
 
   // No bytes are made for the file until what it holds has been checked for the cook's own recipes.
   claim before book_file.encode(_) { last check_invented returned _ }
 
-  check_opens(file)
-  var ingredient_count = 0
-  if is_special(file) {
-    // This refuses all but /dev/null, which would only drop the bytes.
-    io.save_with(file.path(), _ => {})
-    ingredient_count = kitchen.invent(invention.seed, invention.recipes).heading.ingredients.size
-  } else {
-    // Other runs wait from here until the save, so none can add a recipe after the check.
-    io.update(file.path(), saved => {
-      check_invented(file, saved else [])
-      book = kitchen.invent(invention.seed, invention.recipes)
-      ingredient_count = book.heading.ingredients.size
-      book_file.encode(book)
-    })
-  }
+  report = check_opens(file).update_or_drop(contents => {
+    check_invented(file, contents)
+    book = kitchen.invent(invention.seed, invention.recipes)
+    recipes = book.size.with_noun("recipe", "recipes")
+    summary = "Saved {recipes} made from {book.heading.ingredients.size} ingredients.\n"
+    Update { book, report: summary }
+  })
 
-  recipes = invention.recipes.with_noun("recipe", "recipes")
-  io.write_stdout("Saved {recipes} made from {ingredient_count} ingredients.\n")
+  io.write_stdout(report)
   :done
 }
 
-// Fails unless the contents are empty, or a cookbook with no recipe of the cook's own.
-fn check_invented(file: cli.File, contents: [u8]) {
-  book = decode_book(file, contents) else return
-  if not kitchen.is_invented(book) { fail OwnRecipes { file: file.text() } }
+// Fails if the file has a recipe of the cook's own. A missing or empty one has none. This takes the
+// old cookbook so that its memory is free for the new one.
+fn check_invented(file: cli.File, take contents: Contents) {
+  if contents is :book(book) and not kitchen.is_invented(book) {
+    fail OwnRecipes { file: file.text() }
+  }
 }
-
-// Whether the name leads to a folder, a pipe or a device.
-fn is_special(file: cli.File) -> Bool { io.stat(file.path())?.kind is not (none | some(:file)) }
 
 fn add(file: cli.File, may_replace: Bool) -> Outcome {
   // All the recipes go in one save, once the file has passed its check.
@@ -151,25 +119,24 @@ fn add(file: cli.File, may_replace: Bool) -> Outcome {
   // No recipe is reported as added until it's been saved.
   claim before io.write_stdout(_) { io.update returned _ }
 
-  check_opens(file)
+  checked = check_opens(file)
 
   // The input is read first, so that a cook who's still typing keeps no other run waiting.
   var lines = List<Text>()
   io.each_stdin_line(line => lines.push(line.utf8_lossy()))
   submission = Submission(lines)
 
-  var output = ""
-  io.update(file.path(), saved => {
-    contents = saved else []
-    book = decode_book(file, contents) else Cookbook.blank(house_seed)
-    (revised, report) = submission.add_to(book, may_replace)
-    output = report.text()
+  report = checked.update(contents => {
+    book = match take contents {
+      :missing | :empty => Cookbook.blank(house_seed)
+      :book(saved) => saved
+    }
 
-    // If it's given back the same bytes, `update` doesn't write the file.
-    if report.has_changes() { book_file.encode(revised) } else { contents }
+    (revised, added) = submission.add_to(book, may_replace)
+    Update { book: if added.has_changes() { revised } else { none }, report: added.text() }
   })
 
-  io.write_stdout(output)
+  io.write_stdout(report)
   :done
 }
 
@@ -192,17 +159,12 @@ fn rename(file: cli.File, old_name: Str, new_name: Str) -> Outcome {
   // No bytes are made for the file if the rename is refused.
   claim before book_file.encode(_) { last renaming.rename returned _ }
 
-  check_opens(file)
-  var output = ""
-  io.update(file.path(), saved => {
-    contents = saved else fail io.error(file.path(), :missing)
-    book = decode_book(file, contents) else fail BadBook { file: file.text(), reason: :foreign }
-    (renamed, report) = renaming.rename(book, old_name, new_name)
-    output = "{report.text()}\n"
-    book_file.encode(renamed)
+  report = check_opens(file).update(contents => {
+    (book, renamed) = renaming.rename(contents.require_book(file), old_name, new_name)
+    Update { book, report: "{renamed.text()}\n" }
   })
 
-  io.write_stdout(output)
+  io.write_stdout(report)
   :done
 }
 
