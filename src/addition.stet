@@ -233,9 +233,9 @@ fn Submission.ingredients_new_to(self, book: Cookbook) -> List<NewIngredient> {
   claim @is_all_told_in(result, book)
   claim are_new_to(result, book)
 
-  var finder = IngredientFinder(book)
-  fresh = @ingredients_besides(finder.names_in_use())
-  guesses = finder.guess_at(fresh)
+  in_use = IngredientFinder(book).in_use()
+  fresh = @ingredients_besides(in_use.names)
+  guesses = in_use.guess_at(fresh)
   List.filled_by(fresh.size, i => NewIngredient { name: fresh[i], close_to: guesses[i] })
 }
 

@@ -35,10 +35,13 @@ type Request =
   | recipe(dish: Size)
   | refused(Unanswerable)
 
+// A question whose names have been looked up. An open analogy still needs a dish to start from.
+type Draft = settled(Request) | open_analogy(ingredient: Size, target: Size)
+
 // Passes each line's position and reply to `deliver`, in order. No reply depends on what else is
 // asked, but whatever has to be looked for all through the book is done once for all the lines.
 pub fn reply_to_each<E>(sage: Oracle, lines: [Text], deliver: fn(Size, Reply) fails E) {
-  requests = requests_for(sage, parallel.map(lines, line => question.parse(line)))
+  requests = requests_for(sage, lines)
   similar = find_similar(sage, requests)
   for first in 0..requests.size by replies_at_once {
     replies = parallel.map(requests[first..].first_items(replies_at_once), request => {
@@ -49,7 +52,7 @@ pub fn reply_to_each<E>(sage: Oracle, lines: [Text], deliver: fn(Size, Reply) fa
   }
 }
 
-fn requests_for(sage: Oracle, questions: [Question?]) -> List<Request> {
+fn requests_for(sage: Oracle, lines: [Text]) -> List<Request> {
   // No ingredient is offered as a correction unless a dish uses it.
   claim every request in result {
     if request
@@ -58,6 +61,13 @@ fn requests_for(sage: Oracle, questions: [Question?]) -> List<Request> {
     }
   }
 
+  var finder = IngredientFinder(sage.book)
+  drafts = drafts_for(sage, lines, edit finder)
+  settle(drafts, edit finder)
+}
+
+fn drafts_for(sage: Oracle, lines: [Text], edit finder: IngredientFinder) -> List<Draft> {
+  questions = parallel.map(lines, line => question.parse(line))
   var dish_names = List<Str>(), ingredient_names = List<Str>()
   for asked in questions {
     match asked else continue {
@@ -70,38 +80,24 @@ fn requests_for(sage: Oracle, questions: [Question?]) -> List<Request> {
     }
   }
 
-  var finder = IngredientFinder(sage.book), requests = List<Request>()
   dishes = sage.finder.look_up(sage.book, dish_names)
   ingredients = finder.look_up(ingredient_names)
-  for asked in questions {
-    requests.push(request_for(asked, dishes, ingredients, edit finder) catch reason {
-      Request.refused(reason)
-    })
-  }
-
-  requests
+  parallel.map(questions, asked => {
+    draft_for(asked, dishes, ingredients) catch reason { Draft.settled(:refused(reason)) }
+  })
 }
 
-fn request_for(
-  asked: Question?,
-  dishes: Map<Text, Lookup>,
-  ingredients: Map<Text, Lookup>,
-  edit finder: IngredientFinder,
-) -> Request fails Unanswerable {
+fn draft_for(asked: Question?, dishes: Map<Text, Lookup>, ingredients: Map<Text, Lookup>) -> Draft
+    fails Unanswerable {
   match asked else fail :not_understood {
     :analogy(ingredient_name, source_name, target_name) => {
       ingredient = position_of(:ingredient, ingredient_name, ingredients)
       target = position_of(:dish, target_name, dishes)
-      source = if source_name is some(name) {
-        position_of(:dish, name, dishes)
-      } else {
-        finder.starting_dish(ingredient, target) else fail :unused(ingredient_name)
-      }
-
-      :analogy(ingredient, source, target)
+      name = source_name else return :open_analogy(ingredient, target)
+      :settled(:analogy(ingredient, position_of(:dish, name, dishes), target))
     }
-    :similar(name) => :similar(position_of(:dish, name, dishes))
-    :recipe(name) => :recipe(position_of(:dish, name, dishes))
+    :similar(name) => :settled(:similar(position_of(:dish, name, dishes)))
+    :recipe(name) => :settled(:recipe(position_of(:dish, name, dishes)))
   }
 }
 
@@ -110,6 +106,34 @@ fn position_of(kind: NameKind, name: Str, lookups: Map<Text, Lookup>) -> Size fa
     :found(position) => position
     :missing(likely_meant) => fail :unknown(UnknownName { kind, name, likely_meant })
   }
+}
+
+// Chooses a dish for each open analogy to start from.
+fn settle(take drafts: List<Draft>, edit finder: IngredientFinder) -> List<Request> {
+  var open = List<(Size, Size)>()
+  for draft in drafts {
+    if draft is :open_analogy(ingredient, target) { open.push((ingredient, target)) }
+  }
+
+  sources = finder.starting_dishes(open)
+
+  var requests = List<Request>(), next = 0
+  requests.reserve(drafts.size)
+  for draft in take drafts {
+    requests.push(match take draft {
+      :settled(request) => request
+      :open_analogy(ingredient, target) => {
+        next += 1
+        if sources[next - 1] is some(source) {
+          :analogy(ingredient, source, target)
+        } else {
+          :refused(:unused(finder.book.ingredient(ingredient)))
+        }
+      }
+    })
+  }
+
+  requests
 }
 
 // Returns the nearest dishes to each one that a request asks about.

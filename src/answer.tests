@@ -2,6 +2,7 @@
 // 31.25.
 import sim
 import ./addition { Submission }
+import ./books { with_lines }
 import ./kitchen
 import ./plain_typos
 import ./renaming
@@ -306,6 +307,18 @@ test "questions get the same replies together as they do alone" {
   lines =
     question.examples + ["what is like trifel", "what?", "what is like dal"] + question.examples
   expect replies(sage, lines) == lines.flat_map(line => replies(sage, [line]))
+}
+
+test "analogies that share a census each get their own starting dish, guess or refusal" {
+  book = with_lines(kitchen.invent(1, 18), ["trifle: sponge (base), peach (star)"])
+  lines: List<Text> = ["basil", "basel", "sherry", "lemon", "lemmon", "peach", "basil"].flat_map(
+    food => ["what plays {food}'s part in dal", "{food} is to pesto as what is to dal"]
+  )
+
+  sage = Oracle(book)
+  together = replies(sage, lines)
+  expect together == lines.flat_map(line => replies(sage, [line]))
+  expect together[4] == :refusal(:unused("sherry"))
 }
 
 test "more replies than are made at once still come in order" {

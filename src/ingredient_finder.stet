@@ -6,6 +6,16 @@ import ./cookbook { Cookbook }
 import ./lookup { Lookup }
 import ./typos { Typed }
 
+// The ingredients that some dish uses, in the book's order. Only these are offered as corrections.
+pub type InUse { pub readonly names: List<Str> }
+
+// Returns the ingredient that each name was probably meant to be, if any is close.
+pub fn InUse.guess_at(self, typed: [Str]) -> List<Text?> {
+  claim every guess in result { guess is not some(meant) or @names.has(meant) }
+
+  typos.likely_meant_by_each(parallel.map(typed, name => Typed(name)), @names)
+}
+
 pub type IngredientFinder { pub readonly book: read Cookbook, taken: Census? }
   claim if @taken is some(census) { census.is_of(@book) }
 
@@ -20,28 +30,18 @@ fn IngredientFinder.census(edit self) -> edit Census {
   @taken else panic("it was just taken")
 }
 
-// Returns the names of the ingredients that some dish uses, in the book's order.
-pub fn IngredientFinder.names_in_use(edit self) -> List<Str> {
-  claim every name: Text { result.has(name) == @book.some_dish_uses(name) }
+pub fn IngredientFinder.in_use(edit self) -> InUse {
+  claim every name: Text { result.names.has(name) == @book.some_dish_uses(name) }
 
   book = @book
-  @census().ingredients_in_use(book)
+  InUse { names: @census().ingredients_in_use(book) }
 }
 
 pub fn IngredientFinder.is_in_use(edit self, name: Str) -> Bool {
   claim result == @book.some_dish_uses(name)
 
   // A name that isn't in the heading at all needs no census.
-  @book.find_ingredient(name) is not none and @names_in_use().has(name)
-}
-
-// Returns the ingredient that each name was probably meant to be, if any is close.
-pub fn IngredientFinder.guess_at(edit self, names: [Str]) -> List<Text?> {
-  // No ingredient is offered as a correction unless a dish uses it.
-  claim every guess in result { guess is not some(meant) or @book.some_dish_uses(meant) }
-
-  if names.is_empty() { return [] }
-  typos.likely_meant_by_each(parallel.map(names, name => Typed(name)), @names_in_use())
+  @book.find_ingredient(name) is not none and @in_use().names.has(name)
 }
 
 // Returns what's known of each of the names. An ingredient is found even if no dish uses it.
@@ -57,13 +57,17 @@ pub fn IngredientFinder.look_up(edit self, names: [Str]) -> Map<Text, Lookup> {
     if position is some(id) { lookups[distinct[i]] = :found(id) } else { missing.push(distinct[i]) }
   }
 
-  for i, meant in @guess_at(missing) { lookups[missing[i]] = :missing(meant) }
+  if missing.is_empty() { return lookups }
+  for i, meant in @in_use().guess_at(missing) { lookups[missing[i]] = :missing(meant) }
   lookups
 }
 
-// Returns the dish to start from when asking what plays an ingredient's part in `target`, or none
-// if no dish uses the ingredient.
-pub fn IngredientFinder.starting_dish(edit self, ingredient: Size, target: Size) -> Size? {
+// For each ingredient and target, returns the dish to start from when asking what plays its part
+// there, or none if no dish uses the ingredient.
+pub fn IngredientFinder.starting_dishes(edit self, asked: [(Size, Size)]) -> List<Size?> {
+  if asked.is_empty() { return [] }
+
   book = @book
-  @census().starting_dish(book, ingredient, target)
+  census = @census()
+  parallel.map(asked, ((ingredient, target)) => census.starting_dish(book, ingredient, target))
 }

@@ -87,7 +87,7 @@ pub fn rename(book: Cookbook, typed_old: Str, typed_new: Str) -> (Cookbook, Repo
   old_name = wording.bare(wording.tidy(typed_old))
   var finder = IngredientFinder(book)
   id = book.find_ingredient(old_name) else {
-    likely_meant = finder.guess_at([old_name])[0]
+    likely_meant = finder.in_use().guess_at([old_name])[0]
     fail :unknown(UnknownName { kind: :ingredient, name: old_name, likely_meant })
   }
 
