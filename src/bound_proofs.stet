@@ -140,6 +140,5 @@ proof fn bits_add_up_to_bound(codes: Codebook, cast: Cast, clues: Clues, query: 
       random_bit(codes.seed, tiebreak_index(cast), i),
       query.bit(i),
     )
-    unfold codes.dish_bit(cast, i)
   }
 }

@@ -244,10 +244,6 @@ pub simd fn Tile.fill(edit self, book: Cookbook, pairs: Pairs, dishes: [Size], v
 
   for slot, dish in dishes {
     invariant every done in 0..slot { @describes(done, book, pairs, dishes[done]) }
-    invariant every later in slot..dishes.size {
-      voters % 2 == 1
-        or has_tiebreak(@clues[later].harmless, pairs.codes, book.written_cast(dishes[later]))
-    }
 
     picks = book.recipe(dish).picks
     @pairs[slot] = pairs.positions(picks)
@@ -296,7 +292,6 @@ inline fn Pairs.seats(
   } by {
     pairs_are_counted(self, positions, seats, cast, role_count, i)
     spare_seats_cancel(self, seats, voters, 6 + voters % 2, i)
-    unfold seat_lead(@vectors, seats, voters % 2 == 1, i)
   }
 
   seats

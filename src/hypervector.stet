@@ -62,7 +62,6 @@ pub fn Vector.random(seed: Int, index: Int) -> Vector {
   }
 
   words[full_words] = rng.next() & last_word_mask
-  prove words[full_words] == random_word(seed, index, full_words) & last_word_mask
   prove every k in 0..16 {
     has_bit(words[full_words], k) == has_bit(random_word(seed, index, full_words), k)
   }

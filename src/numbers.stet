@@ -97,11 +97,9 @@ pub fn Numbers.column_maxima(self, n: Size) -> List<Size> {
     for at, byte in folded {
       invariant every i in 0..at { folded[i] <= maxima[i % n] }
 
-      prove @has_in_column(byte, at % n, n) by { folding_keeps_columns(self, byte, at, n) }
+      prove @has_in_column(byte, at % n, n)
       maxima[at % n] = max(maxima[at % n], byte)
     }
-
-    prove every at in 0..@count() { @item(at) <= maxima[at % n] }
   } else {
     for start in 0..@count() by n {
       for column in 0..n {

@@ -37,8 +37,3 @@ spec fn is_in_column(bytes: [u8], byte: u8, column: Int, n: Int) -> Bool {
 
   byte == 0 or any at in 0..bytes.size { at % n == column and bytes[at] == byte }
 }
-
-proof fn folding_keeps_columns(numbers: Numbers, byte: u8, place: Int, n: Int) {
-  require numbers.width == 1, n > 0, place >= 0, is_in_column(numbers.bytes, byte, place, 32 * n)
-  claim numbers.has_in_column(byte, place % n, n)
-}

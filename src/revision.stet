@@ -140,10 +140,6 @@ pub fn revise(take book: Cookbook, changes: [Change]) -> Cookbook {
 
   var index = Index(book.heading), cells = book.cells
   for i, change in changes {
-    invariant every dish in 0..(old book).size {
-      is_same_row(cells, (old book).cells, dish) or any done in 0..i { changes[done].dish == dish }
-    }
-
     invariant are_made(changes, i, index.heading, cells)
 
     write_row(edit cells, change.dish, index.recipe_for(change.card).cells())

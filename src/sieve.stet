@@ -183,18 +183,6 @@ pub simd fn Sieve.sift(self, tile: Tile, edit track: Track) {
 
   var shared_words = 0
   for k, mesh in @meshes {
-    invariant every slot in 0..tile.size {
-      @is_unsifted(tile, slot, track.levels[slot], k)
-        and @has_runners(
-          tile,
-          slot,
-          track.levels[slot],
-          track.running[slot],
-          k,
-          full_words - shared_words,
-        )
-    }
-
     @find_runners(tile, k, edit track, proof_only(shared_words))
     shared_words = max(shared_words, mesh.plans[tile.voters].shared_words)
   }
@@ -216,7 +204,6 @@ pub simd fn Sieve.sift(self, tile: Tile, edit track: Track) {
       }
     } by {
       hits_only_rise(tile.clues[slot], @queries[q], end_row * row_words, full_words - shared_words)
-      prove runners.has(q, track.levels[slot][q])
     }
 
     runners.race(@queries, tile.clues[slot], tile.voters, end_row)
@@ -352,8 +339,6 @@ inline fn shared_hits(columns: [[u64; panel_size]], dish: Clues) -> [u16; panel_
 
       i = step * words_per_step + offset
       for part in 0..panel_size / row_words {
-        invariant has_counted(counts, columns, dish, i, part * row_words)
-
         for lane in 0..row_words {
           invariant has_counted(counts, columns, dish, i, part * row_words + lane)
 
@@ -456,10 +441,6 @@ inline fn Runners.run<rows>(
 
   // The last group is filled out by earlier runners, whose hits are ignored.
   for group in 0..@count.ceil_div(group_size) {
-    invariant every j in 0..group * group_size {
-      @hit_count(j) == hits_in(queries, @queries[j], dish, start, start + rows)
-    }
-
     spec first = group * group_size
     spec gains = [
       hits_in(queries, @queries[first], dish, start, start + rows),
