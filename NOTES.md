@@ -35,7 +35,7 @@ None.
   3. Take the role with the highest count. Of equal ones, take the one whose first dish with the ingredient in that role comes earliest.
   4. Start from the first dish that uses the ingredient in that role.
 - Naming a dish that doesn't use the ingredient, or asking about one that lacks the role, gets a doubtful guess. That counts as an answer, so the exit code is 0.
-- A margin is rounded down to a tenth of a sigma, so a doubtful match never shows as 6.0σ.
+- An analogy is rated by the weaker of its two steps, and similar dishes by the nearest. A margin is rounded down to a tenth of a sigma, so a doubtful match never shows as 6.0σ.
 - A question that can't be answered is reported on standard error, and later ones are still answered. Blank lines are skipped.
 - Questions that arrive together are answered together, in order. No answer depends on what else is asked, and none waits more than a moment for further questions.
 
@@ -52,7 +52,7 @@ None.
 - `out/oracle list | out/oracle add house.book` makes a copy of the house cookbook that gives the same answers.
 
 ### Renaming
-- Invented dishes that are named after the ingredient follow it, even one that `add` has counted as unchanged. The classics keep their names, as do dishes that `add` copied, added or replaced, and those from a file of the first release.
+- Invented dishes that are named after the ingredient follow it, even one that `add` has counted as unchanged. The classics keep their names, as do dishes that `add` copied, added or replaced, and those from a file in the format of this program's first release.
 - No other ingredient changes, so renaming tomato leaves tomato sauce alone, except that an unused one called NEW trades names with OLD. Each keeps its vector. The count is of the dishes that use the ingredient, which may be none.
 - A rename is refused with 1, for the first of these reasons that applies: OLD isn't known, `add` wouldn't accept NEW, some dish uses NEW or it's OLD, two dishes would come to have the same name, or a dish's name would be lengthened to more than 200 characters. A name that's already longer still opens, and may shrink or keep its length.
 - A name such as `-x` is taken for an unknown option, and gets 2, unless it comes after `--`.
