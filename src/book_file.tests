@@ -1,4 +1,3 @@
-import arrays
 import codec
 import ./answer
 import ./books { cells_of, in_first_format, listing, longhand_of, names_in, recipe_of, with_header }
@@ -79,8 +78,12 @@ test "any longhand cookbook opens with its own names and casts, and can be saved
   seed: Int,
   rows: List<[u16?; 7]>,
 ) {
-  casts: List<cookbook.Cast> =
-    rows.map(row => arrays.map(row, part => part.map(id => Size(id % 300))))
+  casts = rows.map(row => {
+    var cast: cookbook.Cast = [none; 7]
+    for role, part in row { cast[role] = part.map(id => Size(id % 300)) }
+    cast
+  })
+
   written = longhand_of(seed, 300, casts, dish => "dish {dish % 5}")
   book = decode(in_first_format(written))
   expect book.size == rows.size and decode(encode(book)) == book
@@ -170,8 +173,10 @@ test "a file with any cells and a right checksum is refused, or else every dish 
 
   for role, shelf in shelves { heading.shelves[role] = shelf.map(id => Size(id % 3)) }
 
-  var cells = cells_of(rows.first_items(4).map(((picks, mentions, number)) => {
-    recipe_of(arrays.map(picks, pick => Size(pick % 3)), mentions % 7, number)
+  var cells = cells_of(rows.first_items(4).map(((drawn, mentions, number)) => {
+    var picks: cookbook.Picks = [0; 7]
+    for role, pick in drawn { picks[role] = pick % 3 }
+    recipe_of(picks, mentions % 7, number)
   }))
 
   var is_sound = true
